@@ -1,0 +1,40 @@
+// Small works and volumes for the rules' tests.
+import ./catalog { Branch, Catalog, Edition, Format, Language, Shelf, Volume, Work }
+
+pub fn work(id: Str) -> Work { Work { id, title: id, author: "Anon", year: 2000 } }
+
+// `works` has the ids of the works that are bound in the volume, with spaces between them.
+pub fn volume(
+  id: Str,
+  works: Str,
+  branch: Branch = :central,
+  due_in: i16? = none,
+  reservations: u16 = 0,
+  format: Format = :paperback,
+  language: Language = :english,
+  shelf: Shelf = :fiction,
+  shelf_mark: Str = "ANO",
+) -> Volume {
+  Volume {
+    id,
+    edition: Edition {
+      title: works,
+      works: works.words().list().map(word => "{word}"),
+      format,
+      language,
+      year: 2000,
+      shelf,
+      shelf_mark,
+    },
+    branch,
+    whereabouts: if due_in is some(days) { :on_loan(days) } else { :on_shelf },
+    reservations,
+  }
+}
+
+pub fn catalog_of(works: Str, volumes: [Volume]) -> Catalog {
+  var made = Catalog()
+  for id in works.words() { made.add_work(work(id)) }
+  for each in volumes { made.add_volume(each) }
+  made
+}
