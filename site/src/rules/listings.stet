@@ -1,0 +1,115 @@
+// The catalog as a reader sees it, with one listing for each work and the shortest waits first.
+import ./catalog { Catalog, Volume, Work }
+import ./ticks { Ticks }
+import ./waits { wait_days }
+
+pub data Listing {
+  work: Work,
+  // These are all the volumes that contain the work, acceptable or not.
+  volumes: List<Volume>,
+  // This is the acceptable volume that the reader could have soonest.
+  best: Volume?,
+}
+
+pub table Availability | label: Str {
+  now                  | "Available now"
+  week                 | "Within a week"
+  month                | "Within a month"
+  later                | "A longer wait"
+  unsuitable           | "No copy fits your ticks"
+}
+
+table availability_after(days: Int) -> Availability {
+  0      => :now
+  1..=7  => :week
+  8..=30 => :month
+  else   => :later
+}
+
+pub fn Listing.wait(self) -> Int? { wait_days(try @best) }
+
+pub fn Listing.availability(self) -> Availability {
+  availability_after(@wait() else return :unsuitable)
+}
+
+// These two say what the brief asks for, without using any of the code that they judge.
+pub spec fn is_acceptable(volume: Volume, ticks: Ticks) -> Bool {
+  ticks.formats.has(volume.edition.format)
+    and ticks.languages.has(volume.edition.language)
+    and ticks.branches.has(volume.branch)
+}
+
+pub spec fn can_take_now(volume: Volume, ticks: Ticks) -> Bool {
+  is_acceptable(volume, ticks) and volume.whereabouts == :on_shelf and volume.reservations == 0
+}
+
+// A work is available now if, and only if, some volume that contains it can be taken now.
+spec fn is_marked_truly(listing: Listing, catalog: Catalog, ticks: Ticks) -> Bool {
+  (listing.availability() == :now) == any volume in catalog.volumes {
+    volume.edition.works.has(listing.work.id) and can_take_now(volume, ticks)
+  }
+}
+
+// The volume on offer is an acceptable one that contains the work, and no other comes sooner.
+spec fn offers_soonest(listing: Listing, catalog: Catalog, ticks: Ticks) -> Bool {
+  is_fit = if listing.best is some(best) {
+    catalog.volumes.has(best)
+      and best.edition.works.has(listing.work.id)
+      and is_acceptable(best, ticks)
+  } else {
+    true
+  }
+
+  is_fit and every volume in catalog.volumes {
+    if volume.edition.works.has(listing.work.id) and is_acceptable(volume, ticks) {
+      listing.wait() is some(days) and days <= wait_days(volume)
+    }
+  }
+}
+
+pub fn list_work(catalog: Catalog, ticks: Ticks, work: Work) -> Listing {
+  claim result.work == work
+  claim is_marked_truly(result, catalog, ticks) and offers_soonest(result, catalog, ticks)
+
+  volumes = catalog.volumes.filter(volume => volume.contains(work.id))
+  acceptable = volumes.filter(volume => ticks.accepts(volume))
+
+  // Between equal waits, the thinner volume is less to carry.
+  best = copy acceptable.min_by(volume => (wait_days(volume), volume.edition.works.size))
+  Listing { work, volumes, best }
+}
+
+// Works with equal waits stay in the catalog's order.
+pub fn list_works(catalog: Catalog, ticks: Ticks) -> List<Listing> {
+  // Each work appears once, however many editions contain it.
+  claim is_permutation(result.map(listing => listing.work), catalog.works)
+  claim every later in 0..result.size {
+    every earlier in 0..later { result[earlier].work.id != result[later].work.id }
+  }
+
+  claim every listing in result {
+    is_marked_truly(listing, catalog, ticks) and offers_soonest(listing, catalog, ticks)
+  }
+
+  // Shorter waits come first, and works with no acceptable volume come last.
+  claim every i in 1..result.size {
+    if result[i].wait() is some(days) { result[i - 1].wait() is some(before) and before <= days }
+  }
+
+  listings = catalog.works.map(work => list_work(catalog, ticks, work))
+  listings.sorted_by(listing => (listing.best is none, listing.wait() else 0))
+}
+
+// Returns a volume that would shorten the wait, if the reader would settle for it. Few people can
+// settle for another language, so that's only suggested when nothing else would do.
+pub fn Listing.sooner_volume(self, ticks: Ticks) -> Volume? {
+  sooner = @volumes.filter(volume => {
+    days = @wait() else return true
+    wait_days(volume) < days and ticks.languages.has(volume.edition.language)
+  })
+
+  sooner.min_by(volume => {
+    is_foreign = not ticks.languages.has(volume.edition.language)
+    (is_foreign, wait_days(volume), ticks.missing_for(volume).size)
+  })
+}
