@@ -1,0 +1,78 @@
+// Finding works by author, subject, series or title.
+import text_search
+import ./catalog { Work }
+import ./listings { Listing }
+
+const max_suggestions = 8
+
+pub table Scope | label: Str {
+  anything      | "Anything"
+  author        | "Author"
+  subject       | "Subject"
+  series        | "Series"
+  title         | "Title"
+}
+
+pub data Suggestion { scope: Scope, name: Text }
+
+// Case, accents and punctuation don't matter, so "oyelaran" finds "Oyèláràn".
+fn words_of(text: Str) -> List<Text> {
+  var plain = ""
+  for char in text_search.fold(text).chars {
+    match char {
+      '\'' | '’' => continue
+      ',' | '.' | ':' | ';' | '!' | '?' | '-' | '&' | '"' | '“' | '”' => plain.add(" ")
+      else => plain.push_char(char)
+    }
+  }
+
+  plain.words().list().map(word => "{word}")
+}
+
+// A typed word has to begin a word of the text, so that "art" doesn't find "Stewart".
+fn has_words(text: Str, typed: [Text]) -> Bool {
+  words = words_of(text)
+  typed.all(start => words.any(word => word.starts_with(start)))
+}
+
+fn names_in(work: Work, scope: Scope) -> List<Text> {
+  series: List<Text> = if work.series is some(place) { [place.name] } else { [] }
+  match scope {
+    :author => [work.author]
+    :subject => work.subjects
+    :series => series
+    :title => [work.title]
+    :anything => series + work.subjects + [work.author, work.title]
+  }
+}
+
+// A work also answers to the titles of its translations, and of the volumes that collect it.
+fn is_match(listing: Listing, typed: [Text], scope: Scope) -> Bool {
+  if typed.is_empty() { return true }
+  var names = names_in(listing.work, scope)
+  if scope is :anything | :title { names += listing.volumes.map(volume => volume.edition.title) }
+  has_words(names.join(" "), typed)
+}
+
+pub fn find(listings: [Listing], query: Str, scope: Scope) -> List<Listing> {
+  // A search only leaves listings out, so it can't show a work twice or change how it's marked.
+  claim every listing in result { result.count_of(listing) <= listings.count_of(listing) }
+
+  typed = words_of(query)
+  listings.filter(listing => is_match(listing, typed, scope))
+}
+
+pub fn suggest(works: [Work], query: Str, within: Scope) -> List<Suggestion> {
+  typed = words_of(query)
+  if typed.is_empty() { return [] }
+
+  var found = Set<Suggestion>()
+  for scope in [Scope.author, :series, :subject, :title] {
+    if within != :anything and within != scope { continue }
+    for name in works.flat_map(work => names_in(work, scope)) {
+      if has_words(name, typed) { found.add(Suggestion { scope, name }) }
+    }
+  }
+
+  found.keys().first_items(max_suggestions).list()
+}

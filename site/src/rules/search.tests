@@ -1,0 +1,65 @@
+import ./catalog { SeriesPlace }
+import ./samples { volume, work }
+
+fn sample_works() -> List<Work> {
+  [
+    Work { ..work("a"), title: "The Keeper’s Art", author: "Zoë Marsh", subjects: ["Islands"] },
+    Work {
+      ..work("b"),
+      title: "Marsh Light",
+      author: "Ian Stewart",
+      subjects: ["Islands", "Ghosts"],
+    },
+    Work {
+      ..work("c"),
+      title: "Reeds",
+      author: "Ian Stewart",
+      series: SeriesPlace { name: "Marsh Tales", number: 1 },
+    },
+  ]
+}
+
+fn found(query: Str, scope: Scope) -> Text {
+  listings = sample_works().map(each => {
+    Listing {
+      work: each,
+      volumes: if each.id == "c" { [volume("1", "Juncos")] } else { [] },
+      best: none,
+    }
+  })
+
+  find(listings, query, scope).map(listing => listing.work.id).join("")
+}
+
+test "a scope limits where the words are looked for" {
+  expect found("marsh", :anything) == "abc"
+  expect found("marsh", :author) == "a"
+  expect found("marsh", :title) == "b"
+  expect found("marsh", :series) == "c"
+  expect found("marsh", :subject) == ""
+  expect found("islands", :subject) == "ab"
+}
+
+test "every word has to begin a word, in any order" {
+  expect found("stewart, ian", :author) == "bc"
+  expect found("isl stew", :anything) == "b"
+  expect found("art", :anything) == "a"
+}
+
+test "case, accents and apostrophes don't matter, and a blank search finds everything" {
+  expect found("ZOE keeper's", :anything) == "a"
+  expect found("  ", :series) == "abc"
+}
+
+test "a work is found by the title of one of its editions" {
+  expect found("juncos", :title) == "c" and found("juncos", :author) == ""
+}
+
+test "each name is suggested once, with its kind" {
+  works = sample_works()
+  expect suggest(works, "ste", :anything) == [Suggestion { scope: :author, name: "Ian Stewart" }]
+  expect suggest(works, "marsh", :anything).map(it => it.name)
+    == ["Zoë Marsh", "Marsh Tales", "Marsh Light"]
+  expect suggest(works, "marsh", :series).map(it => it.name) == ["Marsh Tales"]
+  expect suggest(works, " ", :anything).is_empty()
+}
