@@ -38,3 +38,17 @@ pub fn catalog_of(works: Str, volumes: [Volume]) -> Catalog {
   for each in volumes { made.add_volume(each) }
   made
 }
+
+// Generated shelves draw on only five works, so that their volumes often overlap.
+pub type Letter = a | b | c | d | e
+pub data Sketch { works: List<Letter>, branch: Branch }
+
+pub fn ids_of(letters: [Letter]) -> List<Text> {
+  Set.of(letters.map(letter => "{letter.name}")).keys()
+}
+
+pub fn volumes_from(sketches: [Sketch]) -> List<Volume> {
+  List.filled_by(sketches.size, i => {
+    volume("{i}", ids_of(sketches[i].works.first_items(3)).join(" "), branch: sketches[i].branch)
+  })
+}

@@ -1,0 +1,54 @@
+import ./samples { Letter, Sketch, ids_of, volume, volumes_from }
+
+fn proposed(shelved: [Volume], needed: [WorkId], visited: [Branch] = []) -> Text {
+  propose(shelved, needed, visited).map(it => it.id).sorted().join(" ")
+}
+
+test "an omnibus is better than two volumes, but worse than one thin one" {
+  shelved = [volume("1", "a b"), volume("2", "a"), volume("3", "b")]
+  expect proposed(shelved, ["a", "b"]) == "1"
+  expect proposed(shelved, ["a"]) == "2"
+}
+
+test "one stop with three volumes is better than two stops with two" {
+  shelved = [
+    volume("1", "a b", branch: :orchard),
+    volume("2", "a"),
+    volume("3", "b"),
+    volume("4", "c"),
+  ]
+  expect proposed(shelved, ["a", "b", "c"]) == "2 3 4"
+}
+
+test "the fattest omnibus isn't always the best start" {
+  shelved = [volume("1", "a b d e"), volume("2", "a b c"), volume("3", "d e f")]
+  expect proposed(shelved, ["a", "b", "c", "d", "e", "f"]) == "2 3"
+}
+
+test "a branch that's being visited anyway costs nothing" {
+  shelved = [volume("1", "a"), volume("2", "a", branch: :orchard)]
+  expect proposed(shelved, ["a"], visited: [:orchard]) == "2"
+}
+
+test "nothing is proposed when nothing is needed, or when the shelves can't supply it" {
+  expect proposed([volume("1", "a")], []) == "" and proposed([volume("1", "a")], ["a", "b"]) == ""
+}
+
+fn stops_and_volumes(plan: [Volume]) -> (Int, Int) {
+  (Set.of(plan.map(it => it.branch)).size, plan.size)
+}
+
+test "no choice of volumes beats the proposal" (sketches: List<Sketch>, letters: List<Letter>) {
+  shelved = volumes_from(sketches.first_items(8))
+  needed = ids_of(letters).filter(work => shelved.any(it => it.edition.works.has(work)))
+  plan = propose(shelved, needed, [])
+  expect needed.all(work => plan.any(it => it.edition.works.has(work)))
+
+  var choices: List<List<Volume>> = [[]]
+  for next in shelved { choices += choices.map(choice => choice + [next]) }
+  for choice in choices {
+    if needed.all(work => choice.any(it => it.edition.works.has(work))) {
+      expect stops_and_volumes(plan) <= stops_and_volumes(choice)
+    }
+  }
+}
