@@ -1,0 +1,143 @@
+// The pickup list, which says what to take from which shelf.
+import ./catalog { Catalog, Volume, VolumeId, WorkId }
+import ./listings { can_take_now }
+import ./planner
+import ./ticks { Ticks }
+import ./waits { wait_days }
+
+// Whether the volume at this position has a wanted work that none of the others has.
+spec fn is_essential(volumes: [Volume], position: Int, wanted: [WorkId]) -> Bool {
+  any work in wanted {
+    every i, volume in volumes { volume.edition.works.has(work) == (i == position) }
+  }
+}
+
+spec fn is_covered(volumes: [Volume], work: WorkId) -> Bool {
+  any volume in volumes { volume.edition.works.has(work) }
+}
+
+// Returns the volumes to leave with, in the order that a reader would pass them. `bag` has the ones
+// that they've already taken, which stay on the list and count as covering their works.
+pub fn pickup_list(
+  catalog: Catalog,
+  ticks: Ticks,
+  wanted: [WorkId],
+  bag: [VolumeId],
+) -> List<Volume> {
+  // It never asks for a second volume to supply a work that's already covered.
+  claim every i, volume in result { bag.has(volume.id) or is_essential(result, i, wanted) }
+
+  // Nobody is sent for a volume that isn't there, or that they didn't agree to.
+  claim every volume in result {
+    catalog.volumes.has(volume) and (bag.has(volume.id) or can_take_now(volume, ticks))
+  }
+
+  // Nobody goes home without a wanted work that they could have had.
+  claim every work in wanted {
+    every volume in catalog.volumes {
+      if volume.edition.works.has(work) and can_take_now(volume, ticks) { is_covered(result, work) }
+    }
+  }
+
+  at_hand = catalog.volumes.filter(volume => {
+    bag.has(volume.id) or (ticks.accepts(volume) and wait_days(volume) == 0)
+  })
+
+  without_spares(shortlist(at_hand, wanted, bag).sorted_by(walking_order), wanted, bag)
+}
+
+fn walking_order(volume: Volume) -> (Int, Int, Text, Text) {
+  (Int(volume.branch), Int(volume.edition.shelf), volume.edition.shelf_mark, volume.edition.title)
+}
+
+// Keeps what's in the bag and what the planner proposes, as long as no wanted work is lost by that.
+fn shortlist(at_hand: [Volume], wanted: [WorkId], bag: [VolumeId]) -> List<Volume> {
+  claim every work in wanted {
+    if is_covered(at_hand, work) { is_covered(result, work) }
+  }
+
+  claim every volume in result { at_hand.has(volume) }
+
+  proposal = plan_around_bag(at_hand, wanted, bag)
+  kept = at_hand.filter(volume => bag.has(volume.id) or proposal.has(volume))
+  obtainable = wanted.filter(work => at_hand.any(volume => volume.contains(work)))
+  if planner.covers(kept, obtainable) { kept } else { at_hand.list() }
+}
+
+fn plan_around_bag(at_hand: [Volume], wanted: [WorkId], bag: [VolumeId]) -> List<Volume> {
+  taken = at_hand.filter(volume => bag.has(volume.id))
+
+  // The catalog's order keeps the books of a series together, which the planner needs to be quick.
+  works = Set.of(at_hand.flat_map(volume => volume.edition.works)).keys()
+  needed = works.filter(work => wanted.has(work) and not taken.any(volume => volume.contains(work)))
+  planner.propose(at_hand, needed, taken.map(volume => volume.branch))
+}
+
+fn without_spares(volumes: [Volume], wanted: [WorkId], bag: [VolumeId]) -> List<Volume> {
+  claim every i, volume in result { bag.has(volume.id) or is_essential(result, i, wanted) }
+  claim every work in wanted {
+    if is_covered(volumes, work) { is_covered(result, work) }
+  }
+
+  claim every volume in result { volumes.has(volume) }
+
+  var kept = volumes.list(), position = 0
+  while position < kept.size {
+    invariant 0 <= position <= kept.size
+    invariant every i in 0..position { bag.has(kept[i].id) or is_essential(kept, i, wanted) }
+    invariant every work in wanted {
+      if is_covered(volumes, work) { is_covered(kept, work) }
+    }
+
+    invariant every volume in kept { volumes.has(volume) }
+
+    if bag.has(kept[position].id) or is_only_source(kept, position, wanted) {
+      position += 1
+    } else {
+      kept.remove(position)
+    }
+  }
+
+  kept
+}
+
+fn is_only_source(volumes: [Volume], position: Int, wanted: [WorkId]) -> Bool {
+  require 0 <= position < volumes.size
+  claim result == is_essential(volumes, position, wanted)
+
+  wanted.any(work => {
+    volumes.find_where(volume => volume.contains(work)) == position
+      and volumes.find_last_where(volume => volume.contains(work)) == position
+  })
+}
+
+// One line of the list, with the wanted works that its volume is there to supply.
+pub data Pick { volume: Volume, supplies: List<WorkId>, is_in_bag: Bool }
+
+pub fn picks(volumes: [Volume], wanted: [WorkId], bag: [VolumeId]) -> List<Pick> {
+  claim result.map(pick => pick.volume) == volumes
+
+  // Two omnibuses may share a work, but only one of them is listed as supplying it.
+  claim every i, pick in result {
+    every work in pick.supplies {
+      wanted.has(work)
+        and pick.volume.edition.works.has(work)
+        and every j, other in result { i == j or not other.supplies.has(work) }
+    }
+  }
+
+  List.filled_by(volumes.size, i => Pick {
+    volume: volumes[i],
+    supplies: volumes[i].edition.works.filter(
+      work => wanted.has(work) and supplier(volumes, work, bag) == i
+    ),
+    is_in_bag: bag.has(volumes[i].id),
+  })
+}
+
+// A work is credited to a volume in the bag if it can be, and otherwise to the fattest one.
+fn supplier(volumes: [Volume], work: Str, bag: [VolumeId]) -> Int? {
+  volumes.find_max_by(
+    volume => (volume.contains(work), bag.has(volume.id), volume.edition.works.size)
+  )
+}

@@ -1,0 +1,65 @@
+import ./samples { Letter, Sketch, catalog_of, ids_of, volume, volumes_from }
+
+// Each line is a volume's id, and then the works that it supplies.
+fn lines(volumes: [Volume], wanted: [WorkId], bag: [VolumeId] = []) -> List<Text> {
+  listed = pickup_list(catalog_of("a b c d e", volumes), Ticks {}, wanted, bag)
+  picks(listed, wanted, bag).map(pick => "{pick.volume.id}:{pick.supplies.join("")}")
+}
+
+test "one omnibus supplies several works" {
+  volumes = [volume("1", "a"), volume("2", "b"), volume("3", "a b c")]
+  expect lines(volumes, ["a", "b"]) == ["3:ab"]
+  expect lines(volumes, ["a", "a"]) == ["1:a"]
+  expect lines(volumes, []).is_empty()
+}
+
+test "a work that two needed omnibuses share is supplied by just one" {
+  expect lines([volume("1", "a b"), volume("2", "b c d")], ["a", "b", "c"]) == ["1:a", "2:bc"]
+}
+
+test "volumes that are out, reserved or unacceptable are never asked for" {
+  volumes = [
+    volume("1", "a", due_in: 0),
+    volume("2", "b", reservations: 1),
+    volume("3", "c", branch: :orchard),
+    volume("4", "d"),
+  ]
+
+  expect lines(volumes, ["a", "b", "c", "d"]) == ["4:d"]
+}
+
+test "the list goes by branch, then by shelf, and then along the shelf" {
+  volumes = [
+    volume("1", "a", branch: :saltgate),
+    volume("2", "b", shelf: :crime, shelf_mark: "ABE"),
+    volume("3", "c", shelf_mark: "ZED"),
+    volume("4", "d", shelf_mark: "MAY"),
+  ]
+
+  expect lines(volumes, ["a", "b", "c", "d"]) == ["4:d", "3:c", "2:b", "1:a"]
+}
+
+test "a work in the bag is covered, even if its volume is no longer acceptable" {
+  volumes = [volume("1", "a", branch: :orchard), volume("2", "b"), volume("3", "a b c")]
+  expect lines(volumes, ["a", "b"], bag: ["1"]) == ["2:b", "1:a"]
+  expect lines(volumes, ["a", "c"], bag: ["1"]) == ["3:c", "1:a"]
+}
+
+test "spare volumes are dropped from a poor proposal" {
+  poor = [volume("1", "a"), volume("2", "a b"), volume("3", "a b"), volume("4", "e")]
+  expect without_spares(poor, ["a", "b"], []).map(it => it.id) == ["3"]
+}
+
+test "the list stays still while its volumes go into the bag" (
+  sketches: List<Sketch>,
+  letters: List<Letter>,
+  turns: List<u8>,
+) {
+  library = catalog_of("a b c d e", volumes_from(sketches.first_items(10)))
+  wanted = ids_of(letters)
+  planned = pickup_list(library, Ticks {}, wanted, [])
+  if planned.is_empty() { return }
+
+  bag = turns.map(turn => planned[turn % planned.size].id)
+  expect pickup_list(library, Ticks {}, wanted, bag) == planned
+}
