@@ -20,8 +20,8 @@ fn words_of(text: Str) -> List<Text> {
   var plain = ""
   for char in text_search.fold(text).chars {
     match char {
-      '\'' | '’' => continue
-      ',' | '.' | ':' | ';' | '!' | '?' | '-' | '&' | '"' | '“' | '”' => plain.add(" ")
+      '\'' => continue
+      ',' | '.' | ':' | ';' | '!' | '?' | '-' | '&' | '"' => plain.add(" ")
       else => plain.push_char(char)
     }
   }

@@ -48,6 +48,7 @@ test "every word has to begin a word, in any order" {
 
 test "case, accents and apostrophes don't matter, and a blank search finds everything" {
   expect found("ZOE keeper's", :anything) == "a"
+  expect found("“keeper’s art”", :title) == "a"
   expect found("  ", :series) == "abc"
 }
 

@@ -1,0 +1,8 @@
+// The made-up collection. It's put together when the page is built, so a mistake stops the build.
+import ../rules/catalog { Catalog }
+import ./crime
+import ./entries
+
+pub const library: Catalog = entries.build_catalog(crime.stock) catch _ {
+  panic("the collection repeats an id, or binds a work that it doesn't have")
+}
