@@ -2,7 +2,11 @@
 import ../rules/catalog { Catalog }
 import ./crime
 import ./entries
+import ./fiction
+import ./speculative
 
-pub const library: Catalog = entries.build_catalog(crime.stock) catch _ {
+const stock = crime.stock + speculative.stock + fiction.stock
+
+pub const library: Catalog = entries.build_catalog(stock) catch _ {
   panic("the collection repeats an id, or binds a work that it doesn't have")
 }
