@@ -1,11 +1,13 @@
 // The made-up collection. It's put together when the page is built, so a mistake stops the build.
 import ../rules/catalog { Catalog }
+import ./children
 import ./crime
 import ./entries
 import ./fiction
+import ./nonfiction
 import ./speculative
 
-const stock = crime.stock + speculative.stock + fiction.stock
+const stock = crime.stock + speculative.stock + fiction.stock + children.stock + nonfiction.stock
 
 pub const library: Catalog = entries.build_catalog(stock) catch _ {
   panic("the collection repeats an id, or binds a work that it doesn't have")
