@@ -1,0 +1,35 @@
+// The sentences in which the page explains a wait.
+import ../rules/catalog { Edition, Volume, Work }
+
+pub fn wait(days: Int) -> Text {
+  match days {
+    0 => "Available now"
+    1 => "Likely tomorrow"
+    else => "About {days} days"
+  }
+}
+
+pub fn whereabouts(volume: Volume) -> Text {
+  state = match volume.whereabouts {
+    :on_shelf if volume.reservations == 0 => "On the shelf"
+    :on_shelf => "Reserved"
+    :on_loan(0) => "Due today"
+    :on_loan(days) if days < 0 => "{Int(days).abs().with_noun("day", "days")} overdue"
+    :on_loan(days) => "Due in {Int(days).with_noun("day", "days")}"
+  }
+
+  if volume.reservations == 0 { return state }
+  "{state}, {Int(volume.reservations).with_noun("reader", "readers")} ahead"
+}
+
+pub fn format(edition: Edition) -> Text {
+  if edition.language == :english { return edition.format.label }
+  "{edition.language.label} {edition.format.label.lower_ascii()}"
+}
+
+// A reader has to be told when the title on the spine isn't the one that they looked up.
+pub fn other_title(edition: Edition, work: Work) -> Text? {
+  if edition.is_omnibus() { return "Inside {edition.title}" }
+  if edition.title != work.title { return "As {edition.title}" }
+  none
+}
