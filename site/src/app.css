@@ -17,3 +17,7 @@
 .frame { display: flex; gap: 1rem 2.5rem; padding: 1.75rem max(1rem, 50% - 38rem); min-height: 85vh }
 main { flex: 1; min-width: 0; display: flex; flex-direction: column; gap: 1.4rem }
 footer { padding: 1rem 1rem 2rem; text-align: center; font-size: 0.85rem }
+
+@media (max-width: 62rem) {
+  .frame { flex-direction: column; padding-top: 1rem }
+}

@@ -1,17 +1,21 @@
 // The frame that every screen is drawn in, and the screens' addresses.
 import calls { CallError }
+import widgets/toasts
 import ./views/catalog_screen { CatalogScreen }
+import ./views/ticks_panel { TicksPanel }
 
 view Layout(children: view()) {
   <header class="masthead">
     <a class="name" href="/"><img src="/icon.svg" alt=""/>"Any Edition Will Do"</a>
   </header>
   <div class="frame">
+    <TicksPanel/>
     <main>children()</main>
   </div>
   <footer class="muted">
     "The Wend Valley libraries, their books and their borrowers are all made up. Loans are counted from today."
   </footer>
+  <toasts.ToastList/>
 }
 
 view Home() at "/" in Layout {

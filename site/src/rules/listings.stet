@@ -1,6 +1,6 @@
 // The catalog as a reader sees it, with one listing for each work and the shortest waits first.
-import ./catalog { Catalog, Volume, Work }
-import ./ticks { Ticks }
+import ./catalog { Catalog, Volume, Work, WorkId }
+import ./ticks { Tick, Ticks }
 import ./waits { wait_days }
 
 pub data Listing {
@@ -112,4 +112,20 @@ pub fn Listing.sooner_volume(self, ticks: Ticks) -> Volume? {
     is_foreign = not ticks.languages.has(volume.edition.language)
     (is_foreign, wait_days(volume), ticks.missing_for(volume).size)
   })
+}
+
+pub fn count_available(catalog: Catalog, ticks: Ticks) -> Int {
+  var available = Set<WorkId>()
+  for volume in catalog.volumes {
+    if ticks.accepts(volume) and wait_days(volume) == 0 { available.extend(volume.edition.works) }
+  }
+
+  available.size
+}
+
+// Returns how many more works would be available now with this box ticked.
+pub fn gain_from(catalog: Catalog, ticks: Ticks, tick: Tick) -> Int {
+  var wider = copy ticks
+  wider.set(tick, true)
+  count_available(catalog, wider) - count_available(catalog, ticks)
 }

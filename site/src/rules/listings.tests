@@ -51,3 +51,16 @@ test "another language is suggested only as a last resort" {
   expect listing_of([polish, spoken]).sooner_volume(Ticks {}) == spoken
   expect listing_of([polish]).sooner_volume(Ticks {}) == polish
 }
+
+test "the count of available works agrees with the listings" (ticks: Ticks) {
+  library = catalog_of("a b c d", [
+    volume("1", "a b"),
+    volume("2", "b c", branch: :orchard),
+    volume("3", "d", reservations: 1),
+    volume("4", "d", format: :hardback),
+  ])
+
+  expect count_available(library, ticks)
+    == list_works(library, ticks).count(it => it.availability() == :now)
+  expect gain_from(library, Ticks {}, :branch(:orchard)) == 1
+}

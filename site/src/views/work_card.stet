@@ -1,5 +1,6 @@
 import ../rules/listings { Listing }
 import ./offer { Offer }
+import ./sooner_hint { SoonerHint }
 
 pub view WorkCard(listing: Listing) {
   work = listing.work
@@ -10,6 +11,9 @@ pub view WorkCard(listing: Listing) {
       <p>{work.author}</p>
       <p class="blurb muted">{work.blurb}</p>
     </div>
-    <div class="getting"><Offer listing={listing}/></div>
+    <div class="getting">
+      <Offer listing={listing}/>
+      <SoonerHint listing={listing}/>
+    </div>
   </li>
 }
