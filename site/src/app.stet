@@ -1,6 +1,7 @@
 // The frame that every screen is drawn in, and the screens' addresses.
 import calls { CallError }
 import widgets/toasts
+import widgets/tooltips
 import ./views/catalog_screen { CatalogScreen }
 import ./views/ticks_panel { TicksPanel }
 
@@ -16,6 +17,7 @@ view Layout(children: view()) {
     "The Wend Valley libraries, their books and their borrowers are all made up. Loans are counted from today."
   </footer>
   <toasts.ToastList/>
+  <tooltips.Tooltips/>
 }
 
 view Home() at "/" in Layout {

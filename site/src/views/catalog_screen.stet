@@ -2,6 +2,7 @@ import ../collection/collection { library }
 import ../reader
 import ../rules/catalog { count_editions }
 import ../rules/listings { Availability, Listing }
+import ./spines { SpineLegend }
 import ./work_card { WorkCard }
 
 const edition_count = count_editions(library.volumes)
@@ -13,6 +14,7 @@ pub view CatalogScreen() {
       "{edition_count} editions, gathered into {library.works.size} works and sorted by how soon you could have one."
     </p>
   </hgroup>
+  <SpineLegend/>
   for availability in Availability.all {
     <Group
       availability={availability}

@@ -1,4 +1,4 @@
-.work { display: grid; grid-template-columns: 1fr 17rem; gap: 0.8rem 1.2rem; padding: 1rem }
+.work { display: grid; grid-template-columns: auto 1fr 17rem; gap: 0.8rem 1.2rem; padding: 1rem }
 .about { display: flex; flex-direction: column; gap: 0.25rem; min-width: 0 }
 h3 { font-size: 1.25rem; line-height: 1.2 }
 .blurb { font-size: 0.9rem }
@@ -12,6 +12,6 @@ h3 { font-size: 1.25rem; line-height: 1.2 }
 }
 
 @media (max-width: 44rem) {
-  .work { grid-template-columns: 1fr }
+  .work { grid-template-columns: auto 1fr }
   .getting { grid-column: 1 / -1; padding: 0.7rem 0 0; border-left: 0; border-top: 1px dashed var(--rule) }
 }

@@ -1,11 +1,14 @@
 import ../rules/listings { Listing }
+import ./cover { Cover }
 import ./offer { Offer }
 import ./sooner_hint { SoonerHint }
+import ./spines { Spines }
 
 pub view WorkCard(listing: Listing) {
   work = listing.work
 
   <li class="work sheet">
+    <Cover work={work}/>
     <div class="about">
       <h3>{work.title}</h3>
       <p>{work.author}</p>
@@ -14,6 +17,7 @@ pub view WorkCard(listing: Listing) {
     <div class="getting">
       <Offer listing={listing}/>
       <SoonerHint listing={listing}/>
+      <Spines volumes={listing.volumes}/>
     </div>
   </li>
 }
