@@ -2,6 +2,7 @@
 import calls { CallError }
 import widgets/toasts
 import widgets/tooltips
+import ./rules/search { Scope }
 import ./views/catalog_screen { CatalogScreen }
 import ./views/ticks_panel { TicksPanel }
 
@@ -20,9 +21,9 @@ view Layout(children: view()) {
   <tooltips.Tooltips/>
 }
 
-view Home() at "/" in Layout {
+view Home(edit query: Text = "", edit scope: Scope = :anything) at "/" in Layout {
   <title>"Any Edition Will Do"</title>
-  <CatalogScreen/>
+  <CatalogScreen query={edit @query} scope={edit @scope}/>
 }
 
 view Lost(error: CallError) at else in Layout {

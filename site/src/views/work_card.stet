@@ -1,4 +1,5 @@
 import ../rules/listings { Listing }
+import ./byline { Byline }
 import ./cover { Cover }
 import ./offer { Offer }
 import ./sooner_hint { SoonerHint }
@@ -11,7 +12,7 @@ pub view WorkCard(listing: Listing) {
     <Cover work={work}/>
     <div class="about">
       <h3>{work.title}</h3>
-      <p>{work.author}</p>
+      <Byline work={work}/>
       <p class="blurb muted">{work.blurb}</p>
     </div>
     <div class="getting">
