@@ -16,8 +16,10 @@
 }
 
 body { background: var(--paper) }
+h1, h2, h3, p { margin: 0 }
 h1, h2, h3 { font-family: var(--font-heading); letter-spacing: 0 }
 h1 { font-size: clamp(1.7rem, 4vw, 2.4rem); line-height: 1.1 }
+hgroup p { margin-top: 0.4rem; font-size: 1rem }
 
 .sheet {
   background: var(--sheet);

@@ -1,3 +1,5 @@
-.search { display: grid; grid-template-columns: minmax(0, 1fr) auto; gap: 0.5rem }
-.search :global(input), select { width: 100%; height: 2.9rem; font-size: 1rem; background-color: var(--sheet) }
+.search { display: flex }
+.search :global(input), select { height: 2.9rem; font-size: 1rem; background-color: var(--sheet) }
+.search :global(input) { flex: 1; width: 0; min-width: 0 }
+select { width: auto; margin-left: 0.5rem }
 .suggestion { display: flex; flex: 1; align-items: baseline; justify-content: space-between; gap: 2rem }
