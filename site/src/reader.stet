@@ -4,12 +4,16 @@ import storage
 import widgets/toasts
 import ./collection/collection { library }
 import ./profile { Profile }
+import ./rules/catalog { WorkId }
 import ./rules/listings { list_works }
 import ./rules/ticks { Tick, Ticks }
 
 live saved = storage.slot("profile", Profile {})
 
 pub live ticks = @saved.value.ticks
+pub live wanted = @saved.value.wanted
+pub live finished = @saved.value.finished
+
 pub live listings = list_works(library, @ticks)
 
 pub fn set_ticks(changed: [Tick], is_on: Bool) {
@@ -27,4 +31,24 @@ pub action settle_for(missing: List<Tick>) {
   set_ticks(missing, true)
   names = locale.list(missing.map(tick => "{tick.label()}"))
   if await toasts.show_with_button("Ticked {names}.", "Undo") { set_ticks(missing, false) }
+}
+
+pub fn set_wanted(works: [WorkId], is_wanted: Bool) {
+  @saved.change(it => {
+    for work in works { it.set_wanted(library, work, is_wanted) }
+  })
+}
+
+pub action set_finished(works: List<WorkId>, is_finished: Bool) {
+  overlap if running
+
+  before = copy @saved.value
+  @saved.change(it => {
+    for work in works { it.set_finished(library, work, is_finished) }
+  })
+
+  if not is_finished or not works.any(work => before.wanted.has(work)) { return }
+  if await toasts.show_with_button("Marked as read, and taken off your list.", "Undo") {
+    @saved.change(it => it.restore(library, works, before))
+  }
 }

@@ -2,6 +2,7 @@
 .about { display: flex; flex-direction: column; gap: 0.25rem; min-width: 0 }
 h3 { font-size: 1.25rem; line-height: 1.2 }
 .blurb { font-size: 0.9rem }
+.actions { --gap: 0.4rem 0.9rem; margin-top: auto; padding-top: 0.35rem }
 
 .getting {
   display: grid;

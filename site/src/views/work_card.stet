@@ -4,6 +4,7 @@ import ./cover { Cover }
 import ./offer { Offer }
 import ./sooner_hint { SoonerHint }
 import ./spines { Spines }
+import ./work_buttons { ReadBox, WantButton }
 
 pub view WorkCard(listing: Listing) {
   work = listing.work
@@ -14,6 +15,7 @@ pub view WorkCard(listing: Listing) {
       <h3>{work.title}</h3>
       <Byline work={work}/>
       <p class="blurb muted">{work.blurb}</p>
+      <div class="row actions"><WantButton work={work}/><ReadBox work={work}/></div>
     </div>
     <div class="getting">
       <Offer listing={listing}/>
