@@ -14,10 +14,21 @@
 .name { font: 700 1.35rem var(--font-heading); padding-block: 0.7rem }
 .name img { width: 2rem; height: 2rem }
 
+nav { display: flex; align-self: stretch }
+nav a { padding: 0.6rem 1rem; white-space: nowrap }
+nav a:hover, nav a[aria-current] { background: #ffffff1a }
+nav a[aria-current] { box-shadow: inset 0 -3px #e2b04a }
+.count { padding: 0 0.45rem; border-radius: 1rem; background: #e2b04a; color: #1d3b34; font-size: 0.8rem; font-weight: 700 }
+
 .frame { display: flex; gap: 1rem 2.5rem; padding: 1.75rem max(1rem, 50% - 38rem); min-height: 85vh }
 main { flex: 1; min-width: 0; display: flex; flex-direction: column; gap: 1.4rem }
 footer { padding: 1rem 1rem 2rem; text-align: center; font-size: 0.85rem }
 
 @media (max-width: 62rem) {
   .frame { flex-direction: column; padding-top: 1rem }
+}
+
+@media (max-width: 44rem) {
+  nav { flex: 1 0 100% }
+  nav a { flex: auto; justify-content: center; padding-inline: 0.3rem }
 }

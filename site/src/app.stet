@@ -1,14 +1,19 @@
 // The frame that every screen is drawn in, and the screens' addresses.
 import calls { CallError }
+import icons { Icon }
+import router
 import widgets/toasts
 import widgets/tooltips
+import ./reader
 import ./rules/search { Scope }
 import ./views/catalog_screen { CatalogScreen }
+import ./views/pickup_screen { PickupScreen }
 import ./views/ticks_panel { TicksPanel }
 
 view Layout(children: view()) {
   <header class="masthead">
     <a class="name" href="/"><img src="/icon.svg" alt=""/>"Any Edition Will Do"</a>
+    <Navigation/>
   </header>
   <div class="frame">
     <TicksPanel/>
@@ -21,9 +26,31 @@ view Layout(children: view()) {
   <tooltips.Tooltips/>
 }
 
+view Navigation() {
+  live screen = router.segments().join("/")
+
+  <nav aria-label="Main">
+    <a href="/" aria-current={if @screen == "" { "page" }}>
+      <Icon name={icons.search}/>"Catalog"
+    </a>
+    <a href="/pickup" aria-current={if @screen == "pickup" { "page" }}>
+      <Icon name={icons.list_checks}/>
+      "Pickup list "
+      if not reader.wanted_listings.is_empty() {
+        <span class="count">"{reader.wanted_listings.size}"</span>
+      }
+    </a>
+  </nav>
+}
+
 view Home(edit query: Text = "", edit scope: Scope = :anything) at "/" in Layout {
   <title>"Any Edition Will Do"</title>
   <CatalogScreen query={edit @query} scope={edit @scope}/>
+}
+
+view Pickup() at "/pickup" in Layout {
+  <title>"Your pickup list"</title>
+  <PickupScreen/>
 }
 
 view Lost(error: CallError) at else in Layout {

@@ -4,8 +4,10 @@ import storage
 import widgets/toasts
 import ./collection/collection { library }
 import ./profile { Profile }
-import ./rules/catalog { WorkId }
+import ./rules/catalog { VolumeId, WorkId }
 import ./rules/listings { list_works }
+import ./rules/lists { set_member }
+import ./rules/pickup
 import ./rules/ticks { Tick, Ticks }
 
 live saved = storage.slot("profile", Profile {})
@@ -13,8 +15,11 @@ live saved = storage.slot("profile", Profile {})
 pub live ticks = @saved.value.ticks
 pub live wanted = @saved.value.wanted
 pub live finished = @saved.value.finished
+live bag = @saved.value.bag
 
 pub live listings = list_works(library, @ticks)
+pub live wanted_listings = @listings.filter(listing => @wanted.has(listing.work.id))
+pub live picks = pickup.picks(pickup.pickup_list(library, @ticks, @wanted, @bag), @wanted, @bag)
 
 pub fn set_ticks(changed: [Tick], is_on: Bool) {
   @saved.change(it => {
@@ -51,4 +56,8 @@ pub action set_finished(works: List<WorkId>, is_finished: Bool) {
   if await toasts.show_with_button("Marked as read, and taken off your list.", "Undo") {
     @saved.change(it => it.restore(library, works, before))
   }
+}
+
+pub fn set_in_bag(volume: VolumeId, is_in_bag: Bool) {
+  @saved.change(it => set_member(edit it.bag, volume, is_in_bag))
 }

@@ -1,5 +1,5 @@
 // The made-up collection. It's put together when the page is built, so a mistake stops the build.
-import ../rules/catalog { Catalog }
+import ../rules/catalog { Catalog, Work, WorkId }
 import ./children
 import ./crime
 import ./entries
@@ -11,4 +11,8 @@ const stock = crime.stock + speculative.stock + fiction.stock + children.stock +
 
 pub const library: Catalog = entries.build_catalog(stock) catch _ {
   panic("the collection repeats an id, or binds a work that it doesn't have")
+}
+
+pub fn works_with_ids(ids: [WorkId]) -> List<Work> {
+  ids.flat_map(id => library.works.filter(work => work.id == id))
 }

@@ -1,0 +1,60 @@
+import ../reader
+import ../rules/catalog { Branch, WorkId }
+import ../rules/pickup { Pick }
+import ./pickup_stop { Stop }
+import ./work_card { WorkCard }
+
+const sample_list: List<WorkId> = [
+  "the-salt-ledger", "low-water", "the-pilots-widow", "mrs-anstys-bell", "the-vicar-regrets",
+  "the-orchard-deck", "turnover", "islands-that-werent", "too-many-zucchini", "a-bonded-death",
+]
+
+pub view PickupScreen() {
+  live stops = Branch.all.filter(branch => reader.picks.any(pick => pick.volume.branch == branch))
+  live waiting = reader.wanted_listings.filter(listing => {
+    not reader.picks.any(pick => pick.supplies.has(listing.work.id))
+  })
+
+  <header>
+    <hgroup>
+      <h1>"Your pickup list"</h1>
+      <p role="status">{summary(reader.picks, @stops.size)}</p>
+    </hgroup>
+  </header>
+  if reader.wanted_listings.is_empty() { <NothingWanted/> }
+  for index, branch in @stops key branch {
+    <Stop
+      number={index + 1}
+      branch={branch}
+      picks={reader.picks.filter(pick => pick.volume.branch == branch)}
+    />
+  }
+  if not @waiting.is_empty() {
+    <section class="not-today">
+      <h2>"On your list, but not for today"</h2>
+      <ul>
+        for listing in @waiting key listing.work.id { <WorkCard listing={listing}/> }
+      </ul>
+    </section>
+  }
+}
+
+fn summary(picks: [Pick], stops: Int) -> Text {
+  if picks.is_empty() { return "There’s nothing to collect today." }
+  works = picks.sum(pick => Int(pick.supplies.size)).with_noun("work", "works")
+  volumes = picks.size.with_noun("volume", "volumes")
+  "{works} in {volumes}, from {stops.with_noun("branch", "branches")}."
+}
+
+view NothingWanted() {
+  <div class="empty sheet">
+    <h2>"Choose the stories, and leave the editions to us"</h2>
+    <p>
+      "Add some works, and this page finds the fewest stops and volumes that cover them, in the order that you’ll pass the shelves."
+    </p>
+    <div class="row">
+      <a class="button primary" href="/">"Browse the catalog"</a>
+      <button on.click={reader.set_wanted(sample_list, true)}>"Try a sample list"</button>
+    </div>
+  </div>
+}

@@ -1,0 +1,93 @@
+import test_tabs { BrowserTab, css, open_tab }
+
+with test_tabs
+
+fn open_sample() -> BrowserTab {
+  tab = open_tab("/pickup")
+  tab.click("Try a sample list")
+  tab
+}
+
+fn want(tab: BrowserTab, titles: [Text]) {
+  tab.click("Catalog")
+  for title in titles { tab.click("Add to list: {title}") }
+  tab.click(css("nav a[href='/pickup']"))
+}
+
+test "an empty list has nothing to collect" {
+  tab = open_tab("/pickup")
+  expect tab.is_visible("There’s nothing to collect today.") and tab.count(css(".count")) == 0
+}
+
+test "the sample list is collected branch by branch, and shelf by shelf" {
+  tab = open_sample()
+  expect tab.is_visible("9 works in 5 volumes, from 2 branches.")
+  expect tab.texts(css(".count")) == ["10"]
+  expect tab.texts(css(".stop h2, .stop h3, .pick strong")) == [
+    "Central",
+    "Fiction",
+    "Three for a Winter Night",
+    "Crime",
+    "The Tide Office Omnibus",
+    "Nonfiction",
+    "Islands That Weren’t",
+    "Millbrook",
+    "SF & fantasy",
+    "The Slow Ships: Midway",
+    "Nonfiction",
+    "Too Many Zucchini",
+  ]
+  expect tab.texts(css(".mark")) == ["ANT", "MAR", "VOS", "AKI", "CAR"]
+  expect tab.texts(css(".pick .edition"))[..2] == ["Hardback, 1979", "Paperback, 2008"]
+  expect tab.texts(css(".not-today h3, .not-today .wait")) == ["A Bonded Death", "About 5 days"]
+}
+
+test "an omnibus replaces a single volume once it covers that work too" {
+  tab = open_tab("/")
+  want(tab, ["The Pilot’s Widow"])
+  expect tab.texts(css(".stop h2, .pick strong")) == ["Millbrook", "The Pilot’s Widow"]
+  want(tab, ["Low Water"])
+  expect tab.texts(css(".pick strong, .supplied"))
+    == ["The Tide Office Omnibus", "Low Water", "The Pilot’s Widow"]
+  tab.click("Take Low Water off my list")
+  expect tab.texts(css(".pick strong")) == ["The Pilot’s Widow"]
+}
+
+test "a work that two omnibuses share is listed under one of them" {
+  tab = open_tab("/")
+  want(tab, ["A Long Way to Morning", "The Orchard Deck", "Turnover"])
+  expect tab.is_visible("3 works in 2 volumes, from 1 branch.")
+  expect tab.texts(css(".supplied")).sorted()
+    == ["A Long Way to Morning", "The Orchard Deck", "Turnover"]
+}
+
+test "the list follows the ticks" {
+  tab = open_sample()
+  tab.click("tick Large print")
+  expect tab.is_visible("10 works in 6 volumes, from 2 branches.")
+  expect tab.count(css(".not-today")) == 0
+  tab.click("Millbrook")
+  expect tab.is_visible("6 works in 3 volumes, from 1 branch.")
+}
+
+test "a volume in the bag keeps its work, until an omnibus joins it there" {
+  tab = open_tab("/")
+  want(tab, ["The Pilot’s Widow"])
+  tab.click("In my bag: The Pilot’s Widow")
+  want(tab, ["Low Water"])
+  tab.reload()
+  expect tab.is_checked("In my bag: The Pilot’s Widow")
+  expect tab.texts(css(".pick strong, .supplied"))
+    == ["The Tide Office Omnibus", "Low Water", "The Pilot’s Widow", "The Pilot’s Widow"]
+
+  tab.click("In my bag: The Tide Office Omnibus")
+  expect tab.is_visible("The rest of your bag covers this, so you can put it back.")
+  tab.click("In my bag: The Pilot’s Widow")
+  expect tab.texts(css(".pick strong")) == ["The Tide Office Omnibus"]
+}
+
+test "saved ids that the catalog doesn't have are ignored" {
+  tab = open_tab("/pickup")
+  tab.store(:local, "profile", `{"wanted":["gone","turnover","turnover"],"bag":["lost"]}`)
+  expect tab.is_visible("1 work in 1 volume, from 1 branch.") and tab.texts(css(".count")) == ["1"]
+}

@@ -1,0 +1,38 @@
+.stop { display: grid; grid-template-columns: 19rem 1fr; gap: 1rem 2rem; padding: 1.25rem }
+h2 { font-size: 1.6rem }
+h3 { padding-bottom: 0.3rem; border-bottom: 1px solid var(--rule) }
+ul { margin: 0; padding: 0; list-style: none }
+.shelves { display: grid; align-content: start; gap: 1.1rem }
+
+.pick { padding-top: 0.6rem }
+label { display: flex; align-items: center; gap: 0.7rem; font-weight: 400 }
+input { flex: none; width: 1.3rem; height: 1.3rem; margin: 0 }
+strong { display: block; font: 700 1.15rem/1.2 var(--font-heading) }
+.edition { font-size: 0.85rem }
+.taken strong { text-decoration: line-through; color: var(--muted-foreground) }
+
+.mark {
+  padding: 0.35rem 0.45rem;
+  border: 1px solid var(--unsuitable);
+  border-radius: 2px;
+  background: var(--paper);
+  font: 700 0.8rem ui-monospace, monospace;
+  white-space: nowrap;
+}
+
+.supplies { display: flex; flex-wrap: wrap; align-items: center; gap: 0.35rem; margin: 0.35rem 0 0 2rem; font-size: 0.85rem }
+
+.supplied {
+  display: inline-flex;
+  align-items: center;
+  padding-left: 0.6rem;
+  border-radius: 1rem;
+  background: color-mix(in srgb, var(--ready) 12%, transparent);
+}
+
+.supplied button { display: grid; place-items: center; width: 1.6rem; height: 1.6rem; border-radius: 50% }
+.supplied button:hover { background: var(--rule) }
+
+@media (max-width: 44rem) {
+  .stop { grid-template-columns: 1fr; padding: 1rem }
+}

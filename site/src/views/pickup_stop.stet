@@ -1,0 +1,68 @@
+// What to collect at one branch, shelf by shelf.
+import icons { Icon }
+import ../collection/collection { works_with_ids }
+import ../reader
+import ../rules/catalog { Branch }
+import ../rules/pickup { Pick }
+import ./wording
+
+pub view Stop(number: Int, branch: Branch, picks: List<Pick>) {
+  <section class="stop sheet">
+    <header>
+      <p class="eyebrow">"Stop {number}"</p>
+      <h2>{branch.label}</h2>
+      <p class="muted">{branch.address}</p>
+    </header>
+    <div class="shelves">
+      for shelf, from_shelf in picks.group_by(pick => pick.volume.edition.shelf) {
+        <div>
+          <h3 class="eyebrow">{shelf.label}</h3>
+          <ul tabindex="-1">
+            for pick in from_shelf key pick.volume.id { <Line pick={pick}/> }
+          </ul>
+        </div>
+      }
+    </div>
+  </section>
+}
+
+view Line(pick: Pick) {
+  edition = pick.volume.edition
+
+  <li class="pick" class.taken={pick.is_in_bag}>
+    <label>
+      <input
+        type="checkbox"
+        aria-label="In my bag: {edition.title}"
+        checked={pick.is_in_bag}
+        on.change={reader.set_in_bag(pick.volume.id, checked)}
+      />
+      <span class="mark">{edition.shelf_mark}</span>
+      <span>
+        <strong>{edition.title}</strong>
+        <span class="edition muted">"{wording.format(edition)}, {edition.year}"</span>
+      </span>
+    </label>
+    <div class="supplies">
+      <span class="muted">
+        if pick.supplies.is_empty() {
+          "The rest of your bag covers this, so you can put it back."
+        } else {
+          "For"
+        }
+      </span>
+      for work in works_with_ids(pick.supplies) {
+        <span class="supplied">
+          <span>{work.title}</span>
+          <button
+            class="plain"
+            aria-label="Take {work.title} off my list"
+            on.click={reader.set_wanted([work.id], false)}
+          >
+            <Icon name={icons.x}/>
+          </button>
+        </span>
+      }
+    </div>
+  </li>
+}
