@@ -91,3 +91,18 @@ test "saved ids that the catalog doesn't have are ignored" {
   tab.store(:local, "profile", `{"wanted":["gone","turnover","turnover"],"bag":["lost"]}`)
   expect tab.is_visible("1 work in 1 volume, from 1 branch.") and tab.texts(css(".count")) == ["1"]
 }
+
+test "the floor plans count what's left on each shelf, and turn at the furthest one" {
+  tab = open_sample()
+  tab.click("tick Large print")
+  tab.click("In my bag: The Tide Office Omnibus")
+  expect tab.texts(css(".visited text")) == [
+    "Fiction", "1", "Crime", "✓", "Nonfiction", "1", "SF & fantasy", "1", "Nonfiction", "1",
+    "Large print", "1",
+  ]
+
+  tab.click("Millbrook")
+  expect tab.attribute(css(".route"), "d") == "M130 196V30H170V196"
+  tab.click("Take Islands That Weren’t off my list")
+  expect tab.attribute(css(".route"), "d") == "M130 196V114H170V196"
+}

@@ -4,6 +4,7 @@ import ../collection/collection { works_with_ids }
 import ../reader
 import ../rules/catalog { Branch }
 import ../rules/pickup { Pick }
+import ./floor_plan { FloorPlan }
 import ./wording
 
 pub view Stop(number: Int, branch: Branch, picks: List<Pick>) {
@@ -12,6 +13,7 @@ pub view Stop(number: Int, branch: Branch, picks: List<Pick>) {
       <p class="eyebrow">"Stop {number}"</p>
       <h2>{branch.label}</h2>
       <p class="muted">{branch.address}</p>
+      <FloorPlan picks={picks}/>
     </header>
     <div class="shelves">
       for shelf, from_shelf in picks.group_by(pick => pick.volume.edition.shelf) {
