@@ -32,3 +32,7 @@ footer { padding: 1rem 1rem 2rem; text-align: center; font-size: 0.85rem }
   nav { flex: 1 0 100% }
   nav a { flex: auto; justify-content: center; padding-inline: 0.3rem }
 }
+
+@media print {
+  .masthead { display: none }
+}

@@ -1,3 +1,4 @@
+import icons { Icon }
 import ../reader
 import ../rules/catalog { Branch, WorkId }
 import ../rules/pickup { Pick }
@@ -20,6 +21,7 @@ pub view PickupScreen() {
       <h1>"Your pickup list"</h1>
       <p role="status">{summary(reader.picks, @stops.size)}</p>
     </hgroup>
+    if not reader.picks.is_empty() { <Toolbar/> }
   </header>
   if reader.wanted_listings.is_empty() { <NothingWanted/> }
   for index, branch in @stops key branch {
@@ -44,6 +46,19 @@ fn summary(picks: [Pick], stops: Int) -> Text {
   works = picks.sum(pick => Int(pick.supplies.size)).with_noun("work", "works")
   volumes = picks.size.with_noun("volume", "volumes")
   "{works} in {volumes}, from {stops.with_noun("branch", "branches")}."
+}
+
+view Toolbar() {
+  live in_bag = reader.picks.filter(pick => pick.is_in_bag).flat_map(pick => pick.supplies)
+
+  <div class="row toolbar">
+    if not @in_bag.is_empty() {
+      <button on.click={reader.set_finished(@in_bag, true)}>
+        "I’ve read the {@in_bag.size.with_noun("work", "works")} in my bag"
+      </button>
+    }
+    <button on.click={Window.print()}><Icon name={icons.printer}/>"Print"</button>
+  </div>
 }
 
 view NothingWanted() {

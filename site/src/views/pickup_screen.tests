@@ -106,3 +106,27 @@ test "the floor plans count what's left on each shelf, and turn at the furthest 
   tab.click("Take Islands That Weren’t off my list")
   expect tab.attribute(css(".route"), "d") == "M130 196V114H170V196"
 }
+
+test "only the works in the bag are marked as read, and Undo refills the bag" {
+  tab = open_sample()
+  tab.click("In my bag: Three for a Winter Night")
+  tab.click("I’ve read the 2 works in my bag")
+  expect tab.is_visible("7 works in 4 volumes, from 2 branches.")
+
+  // The anthology's third story wasn't on the list.
+  tab.click("Catalog")
+  expect tab.is_checked("I’ve read it: Mrs Ansty’s Bell")
+    and not tab.is_checked("I’ve read it: The Upstairs Tenant")
+
+  tab.click("Undo")
+  tab.back()
+  expect tab.is_checked("In my bag: Three for a Winter Night")
+}
+
+test "a printout has the list, and none of the controls" {
+  tab = open_sample()
+  expect tab.is_visible("Print") and tab.is_visible("Tick everything")
+  tab.set_printing(true)
+  expect tab.is_visible("The Tide Office Omnibus")
+  expect not tab.is_visible("Print") and not tab.is_visible("Tick everything")
+}

@@ -36,3 +36,8 @@ strong { display: block; font: 700 1.15rem/1.2 var(--font-heading) }
 @media (max-width: 44rem) {
   .stop { grid-template-columns: 1fr; padding: 1rem }
 }
+
+@media print {
+  .stop { grid-template-columns: 13rem 1fr; break-inside: avoid }
+  .supplied button { visibility: hidden; width: 0.6rem }
+}
