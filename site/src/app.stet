@@ -9,6 +9,7 @@ import ./rules/search { Scope }
 import ./views/catalog_screen { CatalogScreen }
 import ./views/pickup_screen { PickupScreen }
 import ./views/ticks_panel { TicksPanel }
+import ./views/work_screen { WorkScreen }
 
 view Layout(children: view()) {
   <header class="masthead">
@@ -48,12 +49,23 @@ view Home(edit query: Text = "", edit scope: Scope = :anything) at "/" in Layout
   <CatalogScreen query={edit @query} scope={edit @scope}/>
 }
 
+view Work(id: Text) at "/works/{id}" in Layout {
+  if reader.listings.first_where(listing => listing.work.id == id) is some(listing) {
+    <title>{listing.work.title}</title>
+    <WorkScreen listing={listing}/>
+  } else {
+    <NotFound message="The catalog has no such work."/>
+  }
+}
+
 view Pickup() at "/pickup" in Layout {
   <title>"Your pickup list"</title>
   <PickupScreen/>
 }
 
-view Lost(error: CallError) at else in Layout {
+view Lost(error: CallError) at else in Layout { <NotFound message={error.message}/> }
+
+view NotFound(message: Str) {
   <title>"Not found"</title>
-  <div class="empty"><h1>{error.message}</h1><a href="/">"Browse the catalog"</a></div>
+  <div class="empty"><h1>{message}</h1><a href="/">"Browse the catalog"</a></div>
 }

@@ -1,6 +1,8 @@
 .work { display: grid; grid-template-columns: auto 1fr 17rem; gap: 0.8rem 1.2rem; padding: 1rem }
 .about { display: flex; flex-direction: column; gap: 0.25rem; min-width: 0 }
 h3 { font-size: 1.25rem; line-height: 1.2 }
+h3 a { color: inherit; text-decoration: underline var(--rule) 2px; text-underline-offset: 3px }
+h3 a:hover { text-decoration-color: var(--ready) }
 .blurb { font-size: 0.9rem }
 .actions { --gap: 0.4rem 0.9rem; margin-top: auto; padding-top: 0.35rem }
 

@@ -12,7 +12,7 @@ pub view WorkCard(listing: Listing) {
   <li class="work sheet">
     <Cover work={work}/>
     <div class="about">
-      <h3>{work.title}</h3>
+      <h3><a href="/works/{work.id}">{work.title}</a></h3>
       <Byline work={work}/>
       <p class="blurb muted">{work.blurb}</p>
       <div class="row actions"><WantButton work={work}/><ReadBox work={work}/></div>
