@@ -8,6 +8,7 @@ import ./reader
 import ./rules/search { Scope }
 import ./views/catalog_screen { CatalogScreen }
 import ./views/pickup_screen { PickupScreen }
+import ./views/series_screen { SeriesScreen }
 import ./views/ticks_panel { TicksPanel }
 import ./views/work_screen { WorkScreen }
 
@@ -34,6 +35,9 @@ view Navigation() {
     <a href="/" aria-current={if @screen == "" { "page" }}>
       <Icon name={icons.search}/>"Catalog"
     </a>
+    <a href="/series" aria-current={if @screen == "series" { "page" }}>
+      <Icon name={icons.library}/>"Series"
+    </a>
     <a href="/pickup" aria-current={if @screen == "pickup" { "page" }}>
       <Icon name={icons.list_checks}/>
       "Pickup list "
@@ -56,6 +60,11 @@ view Work(id: Text) at "/works/{id}" in Layout {
   } else {
     <NotFound message="The catalog has no such work."/>
   }
+}
+
+view Series() at "/series" in Layout {
+  <title>"Series"</title>
+  <SeriesScreen/>
 }
 
 view Pickup() at "/pickup" in Layout {

@@ -2,6 +2,7 @@ import ../rules/listings { Listing }
 import ./byline { Byline }
 import ./cover { Cover }
 import ./offer { Offer }
+import ./series_pointer { SeriesPointer }
 import ./sooner_hint { SoonerHint }
 import ./spines { Spines }
 import ./work_buttons { ReadBox, WantButton }
@@ -15,7 +16,11 @@ pub view WorkCard(listing: Listing) {
       <h3><a href="/works/{work.id}">{work.title}</a></h3>
       <Byline work={work}/>
       <p class="blurb muted">{work.blurb}</p>
-      <div class="row actions"><WantButton work={work}/><ReadBox work={work}/></div>
+      <div class="row actions">
+        <WantButton work={work}/>
+        <ReadBox work={work}/>
+        <SeriesPointer work={work}/>
+      </div>
     </div>
     <div class="getting">
       <Offer listing={listing}/>

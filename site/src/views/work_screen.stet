@@ -6,6 +6,7 @@ import ./copies_table { CopiesTable }
 import ./cover { Cover }
 import ./offer { Offer }
 import ./search_box { SearchLink }
+import ./series_screen { SeriesShelf }
 import ./sooner_hint { SoonerHint }
 import ./work_buttons { ReadBox, WantButton }
 
@@ -34,6 +35,7 @@ pub view WorkScreen(listing: Listing) {
     <CopiesTable listing={listing}/>
   </section>
   <Omnibuses listing={listing}/>
+  if work.series is some(place) { <SeriesShelf name={place.name}/> }
 }
 
 view ExpectedDate(days: Int) {

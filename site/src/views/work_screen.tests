@@ -27,7 +27,7 @@ test "the offer and its date follow the ticks" {
   tab = open_tab("/works/the-salt-ledger")
   expect tab.count(css(".expected")) == 0
   tab.click("Central")
-  expect tab.texts(css(".offer > *"))
+  expect tab.texts(css(".verdict .offer > *"))
     == ["About 17 days", "Paperback at Millbrook", "Due in 17 days"]
   expect "{Clock.now()}".starts_with("2027-03-01")
   expect tab.texts(css(".expected")) == ["Yours around Mar 18, 2027"]
