@@ -34,5 +34,7 @@ hgroup p { margin-top: 0.4rem; font-size: 1rem }
   color: var(--muted-foreground);
 }
 
+button:not(.primary, .link, .plain, th *) { box-shadow: inset 0 0 0 1px var(--rule) }
+
 a.quiet { color: inherit; text-decoration: none }
 a.quiet:hover { text-decoration: underline }

@@ -1,4 +1,4 @@
-.copies { --row-background: var(--sheet) }
+.copies { --row-background: var(--sheet); margin-inline: 0 }
 .cell { display: grid; gap: 0.15rem; padding-block: 0.2rem }
 .unticked { color: var(--muted-foreground); --waiting-fill: var(--unsuitable) }
 .unticked .days { font-weight: 400 }

@@ -8,9 +8,13 @@ import ./wording
 pub view SoonerHint(listing: Listing) {
   sooner = listing.sooner_volume(reader.ticks) else return
   missing = reader.ticks.missing_for(sooner)
+  days = wait_days(sooner)
+
+  // The words "Available now" are kept for works that are.
+  promise = if days == 0 { "No wait" } else { wording.wait(days) }
 
   <p class="sooner">
-    "{wording.wait(wait_days(sooner))} if you "
+    "{promise} if you "
     <button class="link" on.click={reader.settle_for(missing)}>
       "tick {locale.list(missing.map(tick => "{tick.label()}"))}"
     </button>

@@ -34,7 +34,7 @@ test "with no language ticked, nothing is acceptable, and the page says why" {
 
 test "a hint ticks the box that it names, and that can be undone" {
   tab = open_tab("/")
-  expect tab.texts(css(".group-unsuitable .sooner")) == ["Available now if you tick Spanish"]
+  expect tab.texts(css(".group-unsuitable .sooner")) == ["No wait if you tick Spanish"]
   tab.click("tick Spanish")
   expect tab.texts(css(".group-now h3")).has("What the Furnace Kept")
   tab.click("Undo")
