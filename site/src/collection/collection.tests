@@ -1,3 +1,7 @@
+import ../rules/listings { list_works }
+import ../rules/search { find }
+import ../rules/ticks { Ticks }
+
 test "a series is numbered in order, and its omnibus contains its books" {
   low_water = library.works.first_where(work => work.id == "low-water")
   expect low_water?.series?.number == 2 and low_water?.author == "Odile Marchand"
@@ -15,4 +19,18 @@ test "large print and translations have shelves of their own" {
 
 test "the library has a copy of every work" {
   expect library.works.all(work => library.volumes.any(volume => volume.contains(work.id)))
+}
+
+test "each link by subject, author or series finds exactly the works that have it" {
+  listed = list_works(library, Ticks {})
+  for work in library.works {
+    expect find(listed, work.author, :author) == listed.filter(it => it.work.author == work.author)
+    for subject in work.subjects {
+      expect find(listed, subject, :subject) == listed.filter(it => it.work.subjects.has(subject))
+    }
+
+    place = work.series else continue
+    expect find(listed, place.name, :series)
+      == listed.filter(it => it.work.series?.name == place.name)
+  }
 }
