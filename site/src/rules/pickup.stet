@@ -39,6 +39,11 @@ pub fn pickup_list(
     }
   }
 
+  // What the reader has taken stays on the list, so the first claim counts it as cover.
+  claim every volume in catalog.volumes {
+    if bag.has(volume.id) { result.has(volume) }
+  }
+
   at_hand = catalog.volumes.filter(volume => {
     bag.has(volume.id) or (ticks.accepts(volume) and wait_days(volume) == 0)
   })
@@ -57,6 +62,9 @@ fn shortlist(at_hand: [Volume], wanted: [WorkId], bag: [VolumeId]) -> List<Volum
   }
 
   claim every volume in result { at_hand.has(volume) }
+  claim every volume in at_hand {
+    if bag.has(volume.id) { result.has(volume) }
+  }
 
   proposal = plan_around_bag(at_hand, wanted, bag)
   kept = at_hand.filter(volume => bag.has(volume.id) or proposal.has(volume))
@@ -80,6 +88,9 @@ fn without_spares(volumes: [Volume], wanted: [WorkId], bag: [VolumeId]) -> List<
   }
 
   claim every volume in result { volumes.has(volume) }
+  claim every volume in volumes {
+    if bag.has(volume.id) { result.has(volume) }
+  }
 
   var kept = volumes.list(), position = 0
   while position < kept.size {
@@ -90,6 +101,9 @@ fn without_spares(volumes: [Volume], wanted: [WorkId], bag: [VolumeId]) -> List<
     }
 
     invariant every volume in kept { volumes.has(volume) }
+    invariant every volume in volumes {
+      if bag.has(volume.id) { kept.has(volume) }
+    }
 
     if bag.has(kept[position].id) or is_only_source(kept, position, wanted) {
       position += 1
@@ -116,6 +130,11 @@ pub data Pick { volume: Volume, supplies: List<WorkId>, is_in_bag: Bool }
 
 pub fn picks(volumes: [Volume], wanted: [WorkId], bag: [VolumeId]) -> List<Pick> {
   claim result.map(pick => pick.volume) == volumes
+  claim every work in wanted {
+    if is_covered(volumes, work) {
+      any pick in result { pick.supplies.has(work) }
+    }
+  }
 
   // Two omnibuses may share a work, but only one of them is listed as supplying it.
   claim every i, pick in result {
