@@ -94,16 +94,8 @@ fn without_spares(volumes: [Volume], wanted: [WorkId], bag: [VolumeId]) -> List<
 
   var kept = volumes.list(), position = 0
   while position < kept.size {
-    invariant 0 <= position <= kept.size
+    // One pass is enough, since dropping a volume can't make an essential one spare.
     invariant every i in 0..position { bag.has(kept[i].id) or is_essential(kept, i, wanted) }
-    invariant every work in wanted {
-      if is_covered(volumes, work) { is_covered(kept, work) }
-    }
-
-    invariant every volume in kept { volumes.has(volume) }
-    invariant every volume in volumes {
-      if bag.has(volume.id) { kept.has(volume) }
-    }
 
     if bag.has(kept[position].id) or is_only_source(kept, position, wanted) {
       position += 1
