@@ -130,3 +130,12 @@ test "a printout has the list, and none of the controls" {
   expect tab.is_visible("The Tide Office Omnibus")
   expect not tab.is_visible("Print") and not tab.is_visible("Tick everything")
 }
+
+test "a floor plan counts down one shelf, and reaches the shelves on the way back" {
+  tab = open_tab("/")
+  want(tab, ["Monsoon Timetable", "The Vicar Regrets", "One Left Boot"])
+  expect tab.texts(css(".visited text")) == ["Crime", "2", "Children", "1"]
+  expect tab.attribute(css(".route"), "d") == "M130 196V72H170V196"
+  tab.click("In my bag: Monsoon Timetable")
+  expect tab.texts(css(".visited text")) == ["Crime", "1", "Children", "1"]
+}

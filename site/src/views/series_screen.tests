@@ -47,3 +47,9 @@ test "every book of a series in the catalog points to the next unread one" {
   tab.click(css(".group-now .pointer"))
   expect tab.texts(css("h1, .series h2")) == ["Unreserved", "Inspector Kamath 1 of 3 read"]
 }
+
+test "the next book's wait follows the ticks" {
+  tab = open_tab("/series")
+  tab.click("Central")
+  expect tide_office(tab)[1..] == ["The Salt Ledger", "About 17 days"]
+}

@@ -10,3 +10,8 @@ test "each copy of The Salt Ledger has a spine that shows its state" with test_t
   expect tab.attribute(css("{card} .spine.ready"), "data-tip")
     == "The Tide Office Omnibus. Paperback at Central. On the shelf."
 }
+
+test "a reserved copy isn't drawn as ready, though it's in the building" with test_tabs {
+  tab = open_tab("/?query=unreserved")
+  expect tab.count(css(".work .spine.ready")) == 0 and tab.count(css(".work .spine.waiting")) == 2
+}

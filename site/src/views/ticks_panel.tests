@@ -11,6 +11,7 @@ test "each empty box says how many works it would add" {
 
   tab.click("Large print")
   expect tab.is_visible("23 of 40 works available now")
+  expect tab.attribute(css("progress"), "value") == "23"
   expect tab.count(css(".group-now .work")) == 23
 }
 
