@@ -15,7 +15,7 @@
   --unsuitable: light-dark(#a59b88, #756e60);
 }
 
-body { background: var(--paper) }
+:root, body { background: var(--paper) }
 h1, h2, h3, p { margin: 0 }
 h1, h2, h3 { font-family: var(--font-heading); letter-spacing: 0 }
 h1 { font-size: clamp(1.7rem, 4vw, 2.4rem); line-height: 1.1 }
@@ -26,6 +26,8 @@ hgroup p { margin-top: 0.4rem; font-size: 1rem }
   border: 1px solid var(--rule);
   border-radius: 8px;
 }
+
+.empty { gap: 0.8rem }
 
 .eyebrow {
   font: 700 0.72rem var(--font-sans);

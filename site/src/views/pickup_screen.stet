@@ -65,7 +65,7 @@ view NothingWanted() {
   <div class="empty sheet">
     <h2>"Choose the stories, and leave the editions to us"</h2>
     <p>
-      "Add some works, and this page finds the fewest stops and volumes that cover them, in the order that you’ll pass the shelves."
+      "Add some works, and this page finds the volumes that cover them in the fewest stops, and lists those by shelf."
     </p>
     <div class="row">
       <a class="button primary" href="/">"Browse the catalog"</a>
