@@ -21,7 +21,7 @@ nav a[aria-current] { box-shadow: inset 0 -3px #e2b04a }
 .count { padding: 0 0.45rem; border-radius: 1rem; background: #e2b04a; color: #1d3b34; font-size: 0.8rem; font-weight: 700 }
 
 .frame { display: flex; gap: 1rem 2.5rem; padding: 1.75rem max(1rem, 50% - 38rem); min-height: 85vh }
-main { flex: 1; min-width: 0; display: flex; flex-direction: column; gap: 1.4rem }
+main { flex: 1; min-width: 0; display: flex; flex-direction: column; gap: 1.4rem; outline: none }
 footer { padding: 1rem 1rem 2rem; text-align: center; font-size: 0.85rem }
 
 @media (max-width: 62rem) {

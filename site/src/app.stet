@@ -1,7 +1,6 @@
 // The frame that every screen is drawn in, and the screens' addresses.
 import calls { CallError }
 import icons { Icon }
-import router
 import widgets/toasts
 import widgets/tooltips
 import ./reader
@@ -12,14 +11,20 @@ import ./views/series_screen { SeriesScreen }
 import ./views/ticks_panel { TicksPanel }
 import ./views/work_screen { WorkScreen }
 
-view Layout(children: view()) {
+table Screen | title: Str {
+  catalog    | "Any Edition Will Do"
+  series     | "Series"
+  pickup     | "Your pickup list"
+}
+
+view Frame(current: Screen?, children: view()) {
   <header class="masthead">
     <a class="name" href="/"><img src="/icon.svg" alt=""/>"Any Edition Will Do"</a>
-    <Navigation/>
+    <Navigation current={current}/>
   </header>
   <div class="frame">
     <TicksPanel/>
-    <main>children()</main>
+    <main tabindex="-1">children()</main>
   </div>
   <footer class="muted">
     "The Wend Valley libraries, their books and their borrowers are all made up. Loans are counted from today."
@@ -28,17 +33,15 @@ view Layout(children: view()) {
   <tooltips.Tooltips/>
 }
 
-view Navigation() {
-  live screen = router.segments().join("/")
-
+view Navigation(current: Screen?) {
   <nav aria-label="Main">
-    <a href="/" aria-current={if @screen == "" { "page" }}>
+    <a href="/" aria-current={if current == :catalog { "page" }}>
       <Icon name={icons.search}/>"Catalog"
     </a>
-    <a href="/series" aria-current={if @screen == "series" { "page" }}>
+    <a href="/?screen=series" aria-current={if current == :series { "page" }}>
       <Icon name={icons.library}/>"Series"
     </a>
-    <a href="/pickup" aria-current={if @screen == "pickup" { "page" }}>
+    <a href="/?screen=pickup" aria-current={if current == :pickup { "page" }}>
       <Icon name={icons.list_checks}/>
       "Pickup list "
       if not reader.wanted_listings.is_empty() {
@@ -48,12 +51,28 @@ view Navigation() {
   </nav>
 }
 
-view Home(edit query: Text = "", edit scope: Scope = :anything) at "/" in Layout {
-  <title>"Any Edition Will Do"</title>
-  <CatalogScreen query={edit @query} scope={edit @scope}/>
+// The screen is named in the query and not the path, so a reload works on any host of plain files.
+view Home(
+  screen: Screen = :catalog,
+  work: Text? = none,
+  edit query: Text = "",
+  edit scope: Scope = :anything,
+) at "/" {
+  <Frame current={if work is none { screen } else { none }}>
+    if work is some(id) {
+      <Work key={id} id={id}/>
+    } else {
+      <title>{screen.title}</title>
+      match screen {
+        :catalog => <CatalogScreen query={edit @query} scope={edit @scope}/>
+        :series => <SeriesScreen/>
+        :pickup => <PickupScreen/>
+      }
+    }
+  </Frame>
 }
 
-view Work(id: Text) at "/works/{id}" in Layout {
+view Work(id: Str) {
   if reader.listings.first_where(listing => listing.work.id == id) is some(listing) {
     <title>{listing.work.title}</title>
     <WorkScreen listing={listing}/>
@@ -62,17 +81,9 @@ view Work(id: Text) at "/works/{id}" in Layout {
   }
 }
 
-view Series() at "/series" in Layout {
-  <title>"Series"</title>
-  <SeriesScreen/>
+view Lost(error: CallError) at else {
+  <Frame current={none}><NotFound message={error.message}/></Frame>
 }
-
-view Pickup() at "/pickup" in Layout {
-  <title>"Your pickup list"</title>
-  <PickupScreen/>
-}
-
-view Lost(error: CallError) at else in Layout { <NotFound message={error.message}/> }
 
 view NotFound(message: Str) {
   <title>"Not found"</title>

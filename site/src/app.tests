@@ -39,17 +39,17 @@ test "the screens keep the brief's rules for a reader who wants every work" {
   expect tab.texts(css(".work h3")).sorted() == library.works.map(work => work.title).sorted()
   expect tab.texts(css(".group-now h3")).sorted() == titles_on_shelves(ticks)
 
-  tab.visit("/pickup")
+  tab.visit("/?screen=pickup")
   expect tab.texts(css(".supplied")).sorted() == titles_on_shelves(ticks)
   expect tab.count(css(".supplied")) + tab.count(css(".not-today .work")) == 40
 }
 
 test "every screen fits a phone and a tablet" {
   set_time_limit(120s)
-  tab = open_tab("/pickup")
+  tab = open_tab("/?screen=pickup")
   tab.resize(each(340, 740), 800)
   tab.click("Try a sample list")
-  for address in ["/", "/series", "/pickup", "/works/the-salt-ledger"] {
+  for address in ["/", "/?screen=series", "/?screen=pickup", "/?work=the-salt-ledger"] {
     tab.visit(address)
     expect not tab.overflows_horizontally(css("html"))
   }
@@ -64,7 +64,7 @@ test "a saved profile that can't be read gives a fresh start" {
 
 test "random use doesn't break the page" {
   set_time_limit(120s)
-  tab = open_tab("/pickup")
+  tab = open_tab("/?screen=pickup")
   tab.click("Try a sample list")
   tab.run_random_steps(120)
 }

@@ -3,7 +3,7 @@ import test_tabs { BrowserTab, css, open_tab }
 with test_tabs
 
 fn open_sample() -> BrowserTab {
-  tab = open_tab("/pickup")
+  tab = open_tab("/?screen=pickup")
   tab.click("Try a sample list")
   tab
 }
@@ -11,11 +11,11 @@ fn open_sample() -> BrowserTab {
 fn want(tab: BrowserTab, titles: [Text]) {
   tab.click("Catalog")
   for title in titles { tab.click("Add to list: {title}") }
-  tab.click(css("nav a[href='/pickup']"))
+  tab.click(css("nav a[href='/?screen=pickup']"))
 }
 
 test "an empty list has nothing to collect" {
-  tab = open_tab("/pickup")
+  tab = open_tab("/?screen=pickup")
   expect tab.is_visible("There’s nothing to collect today.") and tab.count(css(".count")) == 0
 }
 
@@ -87,7 +87,7 @@ test "a volume in the bag keeps its work, until an omnibus joins it there" {
 }
 
 test "saved ids that the catalog doesn't have are ignored" {
-  tab = open_tab("/pickup")
+  tab = open_tab("/?screen=pickup")
   tab.store(:local, "profile", `{"wanted":["gone","turnover","turnover"],"bag":["lost"]}`)
   expect tab.is_visible("1 work in 1 volume, from 1 branch.") and tab.texts(css(".count")) == ["1"]
 }

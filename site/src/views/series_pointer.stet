@@ -14,7 +14,7 @@ pub view SeriesPointer(work: Work) {
       if place.number == 1 { "Start here" } else { "Read this next" }
     </span>
   } else {
-    <a class="pointer" href="/works/{next.id}">
+    <a class="pointer" href="/?work={next.id}">
       <Icon name={icons.signpost}/>
       if next.series?.number == 1 { "Start with {next.title}" } else { "Next unread: {next.title}" }
     </a>

@@ -27,7 +27,7 @@ pub view SeriesShelf(name: Str) {
       <ol>
         for book in @books {
           <li class.next={@next?.id == book.id} class.finished={reader.finished.has(book.id)}>
-            <a href="/works/{book.id}" aria-label={book.title}><Cover work={book}/></a>
+            <a href="/?work={book.id}" aria-label={book.title}><Cover work={book}/></a>
             <ReadBox work={book}/>
           </li>
         }
@@ -44,7 +44,7 @@ view UpNext(work: Work) {
 
   <div>
     <p class="eyebrow">"Next unread"</p>
-    <h3><a class="quiet" href="/works/{work.id}">{work.title}</a></h3>
+    <h3><a class="quiet" href="/?work={work.id}">{work.title}</a></h3>
   </div>
   <Offer listing={@listing}/>
   <SoonerHint listing={@listing}/>

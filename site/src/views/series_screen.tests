@@ -8,7 +8,7 @@ fn tide_office(tab: BrowserTab) -> List<Text> {
 }
 
 test "a series points to its earliest unread book, until they've all been read" {
-  tab = open_tab("/series")
+  tab = open_tab("/?screen=series")
   expect tab.count(css(".series")) == 7
   expect tide_office(tab) == ["The Tide Office 0 of 4 read", "The Salt Ledger", "Available now"]
 
@@ -28,10 +28,10 @@ test "a series points to its earliest unread book, until they've all been read" 
 }
 
 test "the next book can be added to the pickup list" {
-  tab = open_tab("/series")
+  tab = open_tab("/?screen=series")
   tab.click("I’ve read it: Here Be Nothing")
   tab.click("Add to list: The Folded Coast")
-  tab.visit("/pickup")
+  tab.visit("/?screen=pickup")
   expect tab.texts(css(".pick strong")) == ["The Folded Coast"]
 }
 
@@ -49,7 +49,7 @@ test "every book of a series in the catalog points to the next unread one" {
 }
 
 test "the next book's wait follows the ticks" {
-  tab = open_tab("/series")
+  tab = open_tab("/?screen=series")
   tab.click("Central")
   expect tide_office(tab)[1..] == ["The Salt Ledger", "About 17 days"]
 }

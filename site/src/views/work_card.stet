@@ -13,7 +13,7 @@ pub view WorkCard(listing: Listing) {
   <li class="work sheet">
     <Cover work={work}/>
     <div class="about">
-      <h3><a href="/works/{work.id}">{work.title}</a></h3>
+      <h3><a href="/?work={work.id}">{work.title}</a></h3>
       <Byline work={work}/>
       <p class="blurb muted">{work.blurb}</p>
       <div class="row actions">

@@ -64,7 +64,7 @@ view Omnibuses(listing: Listing) {
                 if work.id == listing.work.id {
                   {work.title}
                 } else {
-                  <a href="/works/{work.id}">{work.title}</a>
+                  <a href="/?work={work.id}">{work.title}</a>
                 }
               </li>
             }

@@ -17,14 +17,14 @@ test "a work's copies are listed by wait, with the acceptable ones first" {
 }
 
 test "a timeline has the loan and each reservation, to scale" {
-  tab = open_tab("/works/the-salt-ledger")
+  tab = open_tab("/?work=the-salt-ledger")
   whole = tab.bounding_boxes(css(".timeline"))[0].width
   days = tab.bounding_boxes(css(".timeline span")).map(bar => (bar.width / whole * 54.0).round())
   expect days == [17.0, 4.0, 21.0, 12.0, 21.0, 21.0, 8.0]
 }
 
 test "the offer and its date follow the ticks" {
-  tab = open_tab("/works/the-salt-ledger")
+  tab = open_tab("/?work=the-salt-ledger")
   expect tab.count(css(".expected")) == 0
   tab.click("Central")
   expect tab.texts(css(".verdict .offer > *"))
@@ -34,7 +34,7 @@ test "the offer and its date follow the ticks" {
 }
 
 test "a story that's only in an anthology links to the others there" {
-  tab = open_tab("/works/mrs-anstys-bell")
+  tab = open_tab("/?work=mrs-anstys-bell")
   expect tab.texts(css(".omnibus li"))
     == ["The Upstairs Tenant", "Mrs Ansty’s Bell", "The Vicar Regrets"]
   tab.click("The Vicar Regrets")
@@ -42,7 +42,17 @@ test "a story that's only in an anthology links to the others there" {
 }
 
 test "a wrong address leads back to the catalog" {
-  tab = open_tab(each("/works/no-such-book", "/no-such-screen"))
+  tab = open_tab(each("/?work=no-such-book", "/no-such-screen"))
   tab.click("Browse the catalog")
   expect tab.count(css(".work")) == 40
+}
+
+test "a work opens at its top, and Back returns to the search" {
+  tab = open_tab("/")
+  tab.type("Search", "mystery")
+  tab.press("escape")
+  tab.click(css("h3 a", text: "Nobody’s Trombone"))
+  expect tab.address() == "/?work=nobodys-trombone" and tab.bounding_box(css(".masthead")).y == 0.0
+  tab.back()
+  expect tab.value("Search") == "mystery" and tab.count(css(".work")) == 12
 }
