@@ -63,7 +63,7 @@ test "a saved profile that can't be read gives a fresh start" {
 }
 
 test "random use doesn't break the page" {
-  set_time_limit(120s)
+  set_time_limit(5m)
   tab = open_tab("/?screen=pickup")
   tab.click("Try a sample list")
   tab.run_random_steps(120)

@@ -56,6 +56,7 @@ spec fn offers_soonest(listing: Listing, catalog: Catalog, ticks: Ticks) -> Bool
     catalog.volumes.has(best)
       and best.edition.works.has(listing.work.id)
       and is_acceptable(best, ticks)
+      and listing.wait() == wait_days(best)
   } else {
     true
   }
