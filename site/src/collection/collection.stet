@@ -10,7 +10,7 @@ import ./speculative
 const stock = crime.stock + speculative.stock + fiction.stock + children.stock + nonfiction.stock
 
 pub const library: Catalog = entries.build_catalog(stock) catch _ {
-  panic("the collection repeats an id, or binds a work that it doesn't have")
+  panic("the collection repeats an id, binds a work twice, or binds one that it doesn't have")
 }
 
 pub fn works_with_ids(ids: [WorkId]) -> List<Work> {

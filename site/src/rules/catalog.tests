@@ -8,6 +8,10 @@ test "a catalog refuses a repeated id, and a volume of a work that it doesn't kn
   expect catalog_of("a", [volume("1", "a b")]) fails CatalogError.unknown_work("b")
 }
 
+test "a catalog refuses an edition that names one work twice" {
+  expect catalog_of("a b", [volume("1", each("a a", "a b a"))]) fails CatalogError.bound_twice("a")
+}
+
 test "an omnibus contains each of its works, and no other" {
   omnibus = volume("1", "a b")
   expect omnibus.contains("a") and omnibus.contains("b") and not omnibus.contains("c")
