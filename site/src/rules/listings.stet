@@ -29,6 +29,15 @@ table availability_after(days: Int) -> Availability {
 pub fn Listing.wait(self) -> Int? { wait_days(try @best) }
 
 pub fn Listing.availability(self) -> Availability {
+  // Each heading is true of the works under it.
+  claim match result {
+    :now => @wait() == 0
+    :week => @wait() is some(days) and 1 <= days <= 7
+    :month => @wait() is some(days) and 7 < days <= 30
+    :later => @wait() is some(days) and days > 30
+    :unsuitable => @best is none
+  }
+
   availability_after(@wait() else return :unsuitable)
 }
 
@@ -68,8 +77,13 @@ spec fn offers_soonest(listing: Listing, catalog: Catalog, ticks: Ticks) -> Bool
   }
 }
 
+// The listing has every copy that contains its work, once each, and no other.
+spec fn has_every_copy(listing: Listing, catalog: Catalog) -> Bool {
+  listing.volumes == catalog.volumes.filter(volume => volume.edition.works.has(listing.work.id))
+}
+
 pub fn list_work(catalog: Catalog, ticks: Ticks, work: Work) -> Listing {
-  claim result.work == work
+  claim result.work == work and has_every_copy(result, catalog)
   claim is_marked_truly(result, catalog, ticks) and offers_soonest(result, catalog, ticks)
 
   volumes = catalog.volumes.filter(volume => volume.contains(work.id))
@@ -88,6 +102,7 @@ pub fn list_works(catalog: Catalog, ticks: Ticks) -> List<Listing> {
     every earlier in 0..later { result[earlier].work.id != result[later].work.id }
   }
 
+  claim every listing in result { has_every_copy(listing, catalog) }
   claim every listing in result {
     is_marked_truly(listing, catalog, ticks) and offers_soonest(listing, catalog, ticks)
   }

@@ -24,5 +24,13 @@ pub fn wait_days(volume: Volume) -> Int {
   claim result >= 21 * volume.reservations
   claim if volume.whereabouts is :on_loan(due_in) { result >= due_in + 21 * volume.reservations }
 
+  // Nor is anyone put off for longer, but for a day on a loan that's due today, or a week if
+  // overdue.
+  claim result - 21 * volume.reservations == match volume.whereabouts {
+    :on_shelf => 0
+    :on_loan(0) => 1
+    :on_loan(due_in) => if due_in > 0 { Int(due_in) } else { 7 }
+  }
+
   days_until_back(volume) + Int(volume.reservations) * loan_days
 }
