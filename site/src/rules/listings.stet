@@ -94,6 +94,23 @@ pub fn list_work(catalog: Catalog, ticks: Ticks, work: Work) -> Listing {
   Listing { work, volumes, best }
 }
 
+// Shorter waits come first, and works with no acceptable volume come last.
+pub spec fn is_in_order_of_wait(listings: [Listing]) -> Bool {
+  every later in 0..listings.size {
+    every earlier in 0..later {
+      if listings[later].wait() is some(days) {
+        listings[earlier].wait() is some(before) and before <= days
+      }
+    }
+  }
+}
+
+// The catalog is drawn a heading at a time, and that can't move a work ahead of an earlier one.
+pub proof fn headings_keep_the_order(listings: [Listing], earlier: Int, later: Int) {
+  require is_in_order_of_wait(listings) and 0 <= earlier < later < listings.size
+  claim Int(listings[earlier].availability()) <= Int(listings[later].availability())
+}
+
 // Works with equal waits stay in the catalog's order.
 pub fn list_works(catalog: Catalog, ticks: Ticks) -> List<Listing> {
   // Each work appears once, however many editions contain it.
@@ -107,10 +124,7 @@ pub fn list_works(catalog: Catalog, ticks: Ticks) -> List<Listing> {
     is_marked_truly(listing, catalog, ticks) and offers_soonest(listing, catalog, ticks)
   }
 
-  // Shorter waits come first, and works with no acceptable volume come last.
-  claim every i in 1..result.size {
-    if result[i].wait() is some(days) { result[i - 1].wait() is some(before) and before <= days }
-  }
+  claim is_in_order_of_wait(result)
 
   listings = catalog.works.map(work => list_work(catalog, ticks, work))
   listings.sorted_by(listing => (listing.best is none, listing.wait() else 0))

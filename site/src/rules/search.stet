@@ -1,7 +1,7 @@
 // Finding works by author, subject, series or title.
 import text_search
 import ./catalog { Work }
-import ./listings { Listing }
+import ./listings { Listing, is_in_order_of_wait }
 
 const max_suggestions = 8
 
@@ -17,11 +17,16 @@ pub data Suggestion { scope: Scope, name: Text }
 
 // Case, accents and punctuation don't matter, so "oyelaran" finds "Oyèláràn".
 fn words_of(text: Str) -> List<Text> {
+  claim if text.is_blank() { result.is_empty() }
+
+  if text.is_blank() { return [] }
   var plain = ""
   for char in text_search.fold(text).chars {
     match char {
       '\'' => continue
       ',' | '.' | ':' | ';' | '!' | '?' | '-' | '&' | '"' => plain.add(" ")
+      // Pasted text can have spaces that nobody can see.
+      _ if "{char}".is_blank() => plain.add(" ")
       else => plain.push_char(char)
     }
   }
@@ -57,6 +62,17 @@ fn is_match(listing: Listing, typed: [Text], scope: Scope) -> Bool {
 pub fn find(listings: [Listing], query: Str, scope: Scope) -> List<Listing> {
   // A search only leaves listings out, so it can't show a work twice or change how it's marked.
   claim every listing in result { result.count_of(listing) <= listings.count_of(listing) }
+
+  // The rest stay in their order, so what the catalog draws is still sorted by wait.
+  claim result == listings.filter(listing => result.has(listing))
+  claim if is_in_order_of_wait(listings) { is_in_order_of_wait(result) }
+
+  // No match is left out, and a blank search leaves nothing out.
+  claim every listing in listings {
+    result.has(listing) == is_match(listing, words_of(query), scope)
+  }
+
+  claim if query.is_blank() { result == listings }
 
   typed = words_of(query)
   listings.filter(listing => is_match(listing, typed, scope))

@@ -52,8 +52,20 @@ test "case, accents and apostrophes don't matter, and a blank search finds every
   expect found("  ", :series) == "abc"
 }
 
+test "a space that can't be seen is a space like any other" {
+  space = each("\u{200b}", "\u{feff}", "\u{2060}", "\u{2028}", "\u{85}", "\u{a0}")
+  expect found(space, :anything) == "abc"
+  expect found("{space}ian{space}stewart{space}", :author) == "bc"
+}
+
+test "each mark of punctuation parts two words, and by itself finds everything" {
+  mark = each(",", ".", ":", ";", "!", "?", "-", "–", "&", "\"")
+  expect found("light{mark}marsh", :title) == "b" and found(mark, :title) == "abc"
+}
+
 test "a work is found by the title of one of its editions" {
   expect found("juncos", :title) == "c" and found("juncos", :author) == ""
+  expect found("juncos", :anything) == "c"
 }
 
 test "each name is suggested once, with its kind" {
