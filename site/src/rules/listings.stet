@@ -53,10 +53,14 @@ pub spec fn can_take_now(volume: Volume, ticks: Ticks) -> Bool {
 }
 
 // A work is available now if, and only if, some volume that contains it can be taken now.
-spec fn is_marked_truly(listing: Listing, catalog: Catalog, ticks: Ticks) -> Bool {
-  (listing.availability() == :now) == any volume in catalog.volumes {
-    volume.edition.works.has(listing.work.id) and can_take_now(volume, ticks)
+spec fn is_available_now(work: Work, catalog: Catalog, ticks: Ticks) -> Bool {
+  any volume in catalog.volumes {
+    volume.edition.works.has(work.id) and can_take_now(volume, ticks)
   }
+}
+
+spec fn is_marked_truly(listing: Listing, catalog: Catalog, ticks: Ticks) -> Bool {
+  (listing.availability() == :now) == is_available_now(listing.work, catalog, ticks)
 }
 
 // The volume on offer is an acceptable one that contains the work, and no other comes sooner.
@@ -145,16 +149,43 @@ pub fn Listing.sooner_volume(self, ticks: Ticks) -> Volume? {
 }
 
 pub fn count_available(catalog: Catalog, ticks: Ticks) -> Int {
+  claim result == catalog.works.count(work => is_available_now(work, catalog, ticks))
+
   var available = Set<WorkId>()
-  for volume in catalog.volumes {
+  for at, volume in catalog.volumes {
+    invariant every id: WorkId {
+      available.has(id) == any seen in catalog.volumes[..at] {
+        seen.edition.works.has(id) and can_take_now(seen, ticks)
+      }
+    }
+
     if ticks.accepts(volume) and wait_days(volume) == 0 { available.extend(volume.edition.works) }
   }
 
+  // The set and the available works have the same ids, and neither repeats one.
+  spec works = catalog.works.filter(work => is_available_now(work, catalog, ticks))
+  proof pigeonhole(works, work => work.id, available.keys())
+  proof pigeonhole(available.keys(), id => id, works.map(work => work.id))
   available.size
+}
+
+spec fn could_take_with(volume: Volume, ticks: Ticks, tick: Tick) -> Bool {
+  (ticks.formats.has(volume.edition.format) or tick == :format(volume.edition.format))
+    and (ticks.languages.has(volume.edition.language) or tick == :language(volume.edition.language))
+    and (ticks.branches.has(volume.branch) or tick == :branch(volume.branch))
+    and volume.whereabouts == :on_shelf
+    and volume.reservations == 0
 }
 
 // Returns how many more works would be available now with this box ticked.
 pub fn gain_from(catalog: Catalog, ticks: Ticks, tick: Tick) -> Int {
+  // It counts the works that aren't available, but have a free copy that lacks only this tick.
+  claim result == catalog.works.count(work => {
+    not is_available_now(work, catalog, ticks) and any volume in catalog.volumes {
+      volume.edition.works.has(work.id) and could_take_with(volume, ticks, tick)
+    }
+  })
+
   var wider = copy ticks
   wider.set(tick, true)
   count_available(catalog, wider) - count_available(catalog, ticks)
