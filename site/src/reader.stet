@@ -22,9 +22,7 @@ pub live wanted_listings = @listings.filter(listing => @wanted.has(listing.work.
 pub live picks = pickup.picks(pickup.pickup_list(library, @ticks, @wanted, @bag), @wanted, @bag)
 
 pub fn set_ticks(changed: [Tick], is_on: Bool) {
-  @saved.change(it => {
-    for tick in changed { it.ticks.set(tick, is_on) }
-  })
+  @saved.change(it => it.ticks.set_all(changed, is_on))
 }
 
 pub fn tick_everything() { @saved.change(it => it.ticks = Ticks.everything()) }

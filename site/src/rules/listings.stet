@@ -134,9 +134,35 @@ pub fn list_works(catalog: Catalog, ticks: Ticks) -> List<Listing> {
   listings.sorted_by(listing => (listing.best is none, listing.wait() else 0))
 }
 
+spec fn can_read(volume: Volume, ticks: Ticks) -> Bool {
+  ticks.languages.has(volume.edition.language)
+}
+
+spec fn is_worth_a_hint(volume: Volume, listing: Listing, ticks: Ticks) -> Bool {
+  best = listing.best else return true
+  can_read(volume, ticks) and wait_days(volume) < wait_days(best)
+}
+
 // Returns a volume that would shorten the wait, if the reader would settle for it. Few people can
 // settle for another language, so that's only suggested when nothing else would do.
 pub fn Listing.sooner_volume(self, ticks: Ticks) -> Volume? {
+  claim if result is some(hinted) {
+    @volumes.has(hinted) and is_worth_a_hint(hinted, self, ticks)
+  }
+
+  // There's a hint whenever one would help. It's for the soonest copy in a ticked language, or if
+  // there's none of those, the soonest of all.
+  claim every volume in @volumes {
+    if is_worth_a_hint(volume, self, ticks) {
+      result is some(hinted)
+        and if can_read(hinted, ticks) == can_read(volume, ticks) {
+          wait_days(hinted) <= wait_days(volume)
+        } else {
+          can_read(hinted, ticks)
+        }
+    }
+  }
+
   sooner = @volumes.filter(volume => {
     days = @wait() else return true
     wait_days(volume) < days and ticks.languages.has(volume.edition.language)
@@ -146,6 +172,38 @@ pub fn Listing.sooner_volume(self, ticks: Ticks) -> Volume? {
     is_foreign = not ticks.languages.has(volume.edition.language)
     (is_foreign, wait_days(volume), ticks.missing_for(volume).size)
   })
+}
+
+// A hint always names a box, and ticking the ones that it names gives just the wait that it
+// promised.
+pub proof fn hints_come_true(
+  catalog: Catalog,
+  work: Work,
+  ticks: Ticks,
+  hinted: Volume,
+  wider: Ticks,
+) {
+  require list_work(catalog, ticks, work).sooner_volume(ticks) == hinted
+  require every tick: Tick {
+    wider.has(tick) == (ticks.has(tick) or ticks.missing_for(hinted).has(tick))
+  }
+
+  claim not ticks.missing_for(hinted).is_empty()
+  claim list_work(catalog, wider, work).wait() == wait_days(hinted)
+  claim is_available_now(work, catalog, wider) == (wait_days(hinted) == 0)
+
+  prove wider.has(:format(hinted.edition.format))
+    and wider.has(:language(hinted.edition.language))
+    and wider.has(:branch(hinted.branch))
+  prove is_acceptable(hinted, wider)
+  prove catalog.volumes.has(hinted) and hinted.edition.works.has(work.id)
+
+  if list_work(catalog, wider, work).best is some(best) {
+    prove list_work(catalog, ticks, work).volumes.has(best)
+    prove wider.has(:language(best.edition.language))
+    prove if can_read(hinted, ticks) { can_read(best, ticks) }
+    prove wait_days(hinted) <= wait_days(best)
+  }
 }
 
 pub fn count_available(catalog: Catalog, ticks: Ticks) -> Int {

@@ -12,6 +12,8 @@ pub data Ticks {
 pub type Tick = format(Format) | language(Language) | branch(Branch)
 
 pub fn Ticks.everything() -> Ticks {
+  claim every tick: Tick { result.has(tick) }
+
   Ticks { formats: Format.all.list(), languages: Language.all.list(), branches: Branch.all.list() }
 }
 
@@ -40,8 +42,25 @@ pub fn Ticks.set(edit self, tick: Tick, is_on: Bool) {
   }
 }
 
+pub fn Ticks.set_all(edit self, changed: [Tick], is_on: Bool) {
+  claim every tick: Tick {
+    @has(tick) == if changed.has(tick) { is_on } else { old @has(tick) }
+  }
+
+  for tick in changed { @set(tick, is_on) }
+}
+
 // Returns the boxes that would have to be ticked for the volume to be acceptable.
 pub fn Ticks.missing_for(self, volume: Volume) -> List<Tick> {
+  claim every tick: Tick {
+    result.has(tick)
+      == (not @has(tick) and match tick {
+        :format(format) => format == volume.edition.format
+        :language(language) => language == volume.edition.language
+        :branch(branch) => branch == volume.branch
+      })
+  }
+
   needed = [
     Tick.format(volume.edition.format),
     :language(volume.edition.language),
