@@ -16,6 +16,14 @@ spec fn is_covered(volumes: [Volume], work: WorkId) -> Bool {
   any volume in volumes { volume.edition.works.has(work) }
 }
 
+spec fn never_doubles_back(volumes: [Volume]) -> Bool {
+  every later in 0..volumes.size {
+    every earlier in 0..later { place_of(volumes[earlier]) <= place_of(volumes[later]) }
+  }
+}
+
+spec fn place_of(volume: Volume) -> (Int, Int) { (Int(volume.branch), Int(volume.edition.shelf)) }
+
 // Returns the volumes to leave with, in the order that a reader would pass them. `bag` has the ones
 // that they've already taken, which stay on the list and count as covering their works.
 pub fn pickup_list(
@@ -26,6 +34,12 @@ pub fn pickup_list(
 ) -> List<Volume> {
   // It never asks for a second volume to supply a work that's already covered.
   claim every i, volume in result { bag.has(volume.id) or is_essential(result, i, wanted) }
+
+  // No volume is listed twice, even if it's in the bag.
+  claim result.all_distinct(volume => volume.id)
+
+  // Nobody has to go back to a branch or a shelf.
+  claim never_doubles_back(result)
 
   // Nobody is sent for a volume that isn't there, or that they didn't agree to.
   claim every volume in result {
@@ -61,6 +75,7 @@ fn shortlist(at_hand: [Volume], wanted: [WorkId], bag: [VolumeId]) -> List<Volum
     if is_covered(at_hand, work) { is_covered(result, work) }
   }
 
+  claim if at_hand.all_distinct(volume => volume.id) { result.all_distinct(volume => volume.id) }
   claim every volume in result { at_hand.has(volume) }
   claim every volume in at_hand {
     if bag.has(volume.id) { result.has(volume) }
@@ -87,6 +102,8 @@ fn without_spares(volumes: [Volume], wanted: [WorkId], bag: [VolumeId]) -> List<
     if is_covered(volumes, work) { is_covered(result, work) }
   }
 
+  claim if volumes.all_distinct(volume => volume.id) { result.all_distinct(volume => volume.id) }
+  claim if never_doubles_back(volumes) { never_doubles_back(result) }
   claim every volume in result { volumes.has(volume) }
   claim every volume in volumes {
     if bag.has(volume.id) { result.has(volume) }
