@@ -19,7 +19,7 @@ live bag = @saved.value.bag
 
 pub live listings = list_works(library, @ticks)
 pub live wanted_listings = @listings.filter(listing => @wanted.has(listing.work.id))
-pub live picks = pickup.picks(pickup.pickup_list(library, @ticks, @wanted, @bag), @wanted, @bag)
+pub live picks = pickup.picks(library, @ticks, @wanted, @bag)
 
 pub fn set_ticks(changed: [Tick], is_on: Bool) {
   @saved.change(it => it.ticks.set_all(changed, is_on))

@@ -137,10 +137,13 @@ fn is_only_source(volumes: [Volume], position: Int, wanted: [WorkId]) -> Bool {
 // One line of the list, with the wanted works that its volume is there to supply.
 pub data Pick { volume: Volume, supplies: List<WorkId>, is_in_bag: Bool }
 
-pub fn picks(volumes: [Volume], wanted: [WorkId], bag: [VolumeId]) -> List<Pick> {
-  claim result.map(pick => pick.volume) == volumes
+// Returns the lines that the pickup screen draws.
+pub fn picks(catalog: Catalog, ticks: Ticks, wanted: [WorkId], bag: [VolumeId]) -> List<Pick> {
+  spec listed = pickup_list(catalog, ticks, wanted, bag)
+  claim result.map(pick => pick.volume) == listed
+  claim every pick in result { pick.is_in_bag == bag.has(pick.volume.id) }
   claim every work in wanted {
-    if is_covered(volumes, work) {
+    if is_covered(listed, work) {
       any pick in result { pick.supplies.has(work) }
     }
   }
@@ -154,17 +157,52 @@ pub fn picks(volumes: [Volume], wanted: [WorkId], bag: [VolumeId]) -> List<Pick>
     }
   }
 
-  List.filled_by(volumes.size, i => Pick {
+  // Nor does one line name a work twice, so adding up the lines counts each work once.
+  claim every pick in result { pick.supplies.all_distinct(work => work) }
+
+  // Nobody is sent for a volume that's for nothing.
+  claim every pick in result { pick.is_in_bag or not pick.supplies.is_empty() }
+
+  // A work that's in the bag is credited to the bag. So a volume there that supplies nothing can be
+  // put back, and marking the bagful as read misses no work.
+  claim every pick in result {
+    every work in pick.supplies { pick.is_in_bag or not is_bagged(listed, work, bag) }
+  }
+
+  volumes = pickup_list(catalog, ticks, wanted, bag)
+  lines = List.filled_by(volumes.size, i => Pick {
     volume: volumes[i],
     supplies: volumes[i].edition.works.filter(
       work => wanted.has(work) and supplier(volumes, work, bag) == i
     ),
     is_in_bag: bag.has(volumes[i].id),
   })
+
+  // This names the line that supplies each work, which saves the prover a long search.
+  prove every work in wanted {
+    if is_covered(volumes, work) {
+      supplier(volumes, work, bag) is some(i) and lines[i].supplies.has(work)
+    }
+  }
+
+  lines
+}
+
+spec fn is_bagged(volumes: [Volume], work: Str, bag: [VolumeId]) -> Bool {
+  any volume in volumes { bag.has(volume.id) and volume.edition.works.has(work) }
 }
 
 // A work is credited to a volume in the bag if it can be, and otherwise to the fattest one.
 fn supplier(volumes: [Volume], work: Str, bag: [VolumeId]) -> Int? {
+  claim every volume in volumes {
+    if volume.edition.works.has(work) {
+      result is some(i)
+        and 0 <= i < volumes.size
+        and volumes[i].edition.works.has(work)
+        and (bag.has(volumes[i].id) or not bag.has(volume.id))
+    }
+  }
+
   volumes.find_max_by(
     volume => (volume.contains(work), bag.has(volume.id), volume.edition.works.size)
   )

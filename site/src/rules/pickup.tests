@@ -2,8 +2,8 @@ import ./samples { Letter, Sketch, catalog_of, ids_of, volume, volumes_from }
 
 // Each line is a volume's id, and then the works that it supplies.
 fn lines(volumes: [Volume], wanted: [WorkId], bag: [VolumeId] = []) -> List<Text> {
-  listed = pickup_list(catalog_of("a b c d e", volumes), Ticks {}, wanted, bag)
-  picks(listed, wanted, bag).map(pick => "{pick.volume.id}:{pick.supplies.join("")}")
+  trip = picks(catalog_of("a b c d e", volumes), Ticks {}, wanted, bag)
+  trip.map(pick => "{pick.volume.id}:{pick.supplies.join("")}")
 }
 
 test "one omnibus supplies several works" {
