@@ -1,4 +1,8 @@
-import ./samples { Letter, Sketch, catalog_of, ids_of, volume, volumes_from }
+import sim
+import ./catalog { Branch }
+import ./samples {
+  Letter, Sketch, catalog_of, effort, every_choice, ids_of, is_in_any, volume, volumes_from,
+}
 
 // Each line is a volume's id, and then the works that it supplies.
 fn lines(volumes: [Volume], wanted: [WorkId], bag: [VolumeId] = []) -> List<Text> {
@@ -45,6 +49,17 @@ test "a work in the bag is covered, even if its volume is no longer acceptable" 
   expect lines(volumes, ["a", "c"], bag: ["1"]) == ["3:c", "1:a"]
 }
 
+test "a trip stays at the branch where the bag was filled, and takes the thinnest volume there" {
+  volumes = [
+    volume("1", "b"),
+    volume("2", "b c d", branch: :saltgate),
+    volume("3", "b c", branch: :saltgate),
+    volume("4", "a", branch: :saltgate),
+  ]
+
+  expect lines(volumes, ["a", "b"], bag: ["4"]) == ["4:a", "3:b"]
+}
+
 test "spare volumes are dropped from a poor proposal" {
   poor = [volume("1", "a"), volume("2", "a b"), volume("3", "a b"), volume("4", "e")]
   expect without_spares(poor, ["a", "b"], []).map(it => it.id) == ["3"]
@@ -62,4 +77,47 @@ test "the list stays still while its volumes go into the bag" (
 
   bag = turns.map(turn => planned[turn % planned.size].id)
   expect pickup_list(library, Ticks {}, wanted, bag) == planned
+}
+
+// Generated lists are mostly short, so this draws shelves that always leave a real choice.
+fn draw_shelves() -> List<Volume> {
+  List.filled_by(9, i => {
+    letters = List.filled_by(1 + Sim.below(3), _ => Letter.all[Sim.below(5)])
+    volume(
+      "{i}",
+      ids_of(letters).join(" "),
+      branch: Branch.all[Sim.below(4)],
+      reservations: if Sim.below(8) == 0 { 1 } else { 0 },
+    )
+  })
+}
+
+test "no trip beats the pickup list, whatever is in the bag" (unwanted: List<Letter>) {
+  volumes = draw_shelves()
+  wanted = ids_of(Letter.all.filter(letter => not unwanted.first_items(3).has(letter)))
+  for bag_size in 0..=2 {
+    taken = volumes[..bag_size].list()
+    free = volumes[bag_size..].filter(it => it.reservations == 0 and it.branch != :orchard)
+    obtainable = wanted.filter(work => is_in_any(free, work))
+    trips = every_choice(free).map(choice => taken + choice)
+    complete = trips.filter(trip => obtainable.all(work => is_in_any(trip, work)))
+
+    listed = pickup_list(catalog_of("a b c d e", volumes), Ticks {}, wanted, taken.map(it => it.id))
+    expect effort(listed) == complete.map(trip => effort(trip)).min()
+  }
+}
+
+test "the list stays still from any bag, in whatever order it's ticked off" (
+  unwanted: List<Letter>,
+) {
+  library = catalog_of("a b c d e", draw_shelves())
+  wanted = ids_of(Letter.all.filter(letter => not unwanted.first_items(3).has(letter)))
+  var bag = library.volumes[..Sim.below(3)].map(it => it.id)
+  planned = pickup_list(library, Ticks {}, wanted, bag)
+
+  var left = planned.filter(it => not bag.has(it.id))
+  while not left.is_empty() {
+    bag.push(left.remove(Sim.below(left.size)).id)
+    expect pickup_list(library, Ticks {}, wanted, bag) == planned
+  }
 }

@@ -1,4 +1,4 @@
-import ./samples { Letter, Sketch, ids_of, volume, volumes_from }
+import ./samples { Letter, Sketch, effort, every_choice, ids_of, is_in_any, volume, volumes_from }
 
 fn proposed(shelved: [Volume], needed: [WorkId], visited: [Branch] = []) -> Text {
   propose(shelved, needed, visited).map(it => it.id).sorted().join(" ")
@@ -34,21 +34,18 @@ test "nothing is proposed when nothing is needed, or when the shelves can't supp
   expect proposed([volume("1", "a")], []) == "" and proposed([volume("1", "a")], ["a", "b"]) == ""
 }
 
-fn stops_and_volumes(plan: [Volume]) -> (Int, Int) {
-  (Set.of(plan.map(it => it.branch)).size, plan.size)
-}
-
-test "no choice of volumes beats the proposal" (sketches: List<Sketch>, letters: List<Letter>) {
+test "no choice of volumes beats the proposal" (
+  sketches: List<Sketch>,
+  letters: List<Letter>,
+  branches: List<Branch>,
+) {
   shelved = volumes_from(sketches.first_items(8))
-  needed = ids_of(letters).filter(work => shelved.any(it => it.edition.works.has(work)))
-  plan = propose(shelved, needed, [])
-  expect needed.all(work => plan.any(it => it.edition.works.has(work)))
-
-  var choices: List<List<Volume>> = [[]]
-  for next in shelved { choices += choices.map(choice => choice + [next]) }
-  for choice in choices {
-    if needed.all(work => choice.any(it => it.edition.works.has(work))) {
-      expect stops_and_volumes(plan) <= stops_and_volumes(choice)
-    }
+  needed = ids_of(letters).filter(work => is_in_any(shelved, work))
+  choices = every_choice(shelved).filter(choice => needed.all(work => is_in_any(choice, work)))
+  for visited in [branches.first_items(0), branches.first_items(1), branches[..]] {
+    plan = propose(shelved, needed, visited)
+    expect needed.all(work => is_in_any(plan, work)) and plan.all(it => shelved.has(it))
+    expect effort(plan, visited: visited)
+      == choices.map(choice => effort(choice, visited: visited)).min()
   }
 }

@@ -52,3 +52,17 @@ pub fn volumes_from(sketches: [Sketch]) -> List<Volume> {
     volume("{i}", ids_of(sketches[i].works.first_items(3)).join(" "), branch: sketches[i].branch)
   })
 }
+
+// A trip's effort is its stops, then its volumes, and then the works that are bound in them.
+pub fn effort(trip: [Volume], visited: [Branch] = []) -> (Int, Int, Int) {
+  stops = Branch.all.count(branch => visited.has(branch) or trip.any(it => it.branch == branch))
+  (stops, trip.size, trip.flat_map(it => it.edition.works).size)
+}
+
+pub fn is_in_any(volumes: [Volume], id: Str) -> Bool { volumes.any(it => it.edition.works.has(id)) }
+
+pub fn every_choice(volumes: [Volume]) -> List<List<Volume>> {
+  var choices: List<List<Volume>> = [[]]
+  for next in volumes { choices += choices.map(choice => choice + [next]) }
+  choices
+}
