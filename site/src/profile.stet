@@ -27,15 +27,22 @@ pub fn Profile.set_finished(edit self, catalog: Catalog, work: WorkId, is_finish
   if is_finished { @set_wanted(catalog, work, false) }
 }
 
-// Puts these works back as they were `before`, and keeps whatever else has changed since.
-pub fn Profile.restore(edit self, catalog: Catalog, works: [WorkId], before: Profile) {
+// Puts these works back as they were `before`, and keeps whatever else has changed since. So it
+// leaves alone the volumes that the reader has `put_back` on the shelf in the meantime.
+pub fn Profile.restore(
+  edit self,
+  catalog: Catalog,
+  works: [WorkId],
+  before: Profile,
+  put_back: [VolumeId],
+) {
   for work in works {
     set_member(edit @finished, work, before.finished.has(work))
     if not before.wanted.has(work) { continue }
 
     set_member(edit @wanted, work, true)
     for volume in catalog.volumes {
-      if volume.contains(work) and before.bag.has(volume.id) {
+      if volume.contains(work) and before.bag.has(volume.id) and not put_back.has(volume.id) {
         set_member(edit @bag, volume.id, true)
       }
     }

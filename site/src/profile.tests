@@ -15,6 +15,6 @@ test "restoring a work keeps later changes to others" {
   var saved = copy before
   saved.set_finished(sample(), "a", true)
   saved.set_finished(sample(), "c", true)
-  saved.restore(sample(), ["a"], before)
+  saved.restore(sample(), ["a"], before, [])
   expect saved == Profile { wanted: ["a"], finished: ["c"], bag: ["1"] }
 }

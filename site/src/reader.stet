@@ -12,6 +12,9 @@ import ./rules/ticks { Tick, Ticks }
 
 live saved = storage.slot("profile", Profile {})
 
+// Every volume that's been unticked in this tab, oldest first, so that Undo won't tick one again.
+var unticked: List<VolumeId> = []
+
 pub live ticks = @saved.value.ticks
 pub live wanted = @saved.value.wanted
 pub live finished = @saved.value.finished
@@ -46,16 +49,19 @@ pub action set_finished(works: List<WorkId>, is_finished: Bool) {
   overlap if running
 
   before = copy @saved.value
+  unticked_before = @unticked.size
   @saved.change(it => {
     for work in works { it.set_finished(library, work, is_finished) }
   })
 
   if not is_finished or not works.any(work => before.wanted.has(work)) { return }
   if await toasts.show_with_button("Marked as read, and taken off your list.", "Undo") {
-    @saved.change(it => it.restore(library, works, before))
+    put_back = @unticked[unticked_before..].list()
+    @saved.change(it => it.restore(library, works, before, put_back))
   }
 }
 
 pub fn set_in_bag(volume: VolumeId, is_in_bag: Bool) {
+  if not is_in_bag { @unticked.push(volume) }
   @saved.change(it => set_member(edit it.bag, volume, is_in_bag))
 }

@@ -123,6 +123,28 @@ test "only the works in the bag are marked as read, and Undo refills the bag" {
   expect tab.is_checked("In my bag: Three for a Winter Night")
 }
 
+test "Undo doesn't tick a volume that's been put back since" {
+  tab = open_tab("/")
+  want(tab, ["The Salt Ledger", "Low Water"])
+  tab.click("In my bag: The Tide Office Omnibus")
+  tab.click("Catalog")
+  tab.click("I’ve read it: Low Water")
+  tab.back()
+  tab.click("In my bag: The Tide Office Omnibus")
+
+  tab.click("Undo")
+  expect tab.texts(css(".supplied")) == ["The Salt Ledger", "Low Water"]
+  expect not tab.is_checked("In my bag: The Tide Office Omnibus")
+}
+
+test "Undo does tick a volume that was put back earlier, and then taken again" {
+  tab = open_sample()
+  for _ in 0..3 { tab.click("In my bag: Three for a Winter Night") }
+  tab.click("I’ve read the 2 works in my bag")
+  tab.click("Undo")
+  expect tab.is_checked("In my bag: Three for a Winter Night")
+}
+
 test "a printout has the list, and none of the controls" {
   tab = open_sample()
   expect tab.is_visible("Print") and tab.is_visible("Tick everything")
