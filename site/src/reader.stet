@@ -6,7 +6,6 @@ import ./collection/collection { library }
 import ./profile { Profile }
 import ./rules/catalog { VolumeId, WorkId }
 import ./rules/listings { list_works }
-import ./rules/lists { set_member }
 import ./rules/pickup
 import ./rules/ticks { Tick, Ticks }
 
@@ -40,9 +39,7 @@ pub action settle_for(missing: List<Tick>) {
 }
 
 pub fn set_wanted(works: [WorkId], is_wanted: Bool) {
-  @saved.change(it => {
-    for work in works { it.set_wanted(library, work, is_wanted) }
-  })
+  @saved.change(it => it.set_wanted(library, works, is_wanted))
 }
 
 pub action set_finished(works: List<WorkId>, is_finished: Bool) {
@@ -50,9 +47,7 @@ pub action set_finished(works: List<WorkId>, is_finished: Bool) {
 
   before = copy @saved.value
   unticked_before = @unticked.size
-  @saved.change(it => {
-    for work in works { it.set_finished(library, work, is_finished) }
-  })
+  @saved.change(it => it.set_finished(library, works, is_finished))
 
   if not is_finished or not works.any(work => before.wanted.has(work)) { return }
   if await toasts.show_with_button("Marked as read, and taken off your list.", "Undo") {
@@ -63,5 +58,5 @@ pub action set_finished(works: List<WorkId>, is_finished: Bool) {
 
 pub fn set_in_bag(volume: VolumeId, is_in_bag: Bool) {
   if not is_in_bag { @unticked.push(volume) }
-  @saved.change(it => set_member(edit it.bag, volume, is_in_bag))
+  @saved.change(it => it.set_in_bag(library, volume, is_in_bag))
 }
