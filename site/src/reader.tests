@@ -1,0 +1,139 @@
+// Uses the page in any order, and compares what it saves with a plain model of README.md's rules.
+import json
+import random
+import test_tabs { BrowserTab, css, open_tab, wait }
+
+with test_tabs
+
+// These share an omnibus, and the last is on a shelf by itself too.
+table Book | id: Str            | title: Str {
+  ledger   | "the-salt-ledger"  | "The Salt Ledger"
+  water    | "low-water"        | "Low Water"
+  widow    | "the-pilots-widow" | "The Pilot’s Widow"
+}
+
+table Holding | id: Str                                    | title: Str {
+  omnibus     | "the-tide-office-omnibus/paperback/2008/1" | "The Tide Office Omnibus"
+  single      | "the-pilots-widow/paperback/2004/2"        | "The Pilot’s Widow"
+}
+
+fn Holding.has_any(self, books: [Book]) -> Bool {
+  books.any(book => self == :omnibus or book == :widow)
+}
+
+// What one press of Undo would give back.
+data Mark { books: List<Book>, were_read: List<Book>, bag: List<Holding> }
+
+data Model {
+  wanted: List<Book> = [],
+  finished: List<Book> = [],
+  bag: List<Holding> = [],
+  marks: List<Mark> = [],
+}
+
+fn Model.unlist(edit self, books: [Book]) {
+  @wanted.retain(book => not books.has(book))
+  @bag.retain(held => held.has_any(@wanted))
+}
+
+fn Model.mark_as_read(edit self, books: [Book]) {
+  if books.any(book => @wanted.has(book)) {
+    @marks.push(Mark {
+      books: books.list(),
+      were_read: books.filter(book => @finished.has(book)),
+      bag: @bag.filter(held => held.has_any(books)),
+    })
+  }
+
+  @finished.extend(books)
+  @unlist(books)
+}
+
+type Step = want | mark | tick_off | mark_bagful | undo | let_undo_lapse
+
+// Most steps only matter once a volume is in the bag, so the ones that get it there come up more.
+const mix: List<Step> = [
+  :want, :want, :want, :tick_off, :tick_off, :tick_off, :mark, :mark, :undo, :undo, :mark_bagful,
+  :let_undo_lapse,
+]
+
+fn show(tab: BrowserTab, screen: Str) { tab.click(css("nav a[href='/?screen={screen}']")) }
+
+fn take_step(tab: BrowserTab, edit model: Model, edit rng: random.Rng) {
+  book = Book.all[rng.below(Book.all.size)]
+  match mix[rng.below(mix.size)] {
+    :want => {
+      tab.click("Catalog")
+      if model.wanted.has(book) {
+        tab.click("On my list: {book.title}")
+        model.unlist([book])
+      } else {
+        tab.click("Add to list: {book.title}")
+        model.wanted.push(book)
+      }
+    }
+    :mark => {
+      show(tab, "series")
+      tab.click("I’ve read it: {book.title}")
+      if model.finished.has(book) {
+        model.finished.retain(other => other != book)
+      } else {
+        model.mark_as_read([book])
+      }
+    }
+    :tick_off => {
+      show(tab, "pickup")
+      listed = Holding.all.filter(held => tab.texts(css(".pick strong")).has(held.title))
+      if listed.is_empty() { return }
+      held = listed[rng.below(listed.size)]
+      tab.click("In my bag: {held.title}")
+      if model.bag.has(held) {
+        model.bag.retain(other => other != held)
+        for edit mark in model.marks { mark.bag.retain(other => other != held) }
+      } else {
+        model.bag.push(held)
+      }
+    }
+    :mark_bagful => {
+      books = Book.all.filter(
+        each => model.wanted.has(each) and model.bag.any(held => held.has_any([each]))
+      )
+      if books.is_empty() { return }
+      show(tab, "pickup")
+      tab.click("I’ve read the {books.size.with_noun("work", "works")} in my bag")
+      model.mark_as_read(books)
+    }
+    :undo => {
+      mark = model.marks.pop() else return
+
+      // F8 goes to the newest toast's button.
+      tab.press("f8")
+      tab.press("enter")
+      model.finished = model.finished.filter(other => not mark.books.has(other)) + mark.were_read
+      model.wanted += mark.books
+      model.bag += mark.bag
+    }
+    :let_undo_lapse => {
+      show(tab, "pickup")
+      wait(1m)
+      expect not tab.is_visible("Undo")
+      model.marks.clear()
+    }
+  }
+}
+
+fn ids_of(books: [Book]) -> List<Text> { Set.of(books.map(book => "{book.id}")).keys().sorted() }
+
+// Each step redraws a screen, so this takes a few long walks, and not hundreds of generated ones.
+test "the list, the marks and the bag agree with a model after every step" {
+  set_time_limit(5m)
+  tab = open_tab("/")
+  var model = Model {}, rng = random.new(each(1, 2, 3, 4))
+  for _ in 0..100 {
+    take_step(tab, edit model, edit rng)
+    stored = json.decode<Profile>(tab.stored(:local, "profile") else "\{}")
+    expect stored.wanted.sorted() == ids_of(model.wanted)
+    expect stored.finished.sorted() == ids_of(model.finished)
+    expect stored.bag.sorted() == Set.of(model.bag.map(held => "{held.id}")).keys().sorted()
+  }
+}
