@@ -1,19 +1,22 @@
 import json
-import test_tabs { css, open_tab }
+import test_tabs { BrowserTab, css, open_tab }
 import ./collection/collection { library }
 import ./profile { Profile }
+import ./rules/catalog { Branch, Format, Language, Volume }
 import ./rules/ticks { Ticks }
 
 with test_tabs
 
+fn is_ticked(volume: Volume, ticks: Ticks) -> Bool {
+  ticks.branches.has(volume.branch)
+    and ticks.formats.has(volume.edition.format)
+    and ticks.languages.has(volume.edition.language)
+}
+
 // This works the answer out from the raw collection, without any of the rules' code.
 fn titles_on_shelves(ticks: Ticks) -> List<Text> {
   free = library.volumes.filter(volume => {
-    volume.whereabouts == :on_shelf
-      and volume.reservations == 0
-      and ticks.branches.has(volume.branch)
-      and ticks.formats.has(volume.edition.format)
-      and ticks.languages.has(volume.edition.language)
+    volume.whereabouts == :on_shelf and volume.reservations == 0 and is_ticked(volume, ticks)
   })
 
   works = library.works.filter(work => free.any(volume => volume.edition.works.has(work.id)))
@@ -42,6 +45,71 @@ test "the screens keep the brief's rules for a reader who wants every work" {
   tab.visit("/?screen=pickup")
   expect tab.texts(css(".supplied")).sorted() == titles_on_shelves(ticks)
   expect tab.count(css(".supplied")) + tab.count(css(".not-today .work")) == 40
+}
+
+fn open_with(ticks: Ticks, address: Str) -> BrowserTab {
+  tab = open_tab(address)
+  tab.store(:local, "profile", json.encode(Profile { ticks }))
+  tab
+}
+
+const choosy_readers = [
+  Ticks { formats: [:large_print, :audiobook] },
+  Ticks { languages: [:spanish, :polish] },
+  Ticks { branches: [:orchard] },
+  Ticks { formats: [:hardback], languages: [:english, :french], branches: [:central, :millbrook] },
+]
+
+test "the count and each +number agree with the raw collection" {
+  ticks = choosy_readers[each(0..4)]
+  (formats, languages, branches) = (ticks.formats, ticks.languages, ticks.branches)
+  boxes = Format.all.map(
+    it => ("{it.label}", Ticks { formats: formats + [it], languages, branches })
+  )
+    + Language.all.map(
+      it => ("{it.label}", Ticks { formats, languages: languages + [it], branches })
+    )
+    + Branch.all.map(it => ("{it.label}", Ticks { formats, languages, branches: branches + [it] }))
+
+  available = titles_on_shelves(ticks).size
+  var expected = List<Text>()
+  for (label, wider) in boxes {
+    gain = titles_on_shelves(wider).size - available
+    if gain > 0 { expected.extend([label, "+{gain}"]) }
+  }
+
+  tab = open_with(ticks, "/")
+  expect tab.is_visible("{available} of 40 works available now")
+  expect tab.texts(css(".tick:has(.gain) > *")) == expected
+}
+
+fn raw_wait(volume: Volume) -> Int {
+  21 * Int(volume.reservations) + match volume.whereabouts {
+    :on_shelf => 0
+    :on_loan(0) => 1
+    :on_loan(due_in) => if due_in < 0 { 7 } else { Int(due_in) }
+  }
+}
+
+fn shortest_raw_wait(title: Str, ticks: Ticks) -> Int? {
+  work = library.works.first_where(it => it.title == title) else panic("there's no such work")
+  acceptable =
+    library.volumes.filter(volume => volume.edition.works.has(work.id) and is_ticked(volume, ticks))
+  acceptable.map(raw_wait).min()
+}
+
+test "the cards are drawn in order of wait, each with its shortest, whatever the search" {
+  ticks = choosy_readers[each(0..4)]
+  (address, found) = each(("/", 40), ("/?query=mystery", 12))
+  tab = open_with(ticks, address)
+  waits = tab.texts(css(".work h3")).map(title => shortest_raw_wait(title, ticks))
+  expect waits.size == found and waits.is_sorted_by(days => days else Int.max_value())
+  expect tab.texts(css(".work .wait")) == waits.map(wait => match wait {
+    none => "No acceptable copy"
+    some(0) => "Available now"
+    some(1) => "Likely tomorrow"
+    some(days) => "About {days} days"
+  })
 }
 
 test "every screen fits a phone and a tablet" {
