@@ -8,6 +8,13 @@ pub fn names(works: [Work]) -> List<Text> {
 fn number_of(work: Work) -> Int { work.series?.number else 0 }
 
 pub fn books_in(works: [Work], name: Str) -> List<Work> {
+  claim is_permutation(result, works.filter(work => work.series?.name == name))
+  claim every i in 1..result.size {
+    result[i - 1].series is some(earlier)
+      and result[i].series is some(later)
+      and earlier.number <= later.number
+  }
+
   works.filter(work => work.series?.name == name).sorted_by(number_of)
 }
 
