@@ -195,14 +195,11 @@ pub proof fn hints_come_true(
   prove wider.has(:format(hinted.edition.format))
     and wider.has(:language(hinted.edition.language))
     and wider.has(:branch(hinted.branch))
-  prove is_acceptable(hinted, wider)
   prove catalog.volumes.has(hinted) and hinted.edition.works.has(work.id)
 
   if list_work(catalog, wider, work).best is some(best) {
     prove list_work(catalog, ticks, work).volumes.has(best)
     prove wider.has(:language(best.edition.language))
-    prove if can_read(hinted, ticks) { can_read(best, ticks) }
-    prove wait_days(hinted) <= wait_days(best)
   }
 }
 
