@@ -22,30 +22,53 @@ Your ticks and lists are saved in your browser.
 
 - Two omnibuses can overlap. Both are listed only if each has a wanted work that the other lacks, and the work that they share is credited to one.
 - A volume in your bag stays on the list and covers its works, whatever you tick afterward. It leaves the bag when its last work leaves your list. Marking a work as read takes it off the list.
-- The pickup list prefers fewer branches, then fewer volumes, and then thinner ones. So it may choose a different copy from the one that the catalog shows for a work by itself.
+- Undo, after a mark, puts the works back on your list and their volumes back in your bag, apart from any volume that you've unticked since in the same tab.
+- The pickup list prefers fewer branches, then fewer volumes, and then thinner ones. A branch that something in your bag came from is a stop already. So it may choose a different copy from the one that the catalog shows for a work by itself.
 - Each copy has its own queue. Its wait is the days until it's due, and 21 more for each reader ahead. A copy that's due today is expected tomorrow, and an overdue one in 7 days.
+- A hint only suggests another language if the work has no copy at all in a ticked one.
 - The next book of a series is the earliest unread one, even if you've read a later one.
 - A group of boxes with none ticked accepts nothing.
 - The loans are a fixed picture, counted from whichever day you visit. The page doesn't lend or reserve anything.
 
 ## What's proved
 
-These hold for any collection and any reader. They're claims about the functions in site/src/rules, for calls that return. The first three are the brief's rules.
+These hold for any collection and any reader. They're claims about the functions in site/src/rules and site/src/profile.stet, for calls that return. No claim reaches what's drawn or stored.
+
+The brief's rules:
 
 - **Each work is listed exactly once,** however many editions contain it. A search can only leave works out.
 - **A work is available now if, and only if,** a copy that contains it is in a ticked format and language, on a ticked branch's shelf, and unreserved.
-- **The pickup list never asks for a spare volume.** Each one that you've yet to take has a wanted work that's in no other volume on the list or in your bag. Each wanted work that the list covers is credited to exactly one volume.
-- The pickup list only sends you for copies that you could take now, and it covers every wanted work that has one.
-- Works are in order of their estimated waits, and each offers the acceptable copy with the shortest. No estimate ends before the copy is due and everyone ahead has had three weeks.
-- The next book of a series is its earliest unread one, and there is one unless you've read them all.
+- **The pickup list never asks for a spare volume.** Each one that you've yet to take has a wanted work that's in no other volume on the list or in your bag. Each wanted work that the list covers is credited just once, to one volume.
+
+The catalog:
+
+- No two works or copies share an id, and an edition names only the catalog's works, once each. That's checked as each entry is added, so a mistake in the collection stops the build. No other entry is refused.
+- A work's copies are exactly the ones that contain it, and it offers the acceptable one with the shortest wait. Each wait is exactly the sum given above, and fits its heading, such as "Within a week".
+- Works are in order of their waits, and a search keeps that order. A blank search finds them all. Which words match a work is only tested.
+- "N of 40 works available now" counts exactly the works that are. A box's +number counts exactly those that its tick would add.
+- A hint names only empty boxes, and ticking them gives exactly the wait that it promised, which is shorter. There's a hint whenever one would help, within the rule about languages above.
+- A series has all of its books, in order. The next one is its earliest unread, and there is one unless you've read them all.
+
+The pickup list:
+
+- It only sends you for copies that you could take now, and it covers every wanted work that has one. The planner itself isn't proved: its proposal is checked on every call, and if that left a work out, a list with perhaps more stops would be used.
+- It has every volume in your bag, and no volume twice. It never goes back to a branch, or to a shelf within one.
+- A wanted work that's in your bag is credited to a volume there, so one that's credited with nothing can be put back.
+
+Your lists, after any order of steps:
+
+- Adding, removing, marking and ticking off change only what the rules above say.
+- Every volume in your bag has a work on your list, and it stays there until you untick it or its last such work goes. That's for a profile that the page made, with the same collection. Any other bag is tidied when you next add or remove a work.
+- Undo of a mark puts its works back as they were, with the volumes that were in the bag for them, and changes nothing else. Straight after the mark, it gives back all that you had. It leaves alone any volume that it's told you've unticked since. Keeping track of those is only tested.
 
 ## What's only tested
 
-- Everything that's drawn, including the counts, hints, timelines and floor plans, and that the page passes your ticks and lists to the rules.
-- That a trip has the fewest stops and then the fewest volumes, which is compared with trying every choice on small generated shelves.
-- The pickup list's order, and that it stays still as you tick it off.
-- Which works a search finds, and the exact length of a wait.
-- Saving, Undo, two tabs at once, printing and small screens.
+- Everything that's drawn, including the counts, hints, timelines and floor plans. For several sets of ticks, the order, waits and counts on the page are compared with ones worked out from the raw collection.
+- That the page passes your ticks and lists to the rules, and saves what they return. Four walks of 100 random steps compare the saved list, marks and bag with a plain model.
+- That a trip has the fewest stops, then the fewest volumes, and then the thinnest. The planner and the pickup list are each compared with trying every choice on small generated shelves, with and without a bag.
+- The order along one shelf, and that the list stays still as you tick it off.
+- Which words match a work, the suggestions, and which copy is offered or hinted when waits are equal.
+- Saving, Undo of a hint's ticks, two tabs at once, printing and small screens.
 
 ## The code
 
