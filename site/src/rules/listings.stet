@@ -26,7 +26,11 @@ table availability_after(days: Int) -> Availability {
   else   => :later
 }
 
-pub fn Listing.wait(self) -> Int? { wait_days(try @best) }
+pub fn Listing.wait(self) -> Int? {
+  claim (result is none) == (@best is none)
+
+  wait_days(try @best)
+}
 
 pub fn Listing.availability(self) -> Availability {
   // Each heading is true of the works under it.
