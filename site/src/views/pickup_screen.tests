@@ -137,6 +137,20 @@ test "Undo doesn't tick a volume that's been put back since" {
   expect not tab.is_checked("In my bag: The Tide Office Omnibus")
 }
 
+test "Undo doesn't tick a volume that's been put back in another tab" {
+  tab = open_tab("/")
+  want(tab, ["The Salt Ledger", "Low Water"])
+  tab.click("In my bag: The Tide Office Omnibus")
+  tab.click("Catalog")
+  tab.click("I’ve read it: Low Water")
+  expect tab.is_visible("Undo")
+
+  other = open_tab("/?screen=pickup")
+  other.click("In my bag: The Tide Office Omnibus")
+  if tab.is_visible("Undo") { tab.click("Undo") }
+  expect not other.is_checked("In my bag: The Tide Office Omnibus")
+}
+
 test "Undo does tick a volume that was put back earlier, and then taken again" {
   tab = open_sample()
   for _ in 0..3 { tab.click("In my bag: Three for a Winter Night") }
