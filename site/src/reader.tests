@@ -124,6 +124,10 @@ fn take_step(tab: BrowserTab, edit model: Model, edit rng: random.Rng) {
 
 fn ids_of(books: [Book]) -> List<Text> { Set.of(books.map(book => "{book.id}")).keys().sorted() }
 
+fn saved_in(tab: BrowserTab) -> Profile {
+  json.decode<Profile>(tab.stored(:local, "profile") else "\{}")
+}
+
 // Each step redraws a screen, so this takes a few long walks, and not hundreds of generated ones.
 test "the list, the marks and the bag agree with a model after every step" {
   set_time_limit(5m)
@@ -131,9 +135,71 @@ test "the list, the marks and the bag agree with a model after every step" {
   var model = Model {}, rng = random.new(each(1, 2, 3, 4))
   for _ in 0..100 {
     take_step(tab, edit model, edit rng)
-    stored = json.decode<Profile>(tab.stored(:local, "profile") else "\{}")
+    stored = saved_in(tab)
     expect stored.wanted.sorted() == ids_of(model.wanted)
     expect stored.finished.sorted() == ids_of(model.finished)
     expect stored.bag.sorted() == Set.of(model.bag.map(held => "{held.id}")).keys().sorted()
+  }
+}
+
+// One thing that a reader can say yes or no to.
+type Choice = wanted(Book) | finished(Book) | in_bag(Holding) | paperback
+
+fn Choice.is_made(self, profile: Profile) -> Bool {
+  match self {
+    :wanted(book) => profile.wanted.has(book.id)
+    :finished(book) => profile.finished.has(book.id)
+    :in_bag(held) => profile.bag.has(held.id)
+    :paperback => profile.ticks.formats.has(:paperback)
+  }
+}
+
+// Saves what another tab would on reversing these choices. A frozen tab doesn't hear of it.
+fn reverse_elsewhere(tab: BrowserTab, choices: [Choice], is_heard: Bool) {
+  var profile = saved_in(tab)
+  for choice in choices {
+    is_on = not choice.is_made(profile)
+    match choice {
+      :wanted(book) => profile.set_wanted(library, ["{book.id}"], is_on)
+      :finished(book) => profile.set_finished(library, ["{book.id}"], is_on)
+      :in_bag(held) => profile.set_in_bag(library, held.id, is_on)
+      :paperback => profile.ticks.set(:format(:paperback), is_on)
+    }
+  }
+
+  tab.store(:local, "profile", json.encode(profile), is_heard: is_heard)
+}
+
+const undoable_steps: List<Text> = ["I’ve read it: The Pilot’s Widow", "tick Paperback"]
+
+fn open_for_undoable_steps() -> BrowserTab {
+  tab = open_tab("/?query=widow")
+  tab.store(:local, "profile", json.encode(Profile {
+    ticks: Ticks { formats: [:hardback] },
+    wanted: ids_of([:water, :widow]),
+    bag: Holding.all.map(held => "{held.id}"),
+  }))
+
+  tab
+}
+
+test "Undo never reverses a choice that another tab has made since" (
+  choices: List<Choice>,
+  is_heard: Bool,
+  saves_meanwhile: Bool,
+) {
+  set_time_limit(2m)
+  tab = open_for_undoable_steps()
+  tab.click(undoable_steps[each(0, 1)])
+  expect tab.is_visible("Undo")
+
+  ours = saved_in(tab)
+  reverse_elsewhere(tab, choices, is_heard)
+  theirs = saved_in(tab)
+  if saves_meanwhile { tab.click("French") }
+  if tab.is_visible("Undo") { tab.click("Undo") }
+
+  for choice in choices.filter(it => it.is_made(theirs) != it.is_made(ours)) {
+    expect choice.is_made(saved_in(tab)) == choice.is_made(theirs)
   }
 }
