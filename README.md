@@ -22,7 +22,7 @@ Your ticks and lists are saved in your browser.
 
 - Two omnibuses can overlap. Both are listed only if each has a wanted work that the other lacks, and the work that they share is credited to one.
 - A volume in your bag stays on the list and covers its works, whatever you tick afterward. It leaves the bag when its last work leaves your list. Marking a work as read takes it off the list.
-- Undo, after a mark, puts the works back on your list and their volumes back in your bag, apart from any volume that you've unticked since in the same tab.
+- Undo, after a mark, puts the works back on your list and their volumes back in your bag, apart from any volume that you've unticked since. It's withdrawn if another tab saves a change.
 - The pickup list prefers fewer branches, then fewer volumes, and then thinner ones. A branch that something in your bag came from is a stop already. So it may choose a different copy from the one that the catalog shows for a work by itself.
 - Each copy has its own queue. Its wait is the days until it's due, and 21 more for each reader ahead. A copy that's due today is expected tomorrow, and an overdue one in 7 days.
 - A hint only suggests another language if the work has no copy at all in a ticked one.

@@ -9,7 +9,8 @@ import ./rules/listings { list_works }
 import ./rules/pickup
 import ./rules/ticks { Tick, Ticks }
 
-live saved = storage.slot("profile", Profile {})
+// Undo of a mark only knows of this tab's steps, so it's withdrawn when another tab saves.
+live saved = storage.slot("profile", Profile {}, on.outside_change: offer_undo.stop())
 
 // Every volume that's been unticked in this tab, oldest first, so that Undo won't tick one again.
 var unticked: List<VolumeId> = []
@@ -42,17 +43,30 @@ pub fn set_wanted(works: [WorkId], is_wanted: Bool) {
   @saved.change(it => it.set_wanted(library, works, is_wanted))
 }
 
-pub action set_finished(works: List<WorkId>, is_finished: Bool) {
+pub fn set_finished(works: [WorkId], is_finished: Bool) {
+  before = copy @saved.value
+  @saved.change(it => it.set_finished(library, works, is_finished))
+  if is_finished and works.any(work => before.wanted.has(work)) { offer_undo(works, before) }
+}
+
+action offer_undo(works: List<WorkId>, before: Profile) {
   overlap if running
 
-  before = copy @saved.value
   unticked_before = @unticked.size
-  @saved.change(it => it.set_finished(library, works, is_finished))
-
-  if not is_finished or not works.any(work => before.wanted.has(work)) { return }
   if await toasts.show_with_button("Marked as read, and taken off your list.", "Undo") {
     put_back = @unticked[unticked_before..].list()
-    @saved.change(it => it.restore(library, works, before, put_back))
+
+    // A tab that was frozen may not have heard of another's save.
+    known = copy @saved.value
+    is_undone = @saved.change(it => {
+      if it != known { return false }
+      it.restore(library, works, before, put_back)
+      true
+    })
+
+    if not is_undone {
+      toasts.show("That can’t be undone, since another tab has saved a change.")
+    }
   }
 }
 

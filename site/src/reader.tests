@@ -170,36 +170,61 @@ fn reverse_elsewhere(tab: BrowserTab, choices: [Choice], is_heard: Bool) {
   tab.store(:local, "profile", json.encode(profile), is_heard: is_heard)
 }
 
-const undoable_steps: List<Text> = ["I’ve read it: The Pilot’s Widow", "tick Paperback"]
+const every_choice = Book.all.flat_map(book => [Choice.wanted(book), :finished(book)])
+  + Holding.all.map(held => Choice.in_bag(held))
+  + [Choice.paperback]
 
-fn open_for_undoable_steps() -> BrowserTab {
+// The Pilot’s Widow is in the bag twice over, and its card has a hint to tick Paperback.
+const mid_trip = Profile {
+  ticks: Ticks { formats: [:hardback] },
+  wanted: ids_of([:water, :widow]),
+  bag: Holding.all.map(held => "{held.id}"),
+}
+
+fn open_mid_trip() -> BrowserTab {
   tab = open_tab("/?query=widow")
-  tab.store(:local, "profile", json.encode(Profile {
-    ticks: Ticks { formats: [:hardback] },
-    wanted: ids_of([:water, :widow]),
-    bag: Holding.all.map(held => "{held.id}"),
-  }))
-
+  tab.store(:local, "profile", json.encode(mid_trip))
   tab
 }
 
-test "Undo never reverses a choice that another tab has made since" (
-  choices: List<Choice>,
-  is_heard: Bool,
-  saves_meanwhile: Bool,
-) {
+test "Undo never reverses a choice that another tab has made since" {
   set_time_limit(2m)
-  tab = open_for_undoable_steps()
-  tab.click(undoable_steps[each(0, 1)])
-  expect tab.is_visible("Undo")
+  step = each("I’ve read it: The Pilot’s Widow", "tick Paperback")
+  (is_heard, saves_meanwhile) = (each(true, false), each(true, false))
+  tab = open_mid_trip()
+  for choices in every_choice.map(choice => [choice].list()) + [every_choice] {
+    tab.click(step)
+    expect tab.is_visible("Undo")
 
-  ours = saved_in(tab)
-  reverse_elsewhere(tab, choices, is_heard)
-  theirs = saved_in(tab)
-  if saves_meanwhile { tab.click("French") }
-  if tab.is_visible("Undo") { tab.click("Undo") }
+    ours = saved_in(tab)
+    reverse_elsewhere(tab, choices, is_heard)
+    theirs = saved_in(tab)
+    if saves_meanwhile { tab.click("French") }
+    if tab.is_visible("Undo") { tab.click("Undo") }
+    for choice in every_choice.filter(it => it.is_made(theirs) != it.is_made(ours)) {
+      expect choice.is_made(saved_in(tab)) == choice.is_made(theirs)
+    }
 
-  for choice in choices.filter(it => it.is_made(theirs) != it.is_made(ours)) {
-    expect choice.is_made(saved_in(tab)) == choice.is_made(theirs)
+    tab.store(:local, "profile", json.encode(mid_trip))
   }
+}
+
+test "Undo of a mark goes when another tab saves, or says why it's too late" {
+  is_heard = each(true, false)
+  tab = open_mid_trip()
+  tab.click("I’ve read it: The Pilot’s Widow")
+  reverse_elsewhere(tab, [:paperback], is_heard)
+  expect tab.is_visible("Undo") == not is_heard
+  if is_heard { return }
+
+  tab.click("Undo")
+  expect tab.is_visible("That can’t be undone, since another tab has saved a change.")
+}
+
+test "Undo works when nothing can be saved" {
+  tab = open_mid_trip()
+  tab.set_storage_full(true)
+  tab.click("I’ve read it: The Pilot’s Widow")
+  tab.click("Undo")
+  expect tab.is_visible("On my list: The Pilot’s Widow")
 }
