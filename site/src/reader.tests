@@ -228,3 +228,11 @@ test "Undo works when nothing can be saved" {
   tab.click("Undo")
   expect tab.is_visible("On my list: The Pilot’s Widow")
 }
+
+test "Undo doesn't tick a volume that was put back while this tab was frozen" {
+  tab = open_mid_trip()
+  reverse_elsewhere(tab, [:in_bag(:omnibus)], false)
+  tab.click("I’ve read it: The Pilot’s Widow")
+  tab.click("Undo")
+  expect saved_in(tab).bag == ["{Holding.single.id}"]
+}
