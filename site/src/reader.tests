@@ -1,7 +1,7 @@
 // Uses the page in any order, and compares what it saves with a plain model of README.md's rules.
 import json
 import random
-import test_tabs { BrowserTab, css, open_tab, wait }
+import test_tabs { BrowserTab, css, in_row, open_tab, wait }
 
 with test_tabs
 
@@ -235,4 +235,29 @@ test "Undo doesn't tick a volume that was put back while this tab was frozen" {
   tab.click("I’ve read it: The Pilot’s Widow")
   tab.click("Undo")
   expect saved_in(tab).bag == ["{Holding.single.id}"]
+}
+
+test "Undo gives back just what was saved before its step, whatever this tab had missed" {
+  set_time_limit(2m)
+  (step, needs_undo) = each(
+    ("I’ve read it: The Pilot’s Widow", Choice.wanted(:widow)),
+    ("I’ve read it: The Salt Ledger", Choice.wanted(:ledger)),
+    (in_row("The Salt Ledger", "tick Paperback"), Choice.paperback),
+  )
+
+  tab = open_tab("/?query=tide+omnibus")
+  for missed in every_choice {
+    tab.store(:local, "profile", json.encode(mid_trip))
+    reverse_elsewhere(tab, [missed], false)
+    before = saved_in(tab)
+    tab.click(step)
+    expect tab.is_visible("Undo")
+      == (needs_undo.is_made(saved_in(tab)) != needs_undo.is_made(before))
+    if not tab.is_visible("Undo") { continue }
+
+    tab.click("Undo")
+    after = saved_in(tab)
+    expect every_choice.filter(it => it.is_made(after))
+      == every_choice.filter(it => it.is_made(before))
+  }
 }
