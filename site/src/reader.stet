@@ -30,13 +30,25 @@ pub fn set_ticks(changed: [Tick], is_on: Bool) {
 
 pub fn tick_everything() { @saved.change(it => it.ticks = Ticks.everything()) }
 
+// Returns the profile that was changed, which may be newer than the one that this tab has drawn.
+fn change_undoably(make_change: pure fn(edit Profile)) -> Profile {
+  @saved.change(it => {
+    before = copy it
+    make_change(edit it)
+    before
+  })
+}
+
 // New ticks reorder the catalog under the reader's eyes, so they're offered a way back.
 pub action settle_for(missing: List<Tick>) {
   overlap if running
 
-  set_ticks(missing, true)
-  names = locale.list(missing.map(tick => "{tick.label()}"))
-  if await toasts.show_with_button("Ticked {names}.", "Undo") { set_ticks(missing, false) }
+  before = change_undoably(it => it.ticks.set_all(missing, true))
+  added = missing.filter(tick => not before.ticks.has(tick))
+  if added.is_empty() { return }
+
+  names = locale.list(added.map(tick => "{tick.label()}"))
+  if await toasts.show_with_button("Ticked {names}.", "Undo") { set_ticks(added, false) }
 }
 
 pub fn set_wanted(works: [WorkId], is_wanted: Bool) {
@@ -44,8 +56,7 @@ pub fn set_wanted(works: [WorkId], is_wanted: Bool) {
 }
 
 pub fn set_finished(works: [WorkId], is_finished: Bool) {
-  before = copy @saved.value
-  @saved.change(it => it.set_finished(library, works, is_finished))
+  before = change_undoably(it => it.set_finished(library, works, is_finished))
   if is_finished and works.any(work => before.wanted.has(work)) { offer_undo(works, before) }
 }
 
