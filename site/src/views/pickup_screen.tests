@@ -159,6 +159,20 @@ test "Undo does tick a volume that was put back earlier, and then taken again" {
   expect tab.is_checked("In my bag: Three for a Winter Night")
 }
 
+test "Undo doesn't bring back a mark that's been cleared since" {
+  tab = open_tab("/")
+  tab.click("I’ve read it: Low Water")
+  want(tab, ["Low Water"])
+  tab.click("In my bag: The Tide Office Omnibus")
+  tab.click("I’ve read the 1 work in my bag")
+  tab.click("Catalog")
+  tab.click("I’ve read it: Low Water")
+
+  tab.click("Undo")
+  expect tab.is_visible("On my list: Low Water")
+  expect not tab.is_checked("I’ve read it: Low Water")
+}
+
 test "a printout has the list, and none of the controls" {
   tab = open_sample()
   expect tab.is_visible("Print") and tab.is_visible("Tick everything")
