@@ -101,6 +101,9 @@ pub fn Profile.restore(
     @wanted.has(work) == (old @wanted.has(work) or relisted.has(work))
   }
 
+  // Undo never marks a work as read, so it can't make a series skip a book.
+  claim every work in @finished { old @finished.has(work) }
+
   // The bag loses nothing, and gains only what it had for these works.
   claim every id: VolumeId {
     @bag.has(id)
