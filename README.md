@@ -59,7 +59,7 @@ Your lists, after any order of steps:
 
 - Adding, removing, marking and ticking off change only what the rules above say.
 - Every volume in your bag has a work on your list, and it stays there until you untick it or its last such work goes. That's for a profile that the page made, with the same collection. Any other bag is tidied when you next add or remove a work.
-- Undo of a mark puts its works back as they were, with the volumes that were in the bag for them, and changes nothing else. Straight after the mark, it gives back all that you had. It leaves alone any volume that it's told you've unticked since. Keeping track of those is only tested.
+- Undo clears the marks that its step made, puts back the works that it took off your list, with the volumes that were in the bag for them, and changes nothing else. It never marks a work as read. Straight after the mark, it gives back all that you had. It leaves alone any volume that it's told you've unticked since. Keeping track of those is only tested.
 
 ## What's only tested
 

@@ -94,7 +94,7 @@ pub fn Profile.restore(
   claim @ticks == old @ticks
   claim every work: WorkId {
     @finished.has(work)
-      == if works.has(work) { before.finished.has(work) } else { old @finished.has(work) }
+      == (old @finished.has(work) and (before.finished.has(work) or not works.has(work)))
   }
 
   claim every work: WorkId {
@@ -111,7 +111,7 @@ pub fn Profile.restore(
         or (before.bag.has(id) and not put_back.has(id) and holds_one_of(catalog, id, relisted)))
   }
 
-  for work in works { set_member(edit @finished, work, before.finished.has(work)) }
+  set_members(edit @finished, works.filter(work => not before.finished.has(work)), false)
   returning = works.filter(work => before.wanted.has(work))
   set_members(edit @wanted, returning, true)
   held = before.bag.filter(id => not put_back.has(id) and is_useful(catalog, id, returning))

@@ -109,7 +109,7 @@ fn take_step(tab: BrowserTab, edit model: Model, edit rng: random.Rng) {
       // F8 goes to the newest toast's button.
       tab.press("f8")
       tab.press("enter")
-      model.finished = model.finished.filter(other => not mark.books.has(other)) + mark.were_read
+      model.finished.retain(other => mark.were_read.has(other) or not mark.books.has(other))
       model.wanted += mark.books
       model.bag += mark.bag
     }
