@@ -45,3 +45,16 @@ test "a search that finds nothing offers a way out" {
   tab.click("Clear the search")
   expect tab.count(css(".work")) == 40 and tab.value("Search") == ""
 }
+
+test "a title is found when it's pasted with its punctuation" {
+  (pasted, title) = each(
+    ("Low Water (The Tide Office)", "Low Water"),
+    ("«Le Dernier Bac»", "The Last Ferry Is at Four"),
+    ("Landfall…", "Landfall, Eventually"),
+    ("pilot´s widow", "The Pilot’s Widow"),
+  )
+
+  tab = open_tab("/")
+  tab.paste("Search", pasted)
+  expect tab.texts(css(".work h3")) == [title]
+}
