@@ -1,3 +1,4 @@
+import unicode
 import ./catalog { SeriesPlace }
 import ./samples { volume, work }
 
@@ -61,6 +62,19 @@ test "a space that can't be seen is a space like any other" {
 test "each mark of punctuation parts two words, and by itself finds everything" {
   mark = each(",", ".", ":", ";", "!", "?", "-", "–", "&", "\"")
   expect found("light{mark}marsh", :title) == "b" and found(mark, :title) == "abc"
+}
+
+test "every mark and symbol in Unicode parts two words, unless it's typed for an apostrophe" {
+  for code in 0..0x2_0000 {
+    mark = Char.of(u32(code)) else continue
+    if not unicode.is_punctuation_or_symbol(mark) { continue }
+    is_apostrophe = text_search.fold("{mark}") is "'" | "`" | "´"
+    expect words_of("{mark}a{mark}b{mark}").join(" ") == if is_apostrophe { "ab" } else { "a b" }
+  }
+}
+
+test "a number or a word in another script isn't taken for punctuation" {
+  expect found(each("1984", "море", "海"), :anything) == ""
 }
 
 test "a work is found by the title of one of its editions" {
