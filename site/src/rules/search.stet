@@ -1,5 +1,6 @@
 // Finding works by author, subject, series or title.
 import text_search
+import unicode
 import ./catalog { Work }
 import ./listings { Listing, is_in_order_of_wait }
 
@@ -23,11 +24,10 @@ fn words_of(text: Str) -> List<Text> {
   var plain = ""
   for char in text_search.fold(text).chars {
     match char {
-      '\'' => continue
-      ',' | '.' | ':' | ';' | '!' | '?' | '-' | '&' | '"' => plain.add(" ")
-      // Pasted text can have spaces that nobody can see.
-      _ if "{char}".is_blank() => plain.add(" ")
-      else => plain.push_char(char)
+      // Some keyboards make it easier to type an accent than an apostrophe.
+      '\'' | '`' | '´' => continue
+      _ if unicode.is_letter(char) or unicode.is_digit(char) => plain.push_char(char)
+      else => plain.add(" ")
     }
   }
 
