@@ -1,4 +1,4 @@
-import test_tabs { css, open_tab }
+import test_tabs { css, open_tab, wait }
 
 with test_tabs
 
@@ -31,6 +31,13 @@ test "the offer and its date follow the ticks" {
     == ["About 17 days", "Paperback at Millbrook", "Due in 17 days"]
   expect "{Clock.now()}".starts_with("2027-03-01")
   expect tab.texts(css(".expected")) == ["Yours around Mar 18, 2027"]
+}
+
+test "the date moves on in a tab that's left open" {
+  tab = open_tab("/?work=please-hold")
+  wait(72h)
+  expect tab.texts(css(".verdict .wait, .expected"))
+    == ["Likely tomorrow", "Yours around Mar 5, 2027"]
 }
 
 test "a story that's only in an anthology links to the others there" {
