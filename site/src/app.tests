@@ -1,5 +1,5 @@
 import json
-import test_tabs { BrowserTab, css, open_tab }
+import test_tabs { BrowserTab, css, open_blank_tab, open_tab, wait }
 import ./collection/collection { library }
 import ./profile { Profile }
 import ./rules/catalog { Branch, Format, Language, Volume }
@@ -121,6 +121,21 @@ test "every screen fits a phone and a tablet" {
     tab.visit(address)
     expect not tab.overflows_horizontally(css("html"))
   }
+}
+
+test "minutes after the reader's midnight, each screen says what a reload would" {
+  set_time_limit(120s)
+  (zone, until_midnight) = each(("UTC", 15h), ("Asia/Tokyo", 6h), ("Pacific/Honolulu", 1h))
+  tab = open_blank_tab()
+  tab.set_time_zone(zone)
+  tab.visit("/?screen=pickup")
+  tab.click("Try a sample list")
+  tab.visit(each("/", "/?screen=series", "/?screen=pickup", "/?work=a-bonded-death"))
+
+  wait(until_midnight + 2m)
+  left_open = tab.screen()
+  tab.reload()
+  expect left_open == tab.screen()
 }
 
 test "a saved profile that can't be read gives a fresh start" {
