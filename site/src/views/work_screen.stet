@@ -41,6 +41,14 @@ pub view WorkScreen(listing: Listing) {
 view ExpectedDate(days: Int) {
   var today = locale.local_date(Clock.now())
 
+  // One long sleep would run late if the device slept too.
+  task follow_the_date {
+    loop {
+      await sleep(1m)
+      @today = locale.local_date(Clock.now())
+    }
+  }
+
   date = @today?.plus_days(days) else return
 
   <p class="expected">"Yours around {locale.date(date)}"</p>
