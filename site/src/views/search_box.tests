@@ -58,3 +58,10 @@ test "a title is found when it's pasted with its punctuation" {
   tab.paste("Search", pasted)
   expect tab.texts(css(".work h3")) == [title]
 }
+
+test "a pasted link that matches nothing still fits a phone" {
+  tab = open_tab("/")
+  tab.resize(340, 800)
+  tab.paste("Search", "https://example.com/catalog/records/9780000000002/low_water")
+  expect tab.count(css(".work")) == 0 and not tab.overflows_horizontally(css("html"))
+}
