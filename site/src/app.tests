@@ -123,6 +123,16 @@ test "every screen fits a phone and a tablet" {
   }
 }
 
+test "a long word in any part of the address fits a phone" {
+  set_time_limit(120s)
+  tab = open_tab("/")
+  tab.resize(340, 800)
+  for start in ["/", "/?screen=", "/?work=", "/?scope=", "/?query=", "/?scope=subject&query="] {
+    tab.visit(start + "w".repeat(200))
+    expect not tab.overflows_horizontally(css("html"))
+  }
+}
+
 test "minutes after the reader's midnight, each screen says what a reload would" {
   set_time_limit(120s)
   (zone, until_midnight) = each(("UTC", 15h), ("Asia/Tokyo", 6h), ("Pacific/Honolulu", 1h))
