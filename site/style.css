@@ -27,7 +27,7 @@ hgroup p { margin-top: 0.4rem; font-size: 1rem }
   border-radius: 8px;
 }
 
-.empty { gap: 0.8rem }
+.empty { gap: 0.8rem; overflow-wrap: anywhere }
 
 .eyebrow {
   font: 700 0.72rem var(--font-sans);
