@@ -47,7 +47,7 @@ The catalog:
 - Works are in order of their waits, and a search keeps that order. A blank search finds them all. Which words match a work is only tested.
 - "N of 40 works available now" counts exactly the works that are. A box's +number counts exactly those that its tick would add.
 - A hint names only empty boxes, and ticking them gives exactly the wait that it promised, which is shorter. There's a hint whenever one would help, within the rule about languages above.
-- A series has all of its books, in order. The next one is its earliest unread, and there is one unless you've read them all.
+- Each series is listed once, with all of its books in order. The next one is its earliest unread, and there is one unless you've read them all.
 
 The pickup list:
 

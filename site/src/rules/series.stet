@@ -2,6 +2,13 @@
 import ./catalog { Work, WorkId }
 
 pub fn names(works: [Work]) -> List<Text> {
+  // Every series has one shelf, and no shelf is empty.
+  claim every name: Text {
+    result.has(name) == any work in works { work.series?.name == name }
+  }
+
+  claim result.all_distinct(name => name)
+
   Set.of(works.filter_map(work => work.series?.name)).keys()
 }
 
