@@ -17,6 +17,21 @@ test "large print and translations have shelves of their own" {
     == "crime crime crime large_print languages crime crime"
 }
 
+// The proofs begin at `library`, and so do the page tests' own answers.
+test "every copy reaches the catalog with the edition, branch, loan and queue that were entered" {
+  printings = stock.flat_map(entry => {
+    entry.books.flat_map(book => book.editions) + entry.omnibuses.map(omnibus => omnibus.edition)
+  })
+
+  entered = printings.flat_map(printing => printing.holdings.map(it => {
+    (printing.format, printing.language, it.branch, it.whereabouts, it.reservations)
+  }))
+
+  expect entered == library.volumes.map(it => {
+    (it.edition.format, it.edition.language, it.branch, it.whereabouts, it.reservations)
+  })
+}
+
 test "the library has a copy of every work" {
   expect library.works.all(work => library.volumes.any(volume => volume.contains(work.id)))
 }
