@@ -18,7 +18,7 @@ pub fn propose(shelved: [Volume], needed: [WorkId], visited: [Branch]) -> List<V
     lightest_cover(held_at(shelved, branches), needed, edit solved)
   })
 
-  plans.min_by(plan => burden(plan)) else []
+  plans.min_by(plan => burden(plan)) else panic("some trip has the fewest stops")
 }
 
 pub fn covers(volumes: [Volume], works: [WorkId]) -> Bool {
