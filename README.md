@@ -9,6 +9,13 @@ It's a web page with no server, written in Stet. Stet's pages are experimental, 
     stet test           # runs the tests, a few of which need Chromium
     stet release        # writes site/dist, to be served as plain files at the top of a site
 
+## Open questions for the owner
+
+1. **Should a volume stay in the bag until it's returned?** It leaves with its last wanted work. So if you borrow The Tide Office Omnibus for Low Water, mark that as read and add The Pilot’s Widow, you're sent to Millbrook for a story that's in your hands. Taking a work off the list and adding it again loses the tick too. The alternative is a "Returned" button, at the cost of the page counting on a book that went back without it.
+2. **When does a trip end?** The bag never expires, and its branches count as stops already. With last week's Too Many Zucchini in it, The Pilot’s Widow and Islands That Weren’t send you to Central and Millbrook, where Central alone would do. The alternative is to count only branches that still have something to collect.
+3. **May two listed omnibuses share a work?** The first three Slow Ships books give Outbound and Midway, which both contain The Orchard Deck. Each is needed for another work, so neither is a spare. Forbidding the overlap would cost a stop at Saltgate, or a work if only Millbrook is ticked.
+4. **Should a reader be told when their saved lists can't be read?** After a hand edit, or a rollback from a version with a new format or branch, the page starts afresh without a word. The old text stays in the browser as "profile.unread", but nothing offers it back.
+
 ## Using it
 
 - **Tick** the formats, languages and branches that you'd accept. An empty box says how many more works it would make available, and a work says when another tick would shorten its wait.
@@ -27,6 +34,7 @@ Your ticks and lists are saved in your browser.
 - Each copy has its own queue. Its wait is the days until it's due, and 21 more for each reader ahead. A copy that's due today is expected tomorrow, and an overdue one in 7 days.
 - A hint only suggests another language if the work has no copy at all in a ticked one.
 - The next book of a series is the earliest unread one, even if you've read a later one.
+- A search goes by letters and digits alone, without case or accents. Each word that you type has to begin one of the work's.
 - A group of boxes with none ticked accepts nothing.
 - The loans are a fixed picture, counted from whichever day you visit. The page doesn't lend or reserve anything.
 
@@ -59,15 +67,17 @@ Your lists, after any order of steps:
 
 - Adding, removing, marking and ticking off change only what the rules above say.
 - Every volume in your bag has a work on your list, and it stays there until you untick it or its last such work goes. That's for a profile that the page made, with the same collection. Any other bag is tidied when you next add or remove a work.
-- Undo clears the marks that its step made, puts back the works that it took off your list, with the volumes that were in the bag for them, and changes nothing else. It never marks a work as read. Straight after the mark, it gives back all that you had. It leaves alone any volume that it's told you've unticked since. Keeping track of those is only tested.
+- Undo clears the marks that its step made, puts back the works that it took off your list, with the volumes that were in the bag for them, and changes nothing else. It never marks a work as read. Straight after the mark, it gives back all that you had, again for a profile that the page made. It leaves alone any volume that it's told you've unticked since. Keeping track of those is only tested.
 
 ## What's only tested
 
-- Everything that's drawn, including the counts, hints, timelines and floor plans. For several sets of ticks, the order, waits and counts on the page are compared with ones worked out from the raw collection.
+- That the collection reaches the catalog as it's written.
+- Everything that's drawn, including the counts, hints, dates, timelines and floor plans. For several sets of ticks, the order, waits and counts on the page are compared with ones worked out from the raw collection.
 - That the page passes your ticks and lists to the rules, and saves what they return. Four walks of 100 random steps compare the saved list, marks and bag with a plain model.
 - That a trip has the fewest stops, then the fewest volumes, and then the thinnest. The planner and the pickup list are each compared with trying every choice on small generated shelves, with and without a bag.
 - The order along one shelf, and that the list stays still as you tick it off.
 - Which words match a work, the suggestions, and which copy is offered or hinted when waits are equal.
+- That Undo starts from what was really saved, and reverses nothing that another tab has changed since.
 - Saving, Undo of a hint's ticks, two tabs at once, printing and small screens.
 
 ## The code
