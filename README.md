@@ -9,13 +9,6 @@ It's a web page with no server, written in Stet. Stet's pages are experimental, 
     stet test           # runs the tests, a few of which need Chromium
     stet release        # writes site/dist, to be served as plain files at the top of a site
 
-## Open questions for the owner
-
-1. **Should a volume stay in the bag until it's returned?** It leaves with its last wanted work. So if you borrow The Tide Office Omnibus for Low Water, mark that as read and add The Pilot’s Widow, you're sent to Millbrook for a story that's in your hands. Taking a work off the list and adding it again loses the tick too. The alternative is a "Returned" button, at the cost of the page counting on a book that went back without it.
-2. **When does a trip end?** The bag never expires, and its branches count as stops already. With last week's Too Many Zucchini in it, The Pilot’s Widow and Islands That Weren’t send you to Central and Millbrook, where Central alone would do. The alternative is to count only branches that still have something to collect.
-3. **May two listed omnibuses share a work?** The first three Slow Ships books give Outbound and Midway, which both contain The Orchard Deck. Each is needed for another work, so neither is a spare. Forbidding the overlap would cost a stop at Saltgate, or a work if only Millbrook is ticked.
-4. **Should a reader be told when their saved lists can't be read?** After a hand edit, or a rollback from a version with a new format or branch, the page starts afresh without a word. The old text stays in the browser as "profile.unread", but nothing offers it back.
-
 ## Using it
 
 - **Tick** the formats, languages and branches that you'd accept. An empty box says how many more works it would make available, and a work says when another tick would shorten its wait.
@@ -28,8 +21,10 @@ Your ticks and lists are saved in your browser.
 ## Where the brief was silent
 
 - Two omnibuses can overlap. Both are listed only if each has a wanted work that the other lacks, and the work that they share is credited to one.
-- A volume in your bag stays on the list and covers its works, whatever you tick afterward. It leaves the bag when its last work leaves your list. Marking a work as read takes it off the list.
-- Undo, after a mark, puts the works back on your list and their volumes back in your bag, apart from any volume that you've unticked since. It's withdrawn if another tab saves a change.
+- A volume in your bag stays on the list and covers its works, whatever you tick afterward. It leaves the bag only when you untick it or finish the trip. If it has no wanted work, it says that nothing needs it.
+- "Finish this trip" moves the whole bag to "At home". A volume there covers its works, whatever is ticked, until you press "Returned". It makes no stop, and isn't in the summary, the floor plans or the printout. No volume is ever both in the bag and at home.
+- A wanted work is credited to a volume at home first, and then to one in your bag.
+- Marking a work as read takes it off the list, and Undo puts it back. Neither moves a volume. Undo is withdrawn if another tab saves a change.
 - The pickup list prefers fewer branches, then fewer volumes, and then thinner ones. A branch that something in your bag came from is a stop already. So it may choose a different copy from the one that the catalog shows for a work by itself.
 - Each copy has its own queue. Its wait is the days until it's due, and 21 more for each reader ahead. A copy that's due today is expected tomorrow, and an overdue one in 7 days.
 - A hint only suggests another language if the work has no copy at all in a ticked one.
