@@ -86,6 +86,17 @@ test "a volume in the bag keeps its work, until an omnibus joins it there" {
   expect tab.texts(css(".pick strong")) == ["The Tide Office Omnibus"]
 }
 
+test "a volume stays in the bag once its work is read, and covers one that's added later" {
+  tab = open_tab("/")
+  want(tab, ["Low Water"])
+  tab.click("In my bag: The Tide Office Omnibus")
+  tab.click("I’ve read the 1 work in my bag")
+  want(tab, ["The Pilot’s Widow"])
+  expect tab.texts(css(".stop h2, .taken strong, .supplied"))
+    == ["Central", "The Tide Office Omnibus", "The Pilot’s Widow"]
+  expect tab.is_visible("1 work in 1 volume, from 1 branch.")
+}
+
 test "saved ids that the catalog doesn't have are ignored" {
   tab = open_tab("/?screen=pickup")
   tab.store(:local, "profile", `{"wanted":["gone","turnover","turnover"],"bag":["lost"]}`)
