@@ -2,7 +2,7 @@ import json
 import test_tabs { BrowserTab, css, open_blank_tab, open_tab, wait }
 import ./collection/collection { library }
 import ./profile { Profile }
-import ./rules/catalog { Branch, Format, Language, Volume }
+import ./rules/catalog { Branch, Format, Language, Volume, WorkId }
 import ./rules/ticks { Ticks }
 
 with test_tabs
@@ -33,12 +33,7 @@ test "the screens keep the brief's rules for a reader who wants every work" {
     Ticks { branches: [] },
   )
 
-  tab = open_tab("/")
-  tab.store(:local, "profile", json.encode(Profile {
-    ticks,
-    wanted: library.works.map(work => work.id),
-  }))
-
+  tab = open_with(ticks, "/", wanted: library.works.map(work => work.id))
   expect tab.texts(css(".work h3")).sorted() == library.works.map(work => work.title).sorted()
   expect tab.texts(css(".group-now h3")).sorted() == titles_on_shelves(ticks)
 
@@ -47,9 +42,11 @@ test "the screens keep the brief's rules for a reader who wants every work" {
   expect tab.count(css(".supplied")) + tab.count(css(".not-today .work")) == 40
 }
 
-fn open_with(ticks: Ticks, address: Str) -> BrowserTab {
+fn open_with(ticks: Ticks, address: Str, wanted: [WorkId] = []) -> BrowserTab {
+  var saved = Profile()
+  (saved.ticks, saved.wanted) = (ticks, wanted.list())
   tab = open_tab(address)
-  tab.store(:local, "profile", json.encode(Profile { ticks }))
+  tab.store(:local, "profile", json.encode(saved))
   tab
 }
 

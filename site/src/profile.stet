@@ -4,15 +4,19 @@ import ./rules/catalog { Catalog, VolumeId, WorkId }
 import ./rules/lists { set_member, set_members }
 import ./rules/ticks { Ticks }
 
-pub data Profile {
-  ticks: Ticks = Ticks {},
-  wanted: List<WorkId> = [],
-  finished: List<WorkId> = [],
+pub type Profile {
+  pub ticks: Ticks = Ticks {},
+  pub wanted: List<WorkId> = [],
+  pub finished: List<WorkId> = [],
   // These are the volumes that have been ticked off the pickup list.
-  bag: List<VolumeId> = [],
+  pub readonly bag: List<VolumeId> = [],
 }
+  // Only the reader knows what's in their hands, so no other step may move a volume.
+  claim every method except [set_in_bag] { @bag == old @bag }
 
 pub Profile is Json
+
+pub fn Profile.new() -> Profile { Profile {} }
 
 spec fn holds_one_of(catalog: Catalog, id: VolumeId, works: [WorkId]) -> Bool {
   any volume in catalog.volumes {

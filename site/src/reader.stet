@@ -10,7 +10,7 @@ import ./rules/pickup
 import ./rules/ticks { Tick, Ticks }
 
 // Undo of a mark only knows of this tab's steps, so it's withdrawn when another tab saves.
-live saved = storage.slot("profile", Profile {}, on.outside_change: offer_undo.stop())
+live saved = storage.slot("profile", Profile(), on.outside_change: offer_undo.stop())
 
 // Every volume that's been unticked in this tab, oldest first, so that Undo won't tick one again.
 var unticked: List<VolumeId> = []

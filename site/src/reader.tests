@@ -175,15 +175,17 @@ const every_choice = Book.all.flat_map(book => [Choice.wanted(book), :finished(b
   + [Choice.paperback]
 
 // The Pilot’s Widow is in the bag twice over, and its card has a hint to tick Paperback.
-const mid_trip = Profile {
-  ticks: Ticks { formats: [:hardback] },
-  wanted: ids_of([:water, :widow]),
-  bag: Holding.all.map(held => "{held.id}"),
+fn mid_trip() -> Profile {
+  var profile = Profile()
+  profile.ticks.formats = [:hardback]
+  profile.wanted = ids_of([:water, :widow])
+  for held in Holding.all { profile.set_in_bag(library, held.id, true) }
+  profile
 }
 
 fn open_mid_trip() -> BrowserTab {
   tab = open_tab("/?query=widow")
-  tab.store(:local, "profile", json.encode(mid_trip))
+  tab.store(:local, "profile", json.encode(mid_trip()))
   tab
 }
 
@@ -205,7 +207,7 @@ test "Undo never reverses a choice that another tab has made since" {
       expect choice.is_made(saved_in(tab)) == choice.is_made(theirs)
     }
 
-    tab.store(:local, "profile", json.encode(mid_trip))
+    tab.store(:local, "profile", json.encode(mid_trip()))
   }
 }
 
@@ -247,7 +249,7 @@ test "Undo gives back just what was saved before its step, whatever this tab had
 
   tab = open_tab("/?query=tide+omnibus")
   for missed in every_choice {
-    tab.store(:local, "profile", json.encode(mid_trip))
+    tab.store(:local, "profile", json.encode(mid_trip()))
     reverse_elsewhere(tab, [missed], false)
     before = saved_in(tab)
     tab.click(step)
