@@ -61,8 +61,8 @@ The pickup list:
 Your lists, after any order of steps:
 
 - Adding, removing, marking and ticking off change only what the rules above say.
-- Every volume in your bag has a work on your list, and it stays there until you untick it or its last such work goes. That's for a profile that the page made, with the same collection. Any other bag is tidied when you next add or remove a work.
-- Undo clears the marks that its step made, puts back the works that it took off your list, with the volumes that were in the bag for them, and changes nothing else. It never marks a work as read. Straight after the mark, it gives back all that you had, again for a profile that the page made. It leaves alone any volume that it's told you've unticked since. Keeping track of those is only tested.
+- Nothing but ticking or unticking a volume changes the bag.
+- Undo clears the marks that its step made, puts back the works that it took off your list, and changes nothing else. It never marks a work as read. Straight after the mark, it gives back all that you had.
 
 ## What's only tested
 

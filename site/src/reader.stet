@@ -12,9 +12,6 @@ import ./rules/ticks { Tick, Ticks }
 // Undo of a mark only knows of this tab's steps, so it's withdrawn when another tab saves.
 live saved = storage.slot("profile", Profile(), on.outside_change: offer_undo.stop())
 
-// Every volume that's been unticked in this tab, oldest first, so that Undo won't tick one again.
-var unticked: List<VolumeId> = []
-
 pub live ticks = @saved.value.ticks
 pub live wanted = @saved.value.wanted
 pub live finished = @saved.value.finished
@@ -52,26 +49,23 @@ pub action settle_for(missing: List<Tick>) {
 }
 
 pub fn set_wanted(works: [WorkId], is_wanted: Bool) {
-  @saved.change(it => it.set_wanted(library, works, is_wanted))
+  @saved.change(it => it.set_wanted(works, is_wanted))
 }
 
 pub fn set_finished(works: [WorkId], is_finished: Bool) {
-  before = change_undoably(it => it.set_finished(library, works, is_finished))
+  before = change_undoably(it => it.set_finished(works, is_finished))
   if is_finished and works.any(work => before.wanted.has(work)) { offer_undo(works, before) }
 }
 
 action offer_undo(works: List<WorkId>, before: Profile) {
   overlap if running
 
-  unticked_before = @unticked.size
   if await toasts.show_with_button("Marked as read, and taken off your list.", "Undo") {
-    put_back = @unticked[unticked_before..].list()
-
     // A tab that was frozen may not have heard of another's save.
     known = copy @saved.value
     is_undone = @saved.change(it => {
       if it != known { return false }
-      it.restore(library, works, before, put_back)
+      it.restore(works, before)
       true
     })
 
@@ -82,6 +76,5 @@ action offer_undo(works: List<WorkId>, before: Profile) {
 }
 
 pub fn set_in_bag(volume: VolumeId, is_in_bag: Bool) {
-  if not is_in_bag { @unticked.push(volume) }
-  @saved.change(it => it.set_in_bag(library, volume, is_in_bag))
+  @saved.change(it => it.set_in_bag(volume, is_in_bag))
 }

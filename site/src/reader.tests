@@ -17,12 +17,10 @@ table Holding | id: Str                                    | title: Str {
   single      | "the-pilots-widow/paperback/2004/2"        | "The Pilot’s Widow"
 }
 
-fn Holding.has_any(self, books: [Book]) -> Bool {
-  books.any(book => self == :omnibus or book == :widow)
-}
+fn Holding.has(self, book: Book) -> Bool { self == :omnibus or book == :widow }
 
 // What one press of Undo would give back.
-data Mark { books: List<Book>, were_read: List<Book>, bag: List<Holding> }
+data Mark { books: List<Book>, were_read: List<Book> }
 
 data Model {
   wanted: List<Book> = [],
@@ -31,18 +29,11 @@ data Model {
   marks: List<Mark> = [],
 }
 
-fn Model.unlist(edit self, books: [Book]) {
-  @wanted.retain(book => not books.has(book))
-  @bag.retain(held => held.has_any(@wanted))
-}
+fn Model.unlist(edit self, books: [Book]) { @wanted.retain(book => not books.has(book)) }
 
 fn Model.mark_as_read(edit self, books: [Book]) {
   if books.any(book => @wanted.has(book)) {
-    @marks.push(Mark {
-      books: books.list(),
-      were_read: books.filter(book => @finished.has(book)),
-      bag: @bag.filter(held => held.has_any(books)),
-    })
+    @marks.push(Mark { books: books.list(), were_read: books.filter(book => @finished.has(book)) })
   }
 
   @finished.extend(books)
@@ -89,15 +80,13 @@ fn take_step(tab: BrowserTab, edit model: Model, edit rng: random.Rng) {
       tab.click("In my bag: {held.title}")
       if model.bag.has(held) {
         model.bag.retain(other => other != held)
-        for edit mark in model.marks { mark.bag.retain(other => other != held) }
       } else {
         model.bag.push(held)
       }
     }
     :mark_bagful => {
-      books = Book.all.filter(
-        each => model.wanted.has(each) and model.bag.any(held => held.has_any([each]))
-      )
+      books =
+        Book.all.filter(each => model.wanted.has(each) and model.bag.any(held => held.has(each)))
       if books.is_empty() { return }
       show(tab, "pickup")
       tab.click("I’ve read the {books.size.with_noun("work", "works")} in my bag")
@@ -111,7 +100,6 @@ fn take_step(tab: BrowserTab, edit model: Model, edit rng: random.Rng) {
       tab.press("enter")
       model.finished.retain(other => mark.were_read.has(other) or not mark.books.has(other))
       model.wanted += mark.books
-      model.bag += mark.bag
     }
     :let_undo_lapse => {
       show(tab, "pickup")
@@ -160,9 +148,9 @@ fn reverse_elsewhere(tab: BrowserTab, choices: [Choice], is_heard: Bool) {
   for choice in choices {
     is_on = not choice.is_made(profile)
     match choice {
-      :wanted(book) => profile.set_wanted(library, ["{book.id}"], is_on)
-      :finished(book) => profile.set_finished(library, ["{book.id}"], is_on)
-      :in_bag(held) => profile.set_in_bag(library, held.id, is_on)
+      :wanted(book) => profile.set_wanted(["{book.id}"], is_on)
+      :finished(book) => profile.set_finished(["{book.id}"], is_on)
+      :in_bag(held) => profile.set_in_bag(held.id, is_on)
       :paperback => profile.ticks.set(:format(:paperback), is_on)
     }
   }
@@ -179,7 +167,7 @@ fn mid_trip() -> Profile {
   var profile = Profile()
   profile.ticks.formats = [:hardback]
   profile.wanted = ids_of([:water, :widow])
-  for held in Holding.all { profile.set_in_bag(library, held.id, true) }
+  for held in Holding.all { profile.set_in_bag(held.id, true) }
   profile
 }
 

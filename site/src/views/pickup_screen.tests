@@ -91,6 +91,9 @@ test "a volume stays in the bag once its work is read, and covers one that's add
   want(tab, ["Low Water"])
   tab.click("In my bag: The Tide Office Omnibus")
   tab.click("I’ve read the 1 work in my bag")
+  expect tab.is_checked("In my bag: The Tide Office Omnibus")
+  expect tab.texts(css(".stop h2, .supplies")) == ["Central", "Nothing on your list needs this."]
+
   want(tab, ["The Pilot’s Widow"])
   expect tab.texts(css(".stop h2, .taken strong, .supplied"))
     == ["Central", "The Tide Office Omnibus", "The Pilot’s Widow"]
@@ -118,11 +121,11 @@ test "the floor plans count what's left on each shelf, and turn at the furthest 
   expect tab.attribute(css(".route"), "d") == "M130 196V114H170V196"
 }
 
-test "only the works in the bag are marked as read, and Undo refills the bag" {
+test "only the works in the bag are marked as read, and Undo lists them again" {
   tab = open_sample()
   tab.click("In my bag: Three for a Winter Night")
   tab.click("I’ve read the 2 works in my bag")
-  expect tab.is_visible("7 works in 4 volumes, from 2 branches.")
+  expect tab.is_visible("7 works in 5 volumes, from 2 branches.")
 
   // The anthology's third story wasn't on the list.
   tab.click("Catalog")
@@ -132,6 +135,7 @@ test "only the works in the bag are marked as read, and Undo refills the bag" {
   tab.click("Undo")
   tab.back()
   expect tab.is_checked("In my bag: Three for a Winter Night")
+  expect tab.is_visible("9 works in 5 volumes, from 2 branches.")
 }
 
 test "Undo doesn't tick a volume that's been put back since" {
@@ -162,7 +166,7 @@ test "Undo doesn't tick a volume that's been put back in another tab" {
   expect not other.is_checked("In my bag: The Tide Office Omnibus")
 }
 
-test "Undo does tick a volume that was put back earlier, and then taken again" {
+test "Undo leaves a volume ticked that was put back earlier, and then taken again" {
   tab = open_sample()
   for _ in 0..3 { tab.click("In my bag: Three for a Winter Night") }
   tab.click("I’ve read the 2 works in my bag")

@@ -47,10 +47,12 @@ view Line(pick: Pick) {
     </label>
     <div class="supplies">
       <span class="muted">
-        if pick.supplies.is_empty() {
+        if not pick.supplies.is_empty() {
+          "For"
+        } else if edition.works.any(work => reader.wanted.has(work)) {
           "The rest of your bag covers this, so you can put it back."
         } else {
-          "For"
+          "Nothing on your list needs this."
         }
       </span>
       for work in works_with_ids(pick.supplies) {
