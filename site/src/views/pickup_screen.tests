@@ -204,3 +204,17 @@ test "a floor plan counts down one shelf, and reaches the shelves on the way bac
   tab.click("In my bag: Monsoon Timetable")
   expect tab.texts(css(".visited text")) == ["Crime", "1", "Children", "1"]
 }
+
+test "the bag's branch is a stop until the trip is finished" {
+  tab = open_tab("/")
+  want(tab, ["Too Many Zucchini"])
+  tab.click("In my bag: Too Many Zucchini")
+  want(tab, ["The Pilot’s Widow", "Islands That Weren’t"])
+  expect tab.is_visible("3 works in 3 volumes, from 2 branches.")
+
+  tab.click("Finish this trip")
+  expect tab.is_visible("2 works in 2 volumes, from 1 branch.")
+  expect tab.texts(css(".stop h2, .pick strong"))
+    == ["Central", "The Tide Office Omnibus", "Islands That Weren’t"]
+  expect tab.texts(css(".pick .edition"))[1].starts_with("Hardback")
+}
