@@ -1,4 +1,8 @@
+import json
+import random
 import test_tabs { BrowserTab, css, open_tab }
+import ../collection/collection { library }
+import ../profile { Profile }
 
 with test_tabs
 
@@ -217,4 +221,36 @@ test "the bag's branch is a stop until the trip is finished" {
   expect tab.texts(css(".stop h2, .pick strong"))
     == ["Central", "The Tide Office Omnibus", "Islands That Weren’t"]
   expect tab.texts(css(".pick .edition"))[1].starts_with("Hardback")
+}
+
+fn saved_in(tab: BrowserTab) -> Profile {
+  json.decode<Profile>(tab.stored(:local, "profile") else "\{}")
+}
+
+fn replace_list(tab: BrowserTab, works: [WorkId]) {
+  var saved = saved_in(tab)
+  saved.wanted = works.list()
+  tab.store(:local, "profile", json.encode(saved))
+}
+
+fn draw_list(edit rng: random.Rng) -> List<WorkId> {
+  library.works.filter(_ => rng.below(5) == 0).map(work => work.id)
+}
+
+test "after any trips, the next is what a new reader's would be for the works not yet borrowed" {
+  set_time_limit(2m)
+  (tab, newcomer) = (open_tab("/?screen=pickup"), open_tab("/?screen=pickup", browser: "new"))
+  trip = css("hgroup p, .stop h2, .visited text, .pick")
+  var borrowed = List<WorkId>(), rng = random.new(each(1, 2, 3))
+  for _ in 0..6 {
+    wanted = draw_list(edit rng)
+    replace_list(tab, wanted)
+    replace_list(newcomer, wanted.filter(work => not borrowed.has(work)))
+    expect tab.texts(trip) == newcomer.texts(trip)
+
+    for title in tab.texts(css(".pick strong")) { tab.click("In my bag: {title}") }
+    bag = saved_in(tab).bag
+    borrowed += library.volumes.filter(it => bag.has(it.id)).flat_map(it => it.edition.works)
+    if not bag.is_empty() { tab.click("Finish this trip") }
+  }
 }
