@@ -145,6 +145,24 @@ test "minutes after the reader's midnight, each screen says what a reload would"
   expect left_open == tab.screen()
 }
 
+// This is what the page saved before it knew of volumes at home.
+const earlier_profile = `{"ticks":{"formats":["hardback","paperback"],"languages":["english"],`
+  + `"branches":["central","saltgate","millbrook"]},"wanted":["low-water"],"finished":[],`
+  + `"bag":["the-tide-office-omnibus/paperback/2008/1"]}`
+
+fn open_on(saved: Str, address: Str) -> BrowserTab {
+  tab = open_blank_tab()
+  tab.store(:local, "profile", saved)
+  tab.visit(address)
+  tab
+}
+
+test "an earlier version's lists load as they were, with nothing at home" {
+  tab = open_on(earlier_profile, "/?screen=pickup")
+  expect tab.texts(css("main h2, .taken strong, .supplied"))
+    == ["Central", "The Tide Office Omnibus", "Low Water"]
+}
+
 test "a saved profile that can't be read gives a fresh start" {
   tab = open_tab("/")
   tab.store(:local, "profile", "not json")

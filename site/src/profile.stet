@@ -10,9 +10,15 @@ pub type Profile {
   pub finished: List<WorkId> = [],
   // These are the volumes that have been ticked off the pickup list.
   pub readonly bag: List<VolumeId> = [],
+  // These are the volumes from finished trips that haven't been returned.
+  pub readonly home: List<VolumeId> = [],
 }
+  // No volume is in two places.
+  // allow(slow-guard): neither list outgrows the collection.
+  claim every id in @home { not @bag.has(id) }
   // Only the reader knows what's in their hands, so no other step may move a volume.
-  claim every method except [set_in_bag] { @bag == old @bag }
+  claim every method except [set_in_bag, finish_trip] { @bag == old @bag }
+  claim every method except [finish_trip, return_volume] { @home == old @home }
 
 pub Profile is Json
 
@@ -42,12 +48,29 @@ pub fn Profile.set_finished(edit self, works: [WorkId], is_finished: Bool) {
   if is_finished { @set_wanted(works, false) }
 }
 
+// Another tab may just have taken the volume home, and then it stays there.
 pub fn Profile.set_in_bag(edit self, id: VolumeId, is_in_bag: Bool) {
   claim identical(self, Profile { ..old self, bag: @bag })
-  claim @bag.has(id) == is_in_bag
+  claim @bag.has(id) == (is_in_bag and not @home.has(id))
   claim every other: VolumeId { other == id or @bag.has(other) == old @bag.has(other) }
 
-  set_member(edit @bag, id, is_in_bag)
+  set_member(edit @bag, id, is_in_bag and not @home.has(id))
+}
+
+pub fn Profile.finish_trip(edit self) {
+  claim @ticks == old @ticks and @wanted == old @wanted and @finished == old @finished
+  claim @bag.is_empty()
+  claim every id: VolumeId { @home.has(id) == (old @home.has(id) or old @bag.has(id)) }
+
+  set_members(edit @home, @bag, true)
+  @bag.clear()
+}
+
+pub fn Profile.return_volume(edit self, id: VolumeId) {
+  claim identical(self, Profile { ..old self, home: @home })
+  claim every other: VolumeId { @home.has(other) == (other != id and old @home.has(other)) }
+
+  set_member(edit @home, id, false)
 }
 
 // Puts these works back as they were `before`, and keeps whatever else has changed since.
@@ -82,6 +105,7 @@ pub fn undo_is_exact(before: Profile, works: [WorkId]) -> ProofOnly<Bool> {
       after.wanted.has(id) == before.wanted.has(id)
         and after.finished.has(id) == before.finished.has(id)
         and after.bag.has(id) == before.bag.has(id)
+        and after.home.has(id) == before.home.has(id)
     }
   )
 }

@@ -21,3 +21,19 @@ test "a volume goes in the bag even if another tab has just emptied the list" {
   saved.set_in_bag("1", true)
   expect saved.bag == ["1"]
 }
+
+test "finishing a trip takes the whole bag home, and volumes go back one at a time" {
+  var saved = Profile { wanted: ["a"], finished: ["b"], bag: ["2", "3"], home: ["1"] }
+  saved.finish_trip()
+  expect saved == Profile { wanted: ["a"], finished: ["b"], home: ["1", "2", "3"] }
+  saved.return_volume("2")
+  expect saved == Profile { wanted: ["a"], finished: ["b"], home: ["1", "3"] }
+}
+
+test "a step from a tab that's out of date moves nothing" {
+  before = Profile { bag: ["1"], home: ["2"] }
+  var saved = copy before
+  saved.set_in_bag("2", each(true, false))
+  saved.return_volume("1")
+  expect saved == before
+}
