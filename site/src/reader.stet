@@ -4,9 +4,9 @@ import storage
 import widgets/toasts
 import ./collection/collection { library }
 import ./profile { Profile }
+import ./rules/borrowing
 import ./rules/catalog { VolumeId, WorkId }
 import ./rules/listings { list_works }
-import ./rules/pickup
 import ./rules/ticks { Tick, Ticks }
 
 // Undo of a mark only knows of this tab's steps, so it's withdrawn when another tab saves.
@@ -16,10 +16,12 @@ pub live ticks = @saved.value.ticks
 pub live wanted = @saved.value.wanted
 pub live finished = @saved.value.finished
 live bag = @saved.value.bag
+live home = @saved.value.home
 
 pub live listings = list_works(library, @ticks)
 pub live wanted_listings = @listings.filter(listing => @wanted.has(listing.work.id))
-pub live picks = pickup.picks(library, @ticks, @wanted, @bag)
+live plan = borrowing.plan(library, @ticks, @wanted, @bag, @home)
+pub live picks = @plan.picks
 
 pub fn set_ticks(changed: [Tick], is_on: Bool) {
   @saved.change(it => it.ticks.set_all(changed, is_on))

@@ -193,7 +193,7 @@ spec fn is_bagged(volumes: [Volume], work: Str, bag: [VolumeId]) -> Bool {
 }
 
 // A work is credited to a volume in the bag if it can be, and otherwise to the fattest one.
-fn supplier(volumes: [Volume], work: Str, bag: [VolumeId]) -> Int? {
+pub fn supplier(volumes: [Volume], work: Str, bag: [VolumeId]) -> Int? {
   claim every volume in volumes {
     if volume.edition.works.has(work) {
       result is some(i)

@@ -1,7 +1,7 @@
 import sim
-import ./catalog { Branch }
 import ./samples {
-  Letter, Sketch, catalog_of, effort, every_choice, ids_of, is_in_any, volume, volumes_from,
+  Letter, Sketch, catalog_of, draw_shelves, effort, every_choice, ids_of, is_in_any, volume,
+  volumes_from,
 }
 
 // Each line is a volume's id, and then the works that it supplies.
@@ -77,19 +77,6 @@ test "the list stays still while its volumes go into the bag" (
 
   bag = turns.map(turn => planned[turn % planned.size].id)
   expect pickup_list(library, Ticks {}, wanted, bag) == planned
-}
-
-// Generated lists are mostly short, so this draws shelves that always leave a real choice.
-fn draw_shelves() -> List<Volume> {
-  List.filled_by(9, i => {
-    letters = List.filled_by(1 + Sim.below(3), _ => Letter.all[Sim.below(5)])
-    volume(
-      "{i}",
-      ids_of(letters).join(" "),
-      branch: Branch.all[Sim.below(4)],
-      reservations: if Sim.below(8) == 0 { 1 } else { 0 },
-    )
-  })
 }
 
 test "no trip beats the pickup list, whatever is in the bag" (unwanted: List<Letter>) {

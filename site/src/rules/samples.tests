@@ -1,4 +1,5 @@
 // Small works and volumes for the rules' tests.
+import sim
 import ./catalog { Branch, Catalog, Edition, Format, Language, Shelf, Volume, Work }
 
 pub fn work(id: Str) -> Work { Work { id, title: id, author: "Anon", year: 2000 } }
@@ -50,6 +51,19 @@ pub fn ids_of(letters: [Letter]) -> List<Text> {
 pub fn volumes_from(sketches: [Sketch]) -> List<Volume> {
   List.filled_by(sketches.size, i => {
     volume("{i}", ids_of(sketches[i].works.first_items(3)).join(" "), branch: sketches[i].branch)
+  })
+}
+
+// Generated lists are mostly short, so this draws shelves that always leave a real choice.
+pub fn draw_shelves() -> List<Volume> {
+  List.filled_by(9, i => {
+    letters = List.filled_by(1 + Sim.below(3), _ => Letter.all[Sim.below(5)])
+    volume(
+      "{i}",
+      ids_of(letters).join(" "),
+      branch: Branch.all[Sim.below(4)],
+      reservations: if Sim.below(8) == 0 { 1 } else { 0 },
+    )
   })
 }
 

@@ -1,0 +1,108 @@
+// What the reader has at home, and the trip that's left to make.
+import ./catalog { Catalog, Volume, VolumeId, WorkId }
+import ./listings { can_take_now }
+import ./pickup { Pick, supplier }
+import ./ticks { Ticks }
+
+// A volume at home, with the wanted works that are credited to it.
+pub data Loan { volume: Volume, supplies: List<WorkId> }
+
+pub data Plan { picks: List<Pick>, loans: List<Loan> }
+
+spec fn is_inside(catalog: Catalog, ids: [VolumeId], work: Str) -> Bool {
+  any volume in catalog.volumes { ids.has(volume.id) and volume.edition.works.has(work) }
+}
+
+// Returns all that the pickup screen draws.
+pub fn plan(
+  catalog: Catalog,
+  ticks: Ticks,
+  wanted: [WorkId],
+  bag: [VolumeId],
+  home: [VolumeId],
+) -> Plan {
+  // The trip is planned as if the works at home weren't wanted, so their branches are no stops.
+  claim result.picks == pickup.picks(catalog, ticks, not_at_home(catalog, wanted, home), bag)
+  claim result.loans == loans(catalog, wanted, home)
+
+  // Nobody is sent for a volume that they hold.
+  claim every pick in result.picks {
+    pick.is_in_bag or not (bag.has(pick.volume.id) or home.has(pick.volume.id))
+  }
+
+  // Nor are they sent for another, unless it has a wanted work that they don't hold.
+  claim every pick in result.picks { pick.is_in_bag or not pick.supplies.is_empty() }
+  claim every pick in result.picks {
+    every work in pick.supplies {
+      wanted.has(work)
+        and not is_inside(catalog, home, work)
+        and (pick.is_in_bag or not is_inside(catalog, bag, work))
+    }
+  }
+
+  // Nobody goes without a wanted work that they could have had.
+  claim every work in wanted {
+    every volume in catalog.volumes {
+      if volume.edition.works.has(work) and can_take_now(volume, ticks) {
+        is_inside(catalog, home, work) or any pick in result.picks { pick.supplies.has(work) }
+      }
+    }
+  }
+
+  Plan {
+    picks: pickup.picks(catalog, ticks, not_at_home(catalog, wanted, home), bag),
+    loans: loans(catalog, wanted, home),
+  }
+}
+
+fn not_at_home(catalog: Catalog, wanted: [WorkId], home: [VolumeId]) -> List<WorkId> {
+  claim every work: WorkId {
+    result.has(work) == (wanted.has(work) and not is_inside(catalog, home, work))
+  }
+
+  at_home = works_inside(catalog, home)
+  wanted.filter(work => not at_home.has(work))
+}
+
+pub fn works_inside(catalog: Catalog, ids: [VolumeId]) -> List<WorkId> {
+  claim every work: WorkId { result.has(work) == is_inside(catalog, ids, work) }
+
+  catalog.volumes.filter(volume => ids.has(volume.id)).flat_map(volume => volume.edition.works)
+}
+
+fn loans(catalog: Catalog, wanted: [WorkId], home: [VolumeId]) -> List<Loan> {
+  // It has just the volumes at home, once each and in order of title.
+  claim is_permutation(
+    result.map(loan => loan.volume),
+    catalog.volumes.filter(volume => home.has(volume.id)),
+  )
+  claim every i in 1..result.size {
+    result[i - 1].volume.edition.title <= result[i].volume.edition.title
+  }
+
+  // Each wanted work at home is credited just once, to a volume that contains it.
+  claim every work in wanted {
+    if is_inside(catalog, home, work) {
+      any loan in result { loan.supplies.has(work) }
+    }
+  }
+
+  claim every i, loan in result {
+    every work in loan.supplies {
+      wanted.has(work)
+        and loan.volume.edition.works.has(work)
+        and every j, other in result { i == j or not other.supplies.has(work) }
+    }
+  }
+
+  claim every loan in result { loan.supplies.all_distinct(work => work) }
+
+  at_home = catalog.volumes.filter(volume => home.has(volume.id))
+  volumes = at_home.sorted_by(volume => volume.edition.title)
+  List.filled_by(volumes.size, i => Loan {
+    volume: volumes[i],
+    supplies: volumes[i].edition.works.filter(
+      work => wanted.has(work) and supplier(volumes, work, []) == i
+    ),
+  })
+}
