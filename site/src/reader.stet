@@ -22,6 +22,8 @@ pub live listings = list_works(library, @ticks)
 pub live wanted_listings = @listings.filter(listing => @wanted.has(listing.work.id))
 live plan = borrowing.plan(library, @ticks, @wanted, @bag, @home)
 pub live picks = @plan.picks
+pub live loans = @plan.loans
+pub live wanted_at_home = @loans.flat_map(loan => loan.supplies)
 
 pub fn set_ticks(changed: [Tick], is_on: Bool) {
   @saved.change(it => it.ticks.set_all(changed, is_on))
@@ -80,3 +82,7 @@ action offer_undo(works: List<WorkId>, before: Profile) {
 pub fn set_in_bag(volume: VolumeId, is_in_bag: Bool) {
   @saved.change(it => it.set_in_bag(volume, is_in_bag))
 }
+
+pub fn finish_trip() { @saved.change(it => it.finish_trip()) }
+
+pub fn return_volume(volume: VolumeId) { @saved.change(it => it.return_volume(volume)) }

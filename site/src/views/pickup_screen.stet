@@ -2,6 +2,7 @@ import icons { Icon }
 import ../reader
 import ../rules/catalog { Branch, WorkId }
 import ../rules/pickup { Pick }
+import ./at_home { AtHome }
 import ./pickup_stop { Stop }
 import ./work_card { WorkCard }
 
@@ -14,6 +15,7 @@ pub view PickupScreen() {
   live stops = Branch.all.filter(branch => reader.picks.any(pick => pick.volume.branch == branch))
   live waiting = reader.wanted_listings.filter(listing => {
     not reader.picks.any(pick => pick.supplies.has(listing.work.id))
+      and not reader.wanted_at_home.has(listing.work.id)
   })
 
   <header>
@@ -31,6 +33,7 @@ pub view PickupScreen() {
       picks={reader.picks.filter(pick => pick.volume.branch == branch)}
     />
   }
+  <AtHome/>
   if not @waiting.is_empty() {
     <section class="not-today">
       <h2>"On your list, but not for today"</h2>
@@ -58,6 +61,9 @@ view Toolbar() {
       </button>
     }
     <button on.click={Window.print()}><Icon name={icons.printer}/>"Print"</button>
+    if reader.picks.any(pick => pick.is_in_bag) {
+      <button class="primary" on.click={reader.finish_trip()}>"Finish this trip"</button>
+    }
   </div>
 }
 

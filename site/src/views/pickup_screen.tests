@@ -3,6 +3,7 @@ import random
 import test_tabs { BrowserTab, css, open_tab }
 import ../collection/collection { library }
 import ../profile { Profile }
+import ./steps { want }
 
 with test_tabs
 
@@ -10,12 +11,6 @@ fn open_sample() -> BrowserTab {
   tab = open_tab("/?screen=pickup")
   tab.click("Try a sample list")
   tab
-}
-
-fn want(tab: BrowserTab, titles: [Text]) {
-  tab.click("Catalog")
-  for title in titles { tab.click("Add to list: {title}") }
-  tab.click(css("nav a[href='/?screen=pickup']"))
 }
 
 test "an empty list has nothing to collect" {

@@ -9,6 +9,7 @@ label { display: flex; align-items: center; gap: 0.7rem; font-weight: 400 }
 input { flex: none; width: 1.3rem; height: 1.3rem; margin: 0 }
 strong { display: block; font: 700 1.15rem/1.2 var(--font-heading) }
 .edition { font-size: 0.85rem }
+.pick :global(.supplies) { margin-left: 2rem }
 .taken strong { text-decoration: line-through; color: var(--muted-foreground) }
 
 .mark {
@@ -20,24 +21,10 @@ strong { display: block; font: 700 1.15rem/1.2 var(--font-heading) }
   white-space: nowrap;
 }
 
-.supplies { display: flex; flex-wrap: wrap; align-items: center; gap: 0.35rem; margin: 0.35rem 0 0 2rem; font-size: 0.85rem }
-
-.supplied {
-  display: inline-flex;
-  align-items: center;
-  padding-left: 0.6rem;
-  border-radius: 1rem;
-  background: color-mix(in srgb, var(--ready) 12%, transparent);
-}
-
-.supplied button { display: grid; place-items: center; width: 1.6rem; height: 1.6rem; border-radius: 50% }
-.supplied button:hover { background: var(--rule) }
-
 @media (max-width: 44rem) {
   .stop { grid-template-columns: 1fr; padding: 1rem }
 }
 
 @media print {
   .stop { grid-template-columns: 13rem 1fr; break-inside: avoid }
-  .supplied button { visibility: hidden; width: 0.6rem }
 }

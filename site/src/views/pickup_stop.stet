@@ -1,10 +1,9 @@
 // What to collect at one branch, shelf by shelf.
-import icons { Icon }
-import ../collection/collection { works_with_ids }
 import ../reader
 import ../rules/catalog { Branch }
 import ../rules/pickup { Pick }
 import ./floor_plan { FloorPlan }
+import ./supplies { Supplies }
 import ./wording
 
 pub view Stop(number: Int, branch: Branch, picks: List<Pick>) {
@@ -30,6 +29,11 @@ pub view Stop(number: Int, branch: Branch, picks: List<Pick>) {
 
 view Line(pick: Pick) {
   edition = pick.volume.edition
+  if_covered = if edition.works.any(work => reader.wanted_at_home.has(work)) {
+    "Your other volumes cover this, so you can put it back."
+  } else {
+    "The rest of your bag covers this, so you can put it back."
+  }
 
   <li class="pick" class.taken={pick.is_in_bag}>
     <label>
@@ -45,28 +49,6 @@ view Line(pick: Pick) {
         <span class="edition muted">"{wording.format(edition)}, {edition.year}"</span>
       </span>
     </label>
-    <div class="supplies">
-      <span class="muted">
-        if not pick.supplies.is_empty() {
-          "For"
-        } else if edition.works.any(work => reader.wanted.has(work)) {
-          "The rest of your bag covers this, so you can put it back."
-        } else {
-          "Nothing on your list needs this."
-        }
-      </span>
-      for work in works_with_ids(pick.supplies) {
-        <span class="supplied">
-          <span>{work.title}</span>
-          <button
-            class="plain"
-            aria-label="Take {work.title} off my list"
-            on.click={reader.set_wanted([work.id], false)}
-          >
-            <Icon name={icons.x}/>
-          </button>
-        </span>
-      }
-    </div>
+    <Supplies edition={edition} works={pick.supplies} if_covered={if_covered}/>
   </li>
 }

@@ -1,0 +1,24 @@
+.at-home { padding: 1.25rem 1.25rem 0.5rem }
+h2 { font-size: 1.6rem }
+ul { margin: 0.6rem 0 0; padding: 0; list-style: none }
+strong { display: block; font: 700 1.15rem/1.2 var(--font-heading) }
+button { flex: none }
+.edition { font-size: 0.85rem }
+
+.loan {
+  display: flex;
+  align-items: start;
+  justify-content: space-between;
+  gap: 1rem;
+  margin: 0;
+  padding-block: 0.75rem;
+  border-top: 1px solid var(--rule);
+}
+
+@media (max-width: 44rem) {
+  .at-home { padding: 1rem 1rem 0.25rem }
+}
+
+@media print {
+  .at-home { display: none }
+}

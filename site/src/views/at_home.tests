@@ -1,0 +1,88 @@
+import test_tabs { css, open_tab }
+import ./steps { show_list, take_home, want }
+
+with test_tabs
+
+test "a volume at home covers its works whatever is ticked, until it's returned" {
+  tab = open_tab("/")
+  want(tab, ["Low Water"])
+  tab.click("In my bag: The Tide Office Omnibus")
+  tab.click("I’ve read the 1 work in my bag")
+  want(tab, ["The Pilot’s Widow"])
+  for step in ["Finish this trip", "Central", "Paperback"] { tab.click(step) }
+  tab.reload()
+  expect tab.is_visible("There’s nothing to collect today.")
+  expect tab.texts(css("main h2, .loan strong, .loan .edition, .supplied"))
+    == ["At home", "The Tide Office Omnibus", "Paperback, 2008, from Central", "The Pilot’s Widow"]
+
+  for box in ["Central", "Paperback"] { tab.click(box) }
+  expect tab.is_visible("20 of 40 works available now")
+  tab.click("Returned: The Tide Office Omnibus")
+  expect tab.texts(css("main h2, .pick strong, .pick .edition"))
+    == ["Millbrook", "The Pilot’s Widow", "Paperback, 2004"]
+  tab.click("Catalog")
+  expect tab.is_checked("I’ve read it: Low Water")
+}
+
+test "a trip can be finished while the bag holds anything, even if nothing needs it" {
+  tab = open_tab("/")
+  want(tab, ["Low Water"])
+  expect not tab.is_visible("Finish this trip")
+  tab.click("In my bag: The Tide Office Omnibus")
+  tab.click("Take Low Water off my list")
+  tab.click("Finish this trip")
+  expect tab.texts(css(".loan .supplies")) == ["Nothing on your list needs this."]
+  expect not tab.is_visible("Finish this trip")
+}
+
+test "a volume stays at home when its work is marked as read, and when that's undone" {
+  tab = open_tab("/")
+  want(tab, ["Too Many Zucchini"])
+  take_home(tab, ["Too Many Zucchini"])
+  tab.click("Catalog")
+  tab.click("I’ve read it: Too Many Zucchini")
+  show_list(tab)
+  expect tab.texts(css(".at-home h2, .loan strong, .supplied")) == ["At home", "Too Many Zucchini"]
+  tab.click("Undo")
+  expect tab.texts(css(".at-home h2, .loan strong, .supplied"))
+    == ["At home", "Too Many Zucchini", "Too Many Zucchini"]
+}
+
+test "an omnibus that overlaps one at home is asked for, but only for its other work" {
+  tab = open_tab("/")
+  want(tab, ["A Long Way to Morning", "The Orchard Deck", "Turnover"])
+  take_home(tab, ["The Slow Ships: Outbound"])
+  expect tab.is_visible("1 work in 1 volume, from 1 branch.")
+  expect tab.texts(css("main h2, main strong, .supplied")) == [
+    "Millbrook", "The Slow Ships: Midway", "Turnover",
+    "At home", "The Slow Ships: Outbound", "A Long Way to Morning", "The Orchard Deck",
+  ]
+  expect tab.texts(css(".visited text")) == ["SF & fantasy", "1"]
+
+  tab.click("In my bag: The Slow Ships: Midway")
+  tab.click("Take Turnover off my list")
+  expect tab.texts(css(".pick .supplies"))
+    == ["Your other volumes cover this, so you can put it back."]
+}
+
+test "volumes at home are in order of title, in every tab, and go back one at a time" {
+  (tab, other) = (open_tab("/?screen=pickup"), open_tab("/?screen=pickup"))
+  tab.click("Try a sample list")
+  take_home(tab, ["Too Many Zucchini", "The Tide Office Omnibus"])
+  take_home(tab, ["Islands That Weren’t"])
+  expect other.texts(css(".loan strong"))
+    == ["Islands That Weren’t", "The Tide Office Omnibus", "Too Many Zucchini"]
+  other.click("Returned: The Tide Office Omnibus")
+  expect tab.texts(css(".loan strong")) == ["Islands That Weren’t", "Too Many Zucchini"]
+  expect not tab.is_checked("In my bag: The Tide Office Omnibus")
+}
+
+test "a printout leaves out what's at home" {
+  tab = open_tab("/?screen=pickup")
+  tab.click("Try a sample list")
+  take_home(tab, ["The Tide Office Omnibus"])
+  expect tab.is_visible("At home") and tab.is_visible("The Tide Office Omnibus")
+  tab.set_printing(true)
+  expect tab.is_visible("The Slow Ships: Midway")
+  expect not tab.is_visible("At home") and not tab.is_visible("The Tide Office Omnibus")
+}

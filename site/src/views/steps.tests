@@ -1,0 +1,15 @@
+// Steps that several screens' tests take.
+import test_tabs { BrowserTab, css }
+
+pub fn show_list(tab: BrowserTab) { tab.click(css("nav a[href='/?screen=pickup']")) }
+
+pub fn want(tab: BrowserTab, titles: [Text]) {
+  tab.click("Catalog")
+  for title in titles { tab.click("Add to list: {title}") }
+  show_list(tab)
+}
+
+pub fn take_home(tab: BrowserTab, titles: [Text]) {
+  for title in titles { tab.click("In my bag: {title}") }
+  tab.click("Finish this trip")
+}
