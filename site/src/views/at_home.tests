@@ -77,6 +77,22 @@ test "volumes at home are in order of title, in every tab, and go back one at a 
   expect not tab.is_checked("In my bag: The Tide Office Omnibus")
 }
 
+test "the wanted works at home are marked as read with the bag's, and the button says so" {
+  tab = open_tab("/")
+  want(tab, ["The Salt Ledger", "Low Water"])
+  take_home(tab, ["The Tide Office Omnibus"])
+  expect tab.texts(css(".toolbar button")) == ["I’ve read the 2 works at home"]
+
+  want(tab, ["Too Many Zucchini", "Turnover"])
+  tab.click("In my bag: Too Many Zucchini")
+  tab.click("I’ve read the 3 works in my bag and at home")
+  expect tab.texts(css(".supplied, .taken strong, .loan strong"))
+    == ["Turnover", "Too Many Zucchini", "The Tide Office Omnibus"]
+  tab.click("Catalog")
+  expect tab.texts(css(".work:has(input:checked) h3"))
+    == ["The Salt Ledger", "Low Water", "Too Many Zucchini"]
+}
+
 test "a printout leaves out what's at home" {
   tab = open_tab("/?screen=pickup")
   tab.click("Try a sample list")

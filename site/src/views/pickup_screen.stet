@@ -23,7 +23,7 @@ pub view PickupScreen() {
       <h1>"Your pickup list"</h1>
       <p role="status">{summary(reader.picks, @stops.size)}</p>
     </hgroup>
-    if not reader.picks.is_empty() { <Toolbar/> }
+    if not reader.picks.is_empty() or not reader.wanted_at_home.is_empty() { <Toolbar/> }
   </header>
   if reader.wanted_listings.is_empty() { <NothingWanted/> }
   for index, branch in @stops key branch {
@@ -53,14 +53,24 @@ fn summary(picks: [Pick], stops: Int) -> Text {
 
 view Toolbar() {
   live in_bag = reader.picks.filter(pick => pick.is_in_bag).flat_map(pick => pick.supplies)
+  live held = @in_bag + reader.wanted_at_home
+  live place = if reader.wanted_at_home.is_empty() {
+    "in my bag"
+  } else if @in_bag.is_empty() {
+    "at home"
+  } else {
+    "in my bag and at home"
+  }
 
   <div class="row toolbar">
-    if not @in_bag.is_empty() {
-      <button on.click={reader.set_finished(@in_bag, true)}>
-        "I’ve read the {@in_bag.size.with_noun("work", "works")} in my bag"
+    if not @held.is_empty() {
+      <button on.click={reader.set_finished(@held, true)}>
+        "I’ve read the {@held.size.with_noun("work", "works")} {@place}"
       </button>
     }
-    <button on.click={Window.print()}><Icon name={icons.printer}/>"Print"</button>
+    if not reader.picks.is_empty() {
+      <button on.click={Window.print()}><Icon name={icons.printer}/>"Print"</button>
+    }
     if reader.picks.any(pick => pick.is_in_bag) {
       <button class="primary" on.click={reader.finish_trip()}>"Finish this trip"</button>
     }
