@@ -24,6 +24,8 @@ live plan = borrowing.plan(library, @ticks, @wanted, @bag, @home)
 pub live picks = @plan.picks
 pub live loans = @plan.loans
 pub live wanted_at_home = @loans.flat_map(loan => loan.supplies)
+pub live works_at_home = borrowing.works_inside(library, @home)
+pub live works_in_bag = borrowing.works_inside(library, @bag)
 
 pub fn set_ticks(changed: [Tick], is_on: Bool) {
   @saved.change(it => it.ticks.set_all(changed, is_on))

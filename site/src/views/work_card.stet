@@ -1,6 +1,7 @@
 import ../rules/listings { Listing }
 import ./byline { Byline }
 import ./cover { Cover }
+import ./held_badge { HeldBadge }
 import ./offer { Offer }
 import ./series_pointer { SeriesPointer }
 import ./sooner_hint { SoonerHint }
@@ -19,6 +20,7 @@ pub view WorkCard(listing: Listing) {
       <div class="row actions">
         <WantButton work={work}/>
         <ReadBox work={work}/>
+        <HeldBadge work={work}/>
         <SeriesPointer work={work}/>
       </div>
     </div>

@@ -4,6 +4,7 @@ import ../rules/listings { Listing }
 import ./byline { Byline }
 import ./copies_table { CopiesTable }
 import ./cover { Cover }
+import ./held_badge { HeldBadge }
 import ./offer { Offer }
 import ./search_box { SearchLink }
 import ./series_screen { SeriesShelf }
@@ -22,7 +23,11 @@ pub view WorkScreen(listing: Listing) {
       <p class="row">
         for subject in work.subjects { <SearchLink scope={:subject} name={subject}/> }
       </p>
-      <div class="row actions"><WantButton work={work}/><ReadBox work={work}/></div>
+      <div class="row actions">
+        <WantButton work={work}/>
+        <ReadBox work={work}/>
+        <HeldBadge work={work}/>
+      </div>
     </div>
     <div class="verdict sheet">
       <Offer listing={listing}/>

@@ -1,0 +1,12 @@
+// Says that a work is inside a volume that the reader holds.
+import icons { Icon }
+import ../reader
+import ../rules/catalog { Work }
+
+pub view HeldBadge(work: Work) {
+  if reader.works_at_home.has(work.id) {
+    <span class="held badge success"><Icon name={icons.house}/>"At home"</span>
+  } else if reader.works_in_bag.has(work.id) {
+    <span class="held badge success"><Icon name={icons.shopping_bag}/>"In your bag"</span>
+  }
+}
