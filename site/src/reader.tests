@@ -26,7 +26,12 @@ data Model {
   wanted: List<Book> = [],
   finished: List<Book> = [],
   bag: List<Holding> = [],
+  home: List<Holding> = [],
   marks: List<Mark> = [],
+}
+
+fn Model.wanted_in(self, holdings: [Holding]) -> List<Book> {
+  Book.all.filter(book => @wanted.has(book) and holdings.any(held => held.has(book)))
 }
 
 fn Model.unlist(edit self, books: [Book]) { @wanted.retain(book => not books.has(book)) }
@@ -40,12 +45,12 @@ fn Model.mark_as_read(edit self, books: [Book]) {
   @unlist(books)
 }
 
-type Step = want | mark | tick_off | mark_bagful | undo | let_undo_lapse
+type Step = want | mark | tick_off | mark_bagful | finish_trip | give_back | undo | let_undo_lapse
 
 // Most steps only matter once a volume is in the bag, so the ones that get it there come up more.
 const mix: List<Step> = [
   :want, :want, :want, :tick_off, :tick_off, :tick_off, :mark, :mark, :undo, :undo, :mark_bagful,
-  :let_undo_lapse,
+  :finish_trip, :give_back, :let_undo_lapse,
 ]
 
 fn show(tab: BrowserTab, screen: Str) { tab.click(css("nav a[href='/?screen={screen}']")) }
@@ -81,16 +86,38 @@ fn take_step(tab: BrowserTab, edit model: Model, edit rng: random.Rng) {
       if model.bag.has(held) {
         model.bag.retain(other => other != held)
       } else {
+        already_held = model.wanted_in(model.bag + model.home)
+        expect model.wanted_in([held]).any(each => not already_held.has(each))
         model.bag.push(held)
       }
     }
     :mark_bagful => {
-      books =
-        Book.all.filter(each => model.wanted.has(each) and model.bag.any(held => held.has(each)))
+      (books, at_home) = (model.wanted_in(model.bag + model.home), model.wanted_in(model.home))
       if books.is_empty() { return }
+      place = if at_home == books {
+        "at home"
+      } else if at_home.is_empty() {
+        "in my bag"
+      } else {
+        "in my bag and at home"
+      }
+
       show(tab, "pickup")
-      tab.click("I’ve read the {books.size.with_noun("work", "works")} in my bag")
+      tab.click("I’ve read the {books.size.with_noun("work", "works")} {place}")
       model.mark_as_read(books)
+    }
+    :finish_trip => {
+      if model.bag.is_empty() { return }
+      show(tab, "pickup")
+      tab.click("Finish this trip")
+      model.home += model.bag
+      model.bag.clear()
+    }
+    :give_back => {
+      if model.home.is_empty() { return }
+      held = model.home.remove(rng.below(model.home.size))
+      show(tab, "pickup")
+      tab.click("Returned: {held.title}")
     }
     :undo => {
       mark = model.marks.pop() else return
@@ -117,7 +144,7 @@ fn saved_in(tab: BrowserTab) -> Profile {
 }
 
 // Each step redraws a screen, so this takes a few long walks, and not hundreds of generated ones.
-test "the list, the marks and the bag agree with a model after every step" {
+test "the list, the marks, the bag and home agree with a model after every step" {
   set_time_limit(5m)
   tab = open_tab("/")
   var model = Model {}, rng = random.new(each(1, 2, 3, 4))
@@ -127,6 +154,49 @@ test "the list, the marks and the bag agree with a model after every step" {
     expect stored.wanted.sorted() == ids_of(model.wanted)
     expect stored.finished.sorted() == ids_of(model.finished)
     expect stored.bag.sorted() == Set.of(model.bag.map(held => "{held.id}")).keys().sorted()
+    expect stored.home.sorted() == model.home.map(held => "{held.id}").sorted()
+  }
+}
+
+type Place = shelf | bag | home
+
+// The tabs are in separate browsers, and the test carries each save across, so either can miss
+// some.
+test "two tabs that miss each other's saves move a volume only as the reader says" {
+  set_time_limit(2m)
+  tabs = [open_tab("/?screen=pickup"), open_tab("/?screen=pickup", browser: "other")]
+  var latest = Profile(), rng = random.new(each(1, 2, 3))
+  var places: List<Place> = [:shelf, :bag]
+  latest.wanted = ids_of(Book.all)
+  latest.set_in_bag(Holding.single.id, true)
+  for tab in tabs { tab.store(:local, "profile", json.encode(latest)) }
+
+  for _ in 0..60 {
+    tab = tabs[rng.below(2)]
+    tab.store(:local, "profile", json.encode(latest), is_heard: rng.below(4) == 0)
+    held = Holding.all[rng.below(2)]
+    (box, returned) = ("In my bag: {held.title}", "Returned: {held.title}")
+    if tab.is_visible("Finish this trip") and rng.below(2) == 0 {
+      tab.click("Finish this trip")
+      places = places.map(place => if place == :bag { Place.home } else { place })
+    } else if tab.is_visible(box) {
+      asked: Place = if tab.is_checked(box) { :shelf } else { :bag }
+      tab.click(box)
+      if places[Int(held)] != :home { places[Int(held)] = asked }
+    } else if tab.is_visible(returned) {
+      tab.click(returned)
+      if places[Int(held)] == :home { places[Int(held)] = :shelf }
+    } else {
+      continue
+    }
+
+    latest = saved_in(tab)
+    for i, each in Holding.all {
+      expected = (places[i] == :bag, places[i] == :home)
+      expect (latest.bag.has(each.id), latest.home.has(each.id)) == expected
+      (ticked, at_home) = (tab.texts(css(".taken strong")), tab.texts(css(".loan strong")))
+      expect (ticked.has(each.title), at_home.has(each.title)) == expected
+    }
   }
 }
 
