@@ -163,11 +163,15 @@ test "an earlier version's lists load as they were, with nothing at home" {
     == ["Central", "The Tide Office Omnibus", "Low Water"]
 }
 
-test "a saved profile that can't be read gives a fresh start" {
-  tab = open_tab("/")
-  tab.store(:local, "profile", "not json")
-  tab.reload()
-  expect tab.is_visible("20 of 40 works available now")
+const notice = "Your saved lists couldn’t be read, so you’re starting afresh."
+
+test "a saved profile that can't be read gives a fresh start, and says so" {
+  tab = open_on("nonsense", "/")
+  expect tab.is_visible("20 of 40 works available now") and tab.count(css(".count")) == 0
+  wait(1h)
+  expect tab.is_visible(notice)
+  tab.click("Dismiss")
+  expect not tab.is_visible(notice)
 }
 
 test "random use doesn't break the page" {
