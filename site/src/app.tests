@@ -1,5 +1,5 @@
 import json
-import test_tabs { BrowserTab, css, open_blank_tab, open_tab, wait }
+import test_tabs { BrowserTab, css, in_row, open_blank_tab, open_tab, wait }
 import ./collection/collection { library }
 import ./profile { Profile }
 import ./rules/catalog { Branch, Format, Language, Volume, WorkId }
@@ -172,6 +172,60 @@ test "a saved profile that can't be read gives a fresh start, and says so" {
   expect tab.is_visible(notice)
   tab.click("Dismiss")
   expect not tab.is_visible(notice)
+}
+
+const unreadable_texts: List<Text> = [
+  "nonsense",
+  "",
+  earlier_profile.first_bytes(150),
+  earlier_profile.replace("hardback", "scroll"),
+  `{"bag":["1"],"home":["1"]}`,
+]
+
+test "whichever screen is opened has the notice if the lists were lost, and only then" {
+  set_time_limit(2m)
+  address = each("/?query=water", "/?screen=series", "/?screen=pickup", "/?work=turnover", "/lost")
+  tab = open_tab(address)
+  expect not tab.is_visible(notice)
+  for text in unreadable_texts + [earlier_profile] {
+    tab.store(:local, "profile", text, is_heard: false)
+    tab.reload()
+    expect tab.is_visible(notice) == (text != earlier_profile)
+    if text == earlier_profile { continue }
+
+    tab.click("Dismiss")
+    tab.reload()
+    expect not tab.is_visible(notice) and tab.stored(:local, "profile.unread") == text
+  }
+}
+
+test "however the page learns that the lists are lost, it says so until that's dismissed" {
+  set_time_limit(2m)
+  (is_heard, reloads) = each((false, true), (true, false), (false, false))
+  tab = open_on(earlier_profile, "/?screen=pickup")
+  tab.store(:local, "profile", "nonsense", is_heard: is_heard)
+  if reloads { tab.reload() }
+
+  for step in [each("French", "Tick everything"), "Series"] {
+    tab.click(step)
+    expect tab.is_visible(notice)
+  }
+
+  tab.reload()
+  other = open_tab("/?screen=pickup")
+  expect tab.is_visible(notice) and other.is_visible(notice)
+  tab.click("Dismiss")
+  expect not tab.is_visible(notice) and not other.is_visible(notice)
+  expect tab.is_checked("French") and tab.stored(:local, "profile.unread") == "nonsense"
+}
+
+test "the notice works when nothing can be saved" {
+  tab = open_blank_tab()
+  tab.store(:local, "profile", "nonsense")
+  tab.set_storage_full(true)
+  tab.visit("/?screen=pickup")
+  tab.click(in_row(notice, "Dismiss"))
+  expect not tab.is_visible(notice) and tab.stored(:local, "profile") == "nonsense"
 }
 
 test "random use doesn't break the page" {
