@@ -1,5 +1,5 @@
 import json
-import test_tabs { BrowserTab, css, in_row, open_blank_tab, open_tab, wait }
+import test_tabs { BrowserTab, css, open_blank_tab, open_tab, wait }
 import ./collection/collection { library }
 import ./profile { Profile }
 import ./rules/catalog { Branch, Format, Language, Volume, WorkId }
@@ -195,18 +195,13 @@ test "whichever screen is opened has the notice if the lists were lost, and only
 
     tab.click("Dismiss")
     tab.reload()
-    expect not tab.is_visible(notice) and tab.stored(:local, "profile.unread") == text
+    expect not tab.is_visible(notice) and tab.stored(:local, "profile") == text
   }
 }
 
-test "however the page learns that the lists are lost, it says so until that's dismissed" {
-  set_time_limit(2m)
-  (is_heard, reloads) = each((false, true), (true, false), (false, false))
-  tab = open_on(earlier_profile, "/?screen=pickup")
-  tab.store(:local, "profile", "nonsense", is_heard: is_heard)
-  if reloads { tab.reload() }
-
-  for step in [each("French", "Tick everything"), "Series"] {
+test "the notice outlasts saves and reloads, until it's dismissed in any tab" {
+  tab = open_on("nonsense", "/?screen=pickup")
+  for step in ["French", "Series"] {
     tab.click(step)
     expect tab.is_visible(notice)
   }
@@ -214,9 +209,21 @@ test "however the page learns that the lists are lost, it says so until that's d
   tab.reload()
   other = open_tab("/?screen=pickup")
   expect tab.is_visible(notice) and other.is_visible(notice)
-  tab.click("Dismiss")
+  tab.click(each("Dismiss", "OK"))
   expect not tab.is_visible(notice) and not other.is_visible(notice)
   expect tab.is_checked("French") and tab.stored(:local, "profile.unread") == "nonsense"
+
+  tab.store(:local, "profile", "nonsense")
+  tab.reload()
+  expect tab.is_visible(notice)
+}
+
+test "an open tab keeps its lists if the saved text goes bad, so it has no notice" {
+  tab = open_on(earlier_profile, "/?screen=pickup")
+  tab.store(:local, "profile", "nonsense", is_heard: each(true, false))
+  tab.click("French")
+  tab.reload()
+  expect tab.texts(css(".supplied")) == ["Low Water"] and not tab.is_visible(notice)
 }
 
 test "the notice works when nothing can be saved" {
@@ -224,7 +231,7 @@ test "the notice works when nothing can be saved" {
   tab.store(:local, "profile", "nonsense")
   tab.set_storage_full(true)
   tab.visit("/?screen=pickup")
-  tab.click(in_row(notice, "Dismiss"))
+  tab.click("Dismiss")
   expect not tab.is_visible(notice) and tab.stored(:local, "profile") == "nonsense"
 }
 

@@ -1,4 +1,5 @@
 // What the page knows about its reader, and what follows from that.
+import json { Json }
 import locale
 import storage
 import widgets/toasts
@@ -88,3 +89,30 @@ pub fn set_in_bag(volume: VolumeId, is_in_bag: Bool) {
 pub fn finish_trip() { @saved.change(it => it.finish_trip()) }
 
 pub fn return_volume(volume: VolumeId) { @saved.change(it => it.return_volume(volume)) }
+
+// This is saved too, so the notice outlasts a reload, and doesn't come back for the same text.
+data LossNotice { is_showing: Bool = false, unreadable_text: Text? = none }
+LossNotice is Json
+
+live loss_notice = storage.slot("loss_notice", LossNotice {}, shows_notice: false)
+
+// A tab that was already open keeps the lists that it had found, and so has lost nothing.
+live is_lost = @saved.is_unreadable and @saved.found is none
+
+task notice_loss {
+  restart on @is_lost
+
+  text = if @is_lost { Storage.get(:local, "profile") } else { none }
+  @loss_notice.change(it => {
+    if text is not none and text != it.unreadable_text { it.is_showing = true }
+    it.unreadable_text = copy text
+  })
+}
+
+task show_loss_notice {
+  run while @loss_notice.value.is_showing
+
+  message = "Your saved lists couldn’t be read, so you’re starting afresh."
+  _ = await toasts.show_with_button(message, "OK", kind: :warning, duration: 0s)
+  @loss_notice.change(it => it.is_showing = false)
+}
