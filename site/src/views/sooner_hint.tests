@@ -1,4 +1,4 @@
-import test_tabs { css, open_tab }
+import test_tabs { BrowserTab, css, in_row, open_tab }
 
 with test_tabs
 
@@ -23,4 +23,19 @@ test "a hint for a copy that's out promises its wait, and not none" {
     == ["About 78 days", "About 6 days if you tick Audiobook"]
   tab.click(css(".verdict .sooner button"))
   expect tab.texts(css(".verdict .wait, .verdict .sooner")) == ["About 6 days"]
+}
+
+const window_height = 700
+
+fn is_in_view(tab: BrowserTab, selector: Str) -> Bool {
+  box = tab.bounding_box(css(selector))
+  box.y >= 0.0 and box.y + box.height <= F64(window_height)
+}
+
+test "the focus follows a work that its hint has moved" {
+  tab = open_tab("/")
+  tab.resize(each(390, 1280), window_height)
+  tab.press_in(in_row("What the Furnace Kept", "tick Spanish"), "enter")
+  expect tab.texts(css(".group-now .work:focus-within h3")) == ["What the Furnace Kept"]
+  expect is_in_view(tab, ".work:focus-within")
 }
