@@ -1,4 +1,5 @@
 import test_tabs { BrowserTab, css, in_row, open_tab }
+import ./steps { want }
 
 with test_tabs
 
@@ -38,4 +39,38 @@ test "the focus follows a work that its hint has moved" {
   tab.press_in(in_row("What the Furnace Kept", "tick Spanish"), "enter")
   expect tab.texts(css(".group-now .work:focus-within h3")) == ["What the Furnace Kept"]
   expect is_in_view(tab, ".work:focus-within")
+}
+
+// This matches each part of a screen that's about one work.
+const place = ":is(.work, .supplied, .up-next, .verdict)"
+
+fn focused_work(tab: BrowserTab) -> List<Text> {
+  tab.texts(css("{place}:focus-within h3, .supplied:focus, main:has(.verdict:focus-within) h1"))
+}
+
+test "on every screen, the focus follows the work through each hint and its Undo" {
+  set_time_limit(5m)
+  tab = open_tab("/")
+  tab.resize(390, window_height)
+  want(tab, ["Low Water", "A Bonded Death", "Landfall, Eventually", "What the Furnace Kept"])
+  address = each("/", "/?screen=series", "/?screen=pickup", "/?work=the-night-mail-to-hubli")
+  tab.visit(address)
+
+  var hints = List<(Text, Text)>()
+  for title in tab.texts(css("{place}:has(.sooner) h3")) {
+    link = tab.attribute(css("h3 a", text: title), "href") else panic("each title is a link")
+    hints.push((title, "{place}:has(h3 a[href='{link}'])"))
+  }
+
+  for title in tab.texts(css("main:has(.verdict .sooner) h1")) { hints.push((title, ".verdict")) }
+  expect hints.size >= 2
+
+  for (title, holder) in hints {
+    tab.press_in(css("{holder} .sooner button"), "enter")
+    expect focused_work(tab) == [title] and is_in_view(tab, "{place}:focus-within")
+
+    // F8 goes to Undo.
+    for key in ["f8", "enter"] { tab.press(key) }
+    expect focused_work(tab) == [title] and is_in_view(tab, "{holder}:focus-within")
+  }
 }
