@@ -27,6 +27,9 @@ hgroup p { margin-top: 0.4rem; font-size: 1rem }
   border-radius: 8px;
 }
 
+/* A work that the focus has followed stops clear of the window's edge, and of the toasts. */
+[id^="work-"], #verdict { scroll-margin-block: 1rem 6rem }
+
 .empty { gap: 0.8rem; overflow-wrap: anywhere }
 
 .eyebrow {

@@ -4,6 +4,7 @@ import locale
 import storage
 import widgets/toasts
 import ./collection/collection { library }
+import ./focus
 import ./profile { Profile }
 import ./rules/borrowing
 import ./rules/catalog { VolumeId, WorkId }
@@ -43,16 +44,22 @@ fn change_undoably(make_change: pure fn(edit Profile)) -> Profile {
   })
 }
 
-// New ticks reorder the catalog under the reader's eyes, so they're offered a way back.
-pub action settle_for(missing: List<Tick>) {
+// New ticks reorder the catalog under the reader's eyes, so they're offered a way back, and the
+// focus follows the work that's drawn at `place`.
+pub action settle_for(missing: List<Tick>, place: Text) {
   overlap if running
 
   before = change_undoably(it => it.ticks.set_all(missing, true))
+  focus.move_to(place)
   added = missing.filter(tick => not before.ticks.has(tick))
   if added.is_empty() { return }
 
   names = locale.list(added.map(tick => "{tick.label()}"))
-  if await toasts.show_with_button("Ticked {names}.", "Undo") { set_ticks(added, false) }
+  if await toasts.show_with_button("Ticked {names}.", "Undo") {
+    await next_draw()  // The toast gives the focus back as it goes.
+    if focus.is_in(place) { focus.move_to(place) }
+    set_ticks(added, false)
+  }
 }
 
 pub fn set_wanted(works: [WorkId], is_wanted: Bool) {

@@ -1,4 +1,5 @@
 import ../collection/collection { library }
+import ../focus
 import ../reader
 import ../rules/catalog { Work }
 import ../rules/listings { list_work }
@@ -33,7 +34,7 @@ pub view SeriesShelf(name: Str) {
         }
       </ol>
     </div>
-    <div class="up-next">
+    <div class="up-next" id={@next.map(focus.place_of)}>
       if @next is some(next) { <UpNext work={next}/> } else { <h3>"You’ve read them all."</h3> }
     </div>
   </section>
@@ -47,6 +48,6 @@ view UpNext(work: Work) {
     <h3><a class="quiet" href="/?work={work.id}">{work.title}</a></h3>
   </div>
   <Offer listing={@listing}/>
-  <SoonerHint listing={@listing}/>
+  <SoonerHint listing={@listing} place={focus.place_of(work)}/>
   <WantButton work={work}/>
 }

@@ -5,7 +5,8 @@ import ../rules/listings { Listing }
 import ../rules/waits { wait_days }
 import ./wording
 
-pub view SoonerHint(listing: Listing) {
+// `place` is the id of the element that the focus goes to once the hint is taken.
+pub view SoonerHint(listing: Listing, place: Str) {
   sooner = listing.sooner_volume(reader.ticks) else return
   missing = reader.ticks.missing_for(sooner)
   days = wait_days(sooner)
@@ -15,7 +16,7 @@ pub view SoonerHint(listing: Listing) {
 
   <p class="sooner">
     "{promise} if you "
-    <button class="link" on.click={reader.settle_for(missing)}>
+    <button class="link" on.click={reader.settle_for(missing, place)}>
       "tick {locale.list(missing.map(tick => "{tick.label()}"))}"
     </button>
   </p>

@@ -74,3 +74,11 @@ test "on every screen, the focus follows the work through each hint and its Undo
     expect focused_work(tab) == [title] and is_in_view(tab, "{holder}:focus-within")
   }
 }
+
+test "Undo of a hint leaves the focus alone if the reader has moved on" {
+  tab = open_tab("/")
+  tab.press_in(in_row("What the Furnace Kept", "tick Spanish"), "enter")
+  tab.focus("Add to list: Low Water")
+  for key in ["f8", "enter"] { tab.press(key) }
+  expect not tab.is_checked("Spanish") and tab.is_focused("Add to list: Low Water")
+}

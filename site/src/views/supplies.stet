@@ -1,6 +1,7 @@
 // The wanted works that are credited to one volume.
 import icons { Icon }
 import ../collection/collection { works_with_ids }
+import ../focus
 import ../reader
 import ../rules/catalog { Edition, WorkId }
 
@@ -17,7 +18,7 @@ pub view Supplies(edition: Edition, works: [WorkId], if_covered: Str) {
       }
     </span>
     for work in works_with_ids(works) {
-      <span class="supplied">
+      <span class="supplied" id={focus.place_of(work)} tabindex="-1">
         <span>{work.title}</span>
         <button
           class="plain"

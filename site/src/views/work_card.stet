@@ -1,3 +1,4 @@
+import ../focus
 import ../rules/listings { Listing }
 import ./byline { Byline }
 import ./cover { Cover }
@@ -11,7 +12,7 @@ import ./work_buttons { ReadBox, WantButton }
 pub view WorkCard(listing: Listing) {
   work = listing.work
 
-  <li class="work sheet">
+  <li class="work sheet" id={focus.place_of(work)}>
     <Cover work={work}/>
     <div class="about">
       <h3><a href="/?work={work.id}">{work.title}</a></h3>
@@ -26,7 +27,7 @@ pub view WorkCard(listing: Listing) {
     </div>
     <div class="getting">
       <Offer listing={listing}/>
-      <SoonerHint listing={listing}/>
+      <SoonerHint listing={listing} place={focus.place_of(work)}/>
       <Spines volumes={listing.volumes}/>
     </div>
   </li>

@@ -29,10 +29,10 @@ pub view WorkScreen(listing: Listing) {
         <HeldBadge work={work}/>
       </div>
     </div>
-    <div class="verdict sheet">
+    <div class="verdict sheet" id="verdict" tabindex="-1">
       <Offer listing={listing}/>
       if listing.wait() is some(days) and days > 0 { <ExpectedDate days={days}/> }
-      <SoonerHint listing={listing}/>
+      <SoonerHint listing={listing} place="verdict"/>
     </div>
   </header>
   <section>
