@@ -235,6 +235,13 @@ test "the notice works when nothing can be saved" {
   expect not tab.is_visible(notice) and tab.stored(:local, "profile") == "nonsense"
 }
 
+test "/index.html shows the catalog, or the screen that its query names" {
+  tab = open_tab("/index.html")
+  expect tab.count(css(".work")) == 40
+  tab.visit("/index.html?screen=series")
+  expect tab.is_visible("Where were you up to?")
+}
+
 test "random use doesn't break the page" {
   set_time_limit(5m)
   tab = open_tab("/?screen=pickup")
