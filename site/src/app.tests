@@ -242,6 +242,29 @@ test "/index.html shows the catalog, or the screen that its query names" {
   expect tab.is_visible("Where were you up to?")
 }
 
+test "/index.html shows what / does, whatever the query, and after a search and a reload" {
+  set_time_limit(2m)
+  query = each(
+    "?screen=pickup",
+    "?work=turnover",
+    "?work=no-such-book",
+    "?screen=series&unknown=1",
+    "?query=Tide+%26+Office&scope=series",
+  )
+
+  (root, file) = (open_tab("/{query}"), open_tab("/index.html{query}"))
+  expect file.screen() == root.screen() and file.title() == root.title()
+  if not query.contains("scope") { return }
+
+  for tab in [root, file] {
+    tab.type("Search", "ships")
+    wait(1s)
+    tab.reload()
+  }
+
+  expect file.value("Search") == "ships" and file.screen() == root.screen()
+}
+
 test "random use doesn't break the page" {
   set_time_limit(5m)
   tab = open_tab("/?screen=pickup")
