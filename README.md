@@ -33,6 +33,7 @@ Your ticks and lists are saved in your browser.
 - A search goes by letters and digits alone, without case or accents. Each word that you type has to begin one of the work's.
 - A group of boxes with none ticked accepts nothing.
 - If what's saved can't be read, the page starts afresh, and says so in every tab until you dismiss the notice, even after a reload. The old text stays in the browser, and moves to "profile.unread" at your next change. A tab that was already open keeps its lists.
+- /index.html becomes /, with the same query.
 - The loans are a fixed picture, counted from whichever day you visit. The page doesn't lend or reserve anything.
 
 ## What's proved

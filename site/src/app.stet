@@ -1,6 +1,7 @@
 // The frame that every screen is drawn in, and the screens' addresses.
 import calls { CallError }
 import icons { Icon }
+import router
 import widgets/toasts
 import widgets/tooltips
 import ./reader
@@ -70,6 +71,11 @@ view Home(
       }
     }
   </Frame>
+}
+
+// A host of plain files serves the page under its file's name too.
+view IndexFile() at "/index.html" {
+  task go_home { router.replace(router.with_current_query("/")) }
 }
 
 view Work(id: Str) {

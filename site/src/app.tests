@@ -253,7 +253,9 @@ test "/index.html shows what / does, whatever the query, and after a search and 
   )
 
   (root, file) = (open_tab("/{query}"), open_tab("/index.html{query}"))
-  expect file.screen() == root.screen() and file.title() == root.title()
+
+  // The first line is the address, which may spell a space as + or as %20.
+  expect file.screen().lines()[1..] == root.screen().lines()[1..] and file.title() == root.title()
   if not query.contains("scope") { return }
 
   for tab in [root, file] {
