@@ -99,10 +99,19 @@ fn loans(catalog: Catalog, wanted: [WorkId], home: [VolumeId]) -> List<Loan> {
 
   at_home = catalog.volumes.filter(volume => home.has(volume.id))
   volumes = at_home.sorted_by(volume => volume.edition.title)
-  List.filled_by(volumes.size, i => Loan {
+  lines = List.filled_by(volumes.size, i => Loan {
     volume: volumes[i],
     supplies: volumes[i].edition.works.filter(
       work => wanted.has(work) and supplier(volumes, work, []) == i
     ),
   })
+
+  // This names the line that supplies each work, which the prover doesn't find by itself.
+  prove every work in wanted {
+    if is_inside(catalog, home, work) {
+      supplier(volumes, work, []) is some(i) and lines[i].supplies.has(work)
+    }
+  }
+
+  lines
 }
