@@ -102,3 +102,20 @@ test "a printout leaves out what's at home" {
   expect tab.is_visible("The Slow Ships: Midway")
   expect not tab.is_visible("At home") and not tab.is_visible("The Tide Office Omnibus")
 }
+
+test "a double click doesn't press the button that moves under the pointer" {
+  tab = open_tab("/")
+  titles = ["Islands That Weren’t", "Too Many Zucchini"].map(title => "{title}")
+  want(tab, titles)
+  for title in titles { tab.click("In my bag: {title}") }
+
+  // Asking about the layout moves the test to Chromium, where a click lands on whatever is there.
+  expect not tab.overflows_horizontally(css("html"))
+  doubled = each(0, 1)
+  for i, button in ["Finish this trip", "Returned: Islands That Weren’t"] {
+    if i == doubled { tab.double_click(button) } else { tab.click(button) }
+  }
+
+  expect tab.texts(css(".loan strong")) == ["Too Many Zucchini"]
+  expect tab.texts(css(".supplied")) == titles
+}
