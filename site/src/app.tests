@@ -1,5 +1,6 @@
 import json
 import test_tabs { BrowserTab, css, open_blank_tab, open_tab, wait }
+import text_search
 import ./collection/collection { library }
 import ./profile { Profile }
 import ./rules/catalog { Branch, Format, Language, Volume, WorkId }
@@ -118,6 +119,27 @@ test "every screen fits a phone and a tablet" {
     tab.visit(address)
     expect not tab.overflows_horizontally(css("html"))
   }
+}
+
+test "a reader can hold the whole collection, and that fits a phone" {
+  set_time_limit(120s)
+  var saved = Profile()
+  saved.wanted = library.works.map(work => work.id)
+  for i, volume in library.volumes {
+    saved.set_in_bag(volume.id, true)
+    if i == library.volumes.size / 2 { saved.finish_trip() }
+  }
+
+  tab = open_on(json.encode(saved), "/?screen=pickup")
+  tab.resize(320, 800)
+  expect tab.is_visible("I’ve read the 40 works in my bag and at home")
+  expect not tab.overflows_horizontally(css("main"))
+
+  tab.click("Finish this trip")
+  titles = library.volumes.map(volume => volume.edition.title)
+  expect tab.texts(css(".loan strong")) == titles.sorted_by(title => text_search.fold(title))
+  expect tab.texts(css(".supplied")).sorted() == library.works.map(work => work.title).sorted()
+  expect tab.is_visible("The rest of what’s at home covers this.")
 }
 
 test "a long word in any part of the address fits a phone" {

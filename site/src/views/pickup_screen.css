@@ -1,4 +1,5 @@
 header { display: flex; flex-wrap: wrap; align-items: end; justify-content: space-between; gap: 0.8rem }
+.toolbar button { flex-shrink: 1; white-space: normal }
 h2 { font-size: 1.35rem }
 ul { display: grid; gap: 0.6rem; margin: 0.6rem 0 0; padding: 0; list-style: none }
 
