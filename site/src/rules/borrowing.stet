@@ -1,4 +1,5 @@
 // What the reader has at home, and the trip that's left to make.
+import text_search { fold }
 import ./catalog { Catalog, Volume, VolumeId, WorkId }
 import ./listings { can_take_now }
 import ./pickup { Pick, supplier }
@@ -71,13 +72,13 @@ pub fn works_inside(catalog: Catalog, ids: [VolumeId]) -> List<WorkId> {
 }
 
 fn loans(catalog: Catalog, wanted: [WorkId], home: [VolumeId]) -> List<Loan> {
-  // It has just the volumes at home, once each and in order of title.
+  // It has just the volumes at home, once each and in order of title, without case or accents.
   claim is_permutation(
     result.map(loan => loan.volume),
     catalog.volumes.filter(volume => home.has(volume.id)),
   )
   claim every i in 1..result.size {
-    result[i - 1].volume.edition.title <= result[i].volume.edition.title
+    fold(result[i - 1].volume.edition.title) <= fold(result[i].volume.edition.title)
   }
 
   // Each wanted work at home is credited just once, to a volume that contains it.
@@ -98,7 +99,7 @@ fn loans(catalog: Catalog, wanted: [WorkId], home: [VolumeId]) -> List<Loan> {
   claim every loan in result { loan.supplies.all_distinct(work => work) }
 
   at_home = catalog.volumes.filter(volume => home.has(volume.id))
-  volumes = at_home.sorted_by(volume => volume.edition.title)
+  volumes = at_home.sorted_by(volume => fold(volume.edition.title))
   lines = List.filled_by(volumes.size, i => Loan {
     volume: volumes[i],
     supplies: volumes[i].edition.works.filter(
