@@ -15,15 +15,18 @@ It's a web page with no server, written in Stet. Stet's pages are experimental, 
 - **Search** by author, subject, series or title. Open a work to see every copy, and the sum behind each wait.
 - **Mark what you've read,** and each series points to your next book.
 - **Add works to your list.** The pickup list chooses the volumes, and gives them by branch and shelf, with a floor plan. Tick each one as it goes in your bag, or print the list.
+- **Finish the trip,** and your bag moves to "At home" until you return each volume. The catalog says which works you hold.
 
-Your ticks and lists are saved in your browser.
+Your ticks, lists and borrowed volumes are saved in your browser, and shared between its tabs. A version from before "At home" doesn't know of it, and drops it when it saves.
 
 ## Where the brief was silent
 
 - Two omnibuses can overlap. Both are listed only if each has a wanted work that the other lacks, and the work that they share is credited to one.
 - A volume in your bag stays on the list and covers its works, whatever you tick afterward. It leaves the bag only when you untick it or finish the trip. If it has no wanted work, it says that nothing needs it.
 - "Finish this trip" moves the whole bag to "At home". A volume there covers its works, whatever is ticked, until you press "Returned". It makes no stop, and isn't in the summary, the floor plans or the printout. No volume is ever both in the bag and at home.
-- A wanted work is credited to a volume at home first, and then to one in your bag.
+- A wanted work is credited to a volume at home first, and then to one in your bag. One button marks both kinds as read, and says where they are.
+- Volumes at home are in order of the whole title, including any "The" or "A", without case or accents.
+- A work in a volume that you hold says "At home", or else "In your bag", wanted or not. That changes no wait, order or count in the catalog.
 - Marking a work as read takes it off the list, and Undo puts it back. Neither moves a volume. Undo is withdrawn if another tab saves a change.
 - The pickup list prefers fewer branches, then fewer volumes, and then thinner ones. A branch that something in your bag came from is a stop already. So it may choose a different copy from the one that the catalog shows for a work by itself.
 - Each copy has its own queue. Its wait is the days until it's due, and 21 more for each reader ahead. A copy that's due today is expected tomorrow, and an overdue one in 7 days.
@@ -44,7 +47,7 @@ The brief's rules:
 
 - **Each work is listed exactly once,** however many editions contain it. A search can only leave works out.
 - **A work is available now if, and only if,** a copy that contains it is in a ticked format and language, on a ticked branch's shelf, and unreserved.
-- **The pickup list never asks for a spare volume.** Each one that you've yet to take has a wanted work that's in no other volume on the list or in your bag. Each wanted work that the list covers is credited just once, to one volume.
+- **The pickup list never asks for a spare volume.** Each one that you've yet to take has a wanted work that's in no other volume on the list, in your bag or at home. So it never asks for one that you hold. Each wanted work that's covered is credited just once, to one volume.
 
 The catalog:
 
@@ -57,34 +60,38 @@ The catalog:
 
 The pickup list:
 
-- It only sends you for copies that you could take now, and it covers every wanted work that has one. The planner itself isn't proved: its proposal is checked on every call, and if that left a work out, a list with perhaps more stops would be used.
+- It only sends you for copies that you could take now, and it covers every wanted work that has one and isn't at home. The planner itself isn't proved: its proposal is checked on every call, and if that left a work out, a list with perhaps more stops would be used.
 - It has every volume in your bag, and no volume twice. It never goes back to a branch, or to a shelf within one.
-- A wanted work that's in your bag is credited to a volume there, so one that's credited with nothing can be put back.
+- A wanted work is credited to a volume at home if one contains it, or else to one in your bag if one does. So a volume that's credited with nothing can be put back.
+- The trip is just what it would be if the works at home weren't on your list.
+- "At home" has exactly your volumes at home, once each and in order of title. The works that count as at home, or as in your bag, are exactly those inside the volumes there.
 
 Your lists, after any order of steps:
 
-- Adding, removing, marking and ticking off change only what the rules above say.
-- Nothing but ticking or unticking a volume changes the bag.
+- Adding, removing, marking, ticking off, finishing a trip and returning change only what the rules above say.
+- A volume enters your bag only when you tick it, and leaves only when you untick it or finish the trip. Finishing takes the whole bag home, and a volume leaves home only when it's the one returned.
+- No volume is both in your bag and at home. Saved text that says otherwise counts as unreadable.
 - Undo clears the marks that its step made, puts back the works that it took off your list, and changes nothing else. It never marks a work as read. Straight after the mark, it gives back all that you had.
 
 ## What's only tested
 
 - That the collection reaches the catalog as it's written.
 - Everything that's drawn, including the counts, hints, dates, timelines and floor plans. For several sets of ticks, the order, waits and counts on the page are compared with ones worked out from the raw collection.
-- That the page passes your ticks and lists to the rules, and saves what they return. Four walks of 100 random steps compare the saved list, marks and bag with a plain model.
-- That a trip has the fewest stops, then the fewest volumes, and then the thinnest. The planner and the pickup list are each compared with trying every choice on small generated shelves, with and without a bag.
+- That the page passes your ticks and lists to the rules, and saves what they return. Four walks of 100 random steps compare the saved list, marks, bag and volumes at home with a plain model.
+- That a trip has the fewest stops, then the fewest volumes, and then the thinnest. The planner and the pickup list are each compared with trying every choice on small generated shelves, with and without a bag or volumes at home.
 - The order along one shelf, and that the list stays still as you tick it off.
 - Which words match a work, the suggestions, and which copy is offered or hinted when waits are equal.
 - That Undo starts from what was really saved, and reverses nothing that another tab has changed since.
-- Saving, Undo of a hint's ticks, two tabs at once, printing and small screens.
+- The notice of lost lists, where a hint leaves the focus, and /index.html.
+- Saving, loading an earlier version's lists, Undo of a hint's ticks, two tabs at once, printing and small screens.
 
 ## The code
 
-In site/src, rules/ has the plain functions and their claims, collection/ has the books, and views/ has the screens. profile.stet is what's saved, and reader.stet is the page's state.
+In site/src, rules/ has the plain functions and their claims, collection/ has the books, and views/ has the screens. profile.stet is what's saved about a reader, and reader.stet is the page's state.
 
 The page uses Stet's look, icons, combobox, dialog, toasts, tooltips and data table. It leaves these parts, which might have fitted:
 
 - **Tabs,** since the screens are links with addresses of their own.
 - **MultiSelect,** since twelve boxes are easier to read when they're all in sight, with their counts.
-- **The data table for the catalog and the pickup list,** since their order is the point, and shouldn't be changed by a click on a heading. It's used for a work's copies.
+- **The data table for the catalog, the pickup list and "At home",** since their order is the point, and shouldn't be changed by a click on a heading. It's used for a work's copies.
 - **Shortcuts,** since there are too few commands to need them.
