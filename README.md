@@ -16,8 +16,24 @@ It's a web page with no server, written in Stet. Stet's pages are experimental, 
 - **Mark what you've read,** and each series points to your next book.
 - **Add works to your list.** The pickup list chooses the volumes, and gives them by branch and shelf, with a floor plan. Tick each one as it goes in your bag, or print the list.
 - **Finish the trip,** and your bag moves to "At home" until you return each volume. The catalog says which works you hold.
+- **Reserve what isn't for today.** "Reservations" suggests the copies to ask for. Tick each one that you've reserved, and press "Collected" when you have it.
 
-Your ticks, lists and borrowed volumes are saved in your browser, and shared between its tabs. A version from before "At home" doesn't know of it, and drops it when it saves.
+Your ticks, lists, borrowed volumes, reservations and choice of trip are saved in your browser, and shared between its tabs. Older saves load with 3 weeks and no reservations. A version from before "At home" or "Reservations" doesn't know of them, and drops them when it saves.
+
+## Reservations
+
+A reservation here is only your note, and you must still ask the library. The loans are a fixed picture, so a reservation joins no queue and doesn't count down.
+
+- A work is **waiting** if you want it, and today's trip, your bag and home don't cover it.
+- Your next trip is in 1, 2 or 3 weeks from whichever day you visit, and at first in 3.
+- A copy is **in time** for a waiting work inside it if its wait is at most the days to that trip, or if no acceptable copy of the work has a shorter wait.
+- Each waiting work that has an acceptable copy gets one in time, reserved or suggested. No suggestion is spare.
+- The plan prefers the fewest branches on the next trip, counting those of all your reservations that are ready by then. Then it prefers the fewest copies, the smallest sum of waits, and the thinnest. The copies' ids break any other tie.
+- A waiting work is credited once, to a copy that's in time: a reservation before a suggestion, and then the soonest. If that's later than its shortest acceptable wait, it says by how much.
+- "Your next trip" has the copies that are ready by then, by branch, wait and title. "Later" has the others, by wait and title. Titles are ordered as they are at home. Reserving a copy changes no other suggestion, and moves no line.
+- A reservation stays, and counts, whatever your ticks, list, marks, Undo or choice of trip. It goes only when you untick it or collect it, which takes it straight home. If nothing is credited to it, it says that you can cancel it.
+- No volume is ever in two of your reservations, bag and home. So in a tab that's out of date, reserving a volume that you hold does nothing, and nor does collecting one that's no longer reserved.
+- Reserving, cancelling and choosing the next trip never change today's pickup list, or any wait, order or count in the catalog.
 
 ## Where the brief was silent
 
@@ -26,7 +42,7 @@ Your ticks, lists and borrowed volumes are saved in your browser, and shared bet
 - "Finish this trip" moves the whole bag to "At home". A volume there covers its works, whatever is ticked, until you press "Returned". It makes no stop, and isn't in the summary, the floor plans or the printout. No volume is ever both in the bag and at home.
 - A wanted work is credited to a volume at home first, and then to one in your bag. One button marks both kinds as read, and says where they are.
 - Volumes at home are in order of the whole title, including any "The" or "A", without case or accents.
-- A work in a volume that you hold says "At home", or else "In your bag", wanted or not. That changes no wait, order or count in the catalog.
+- A work in a volume that you hold says "At home", or else "In your bag", wanted or not. Failing those, one in a reservation says "Reserved by you". A series' next unread book shows all three. That changes no wait, order or count in the catalog.
 - Marking a work as read takes it off the list, and Undo puts it back. Neither moves a volume. Undo is withdrawn if another tab saves a change.
 - The pickup list prefers fewer branches, then fewer volumes, and then thinner ones. A branch that something in your bag came from is a stop already. So it may choose a different copy from the one that the catalog shows for a work by itself.
 - Each copy has its own queue. Its wait is the days until it's due, and 21 more for each reader ahead. A copy that's due today is expected tomorrow, and an overdue one in 7 days.
