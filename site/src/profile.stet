@@ -4,6 +4,8 @@ import ./rules/catalog { VolumeId, WorkId }
 import ./rules/lists { set_member, set_members }
 import ./rules/ticks { Ticks }
 
+pub type Weeks = Int where 1 <= it <= 3
+
 pub type Profile {
   pub ticks: Ticks = Ticks {},
   pub wanted: List<WorkId> = [],
@@ -12,13 +14,20 @@ pub type Profile {
   pub readonly bag: List<VolumeId> = [],
   // These are the volumes from finished trips that haven't been returned.
   pub readonly home: List<VolumeId> = [],
+  // These are the volumes that the reader says they've asked the library for.
+  pub readonly reserved: List<VolumeId> = [],
+  pub readonly weeks_to_trip: Weeks = 3,
 }
   // No volume is in two places.
   // allow(slow-guard): neither list outgrows the collection.
   claim every id in @home { not @bag.has(id) }
+  // allow(slow-guard): nor does this one.
+  claim every id in @reserved { not @bag.has(id) and not @home.has(id) }
   // Only the reader knows what's in their hands, so no other step may move a volume.
   claim every method except [set_in_bag, finish_trip] { @bag == old @bag }
-  claim every method except [finish_trip, return_volume] { @home == old @home }
+  claim every method except [finish_trip, collect, return_volume] { @home == old @home }
+  claim every method except [set_reserved, collect] { @reserved == old @reserved }
+  claim every method except [choose_trip] { @weeks_to_trip == old @weeks_to_trip }
 
 pub Profile is Json
 
@@ -48,13 +57,14 @@ pub fn Profile.set_finished(edit self, works: [WorkId], is_finished: Bool) {
   if is_finished { @set_wanted(works, false) }
 }
 
-// Another tab may just have taken the volume home, and then it stays there.
+// Another tab may just have taken the volume home, and then it stays there. A reservation stays
+// too.
 pub fn Profile.set_in_bag(edit self, id: VolumeId, is_in_bag: Bool) {
   claim identical(self, Profile { ..old self, bag: @bag })
-  claim @bag.has(id) == (is_in_bag and not @home.has(id))
+  claim @bag.has(id) == (is_in_bag and not @home.has(id) and not @reserved.has(id))
   claim every other: VolumeId { other == id or @bag.has(other) == old @bag.has(other) }
 
-  set_member(edit @bag, id, is_in_bag and not @home.has(id))
+  set_member(edit @bag, id, is_in_bag and not @home.has(id) and not @reserved.has(id))
 }
 
 pub fn Profile.finish_trip(edit self) {
@@ -71,6 +81,39 @@ pub fn Profile.return_volume(edit self, id: VolumeId) {
   claim every other: VolumeId { @home.has(other) == (other != id and old @home.has(other)) }
 
   set_member(edit @home, id, false)
+}
+
+pub fn Profile.choose_trip(edit self, weeks: Weeks) {
+  claim identical(self, Profile { ..old self, weeks_to_trip: weeks })
+
+  @weeks_to_trip = weeks
+}
+
+// Another tab may just have collected the volume, and then it stays at home.
+pub fn Profile.set_reserved(edit self, id: VolumeId, is_reserved: Bool) {
+  claim identical(self, Profile { ..old self, reserved: @reserved })
+  claim @reserved.has(id) == (is_reserved and not @bag.has(id) and not @home.has(id))
+  claim every other: VolumeId {
+    other == id or @reserved.has(other) == old @reserved.has(other)
+  }
+
+  set_member(edit @reserved, id, is_reserved and not @bag.has(id) and not @home.has(id))
+}
+
+// Another tab may just have cancelled the reservation, and then nothing moves.
+pub fn Profile.collect(edit self, id: VolumeId) {
+  claim @ticks == old @ticks and @wanted == old @wanted and @finished == old @finished
+  claim every other: VolumeId {
+    @reserved.has(other) == (other != id and old @reserved.has(other))
+  }
+
+  claim every other: VolumeId {
+    @home.has(other) == (old @home.has(other) or (other == id and old @reserved.has(id)))
+  }
+
+  if not @reserved.has(id) { return }
+  set_member(edit @reserved, id, false)
+  set_member(edit @home, id, true)
 }
 
 // Puts these works back as they were `before`, and keeps whatever else has changed since.
@@ -106,6 +149,7 @@ pub fn undo_is_exact(before: Profile, works: [WorkId]) -> ProofOnly<Bool> {
         and after.finished.has(id) == before.finished.has(id)
         and after.bag.has(id) == before.bag.has(id)
         and after.home.has(id) == before.home.has(id)
+        and after.reserved.has(id) == before.reserved.has(id)
     }
   )
 }

@@ -31,9 +31,22 @@ test "finishing a trip takes the whole bag home, and volumes go back one at a ti
 }
 
 test "a step from a tab that's out of date moves nothing" {
-  before = Profile { bag: ["1"], home: ["2"] }
+  before = Profile { bag: ["1"], home: ["2"], reserved: ["3"] }
+  is_ticked = each(true, false)
   var saved = copy before
-  saved.set_in_bag("2", each(true, false))
-  saved.return_volume("1")
+  for id in ["2", "3"] { saved.set_in_bag(id, is_ticked) }
+  for id in ["1", "2"] { saved.set_reserved(id, is_ticked) }
+  for id in ["1", "3"] { saved.return_volume(id) }
+  for id in ["1", "2", "4"] { saved.collect(id) }
   expect saved == before
+}
+
+test "a reservation outlasts a finished trip, and goes when it's collected or unticked" {
+  var saved = Profile { bag: ["1"] }
+  for id in ["2", "3", "4"] { saved.set_reserved(id, true) }
+  saved.collect("2")
+  expect saved == Profile { bag: ["1"], home: ["2"], reserved: ["3", "4"] }
+  saved.finish_trip()
+  saved.set_reserved("3", false)
+  expect saved == Profile { home: ["2", "1"], reserved: ["4"] }
 }
