@@ -1,7 +1,7 @@
 // The pickup list, which says what to take from which shelf.
 import ./catalog { Catalog, Volume, VolumeId, WorkId }
 import ./listings { can_take_now }
-import ./planner
+import ./planner { Need }
 import ./ticks { Ticks }
 import ./waits { wait_days }
 
@@ -84,7 +84,8 @@ fn shortlist(at_hand: [Volume], wanted: [WorkId], bag: [VolumeId]) -> List<Volum
   proposal = plan_around_bag(at_hand, wanted, bag)
   kept = at_hand.filter(volume => bag.has(volume.id) or proposal.has(volume))
   obtainable = wanted.filter(work => at_hand.any(volume => volume.contains(work)))
-  if planner.covers(kept, obtainable) { kept } else { at_hand.list() }
+  is_complete = obtainable.all(work => kept.any(volume => volume.contains(work)))
+  if is_complete { kept } else { at_hand.list() }
 }
 
 fn plan_around_bag(at_hand: [Volume], wanted: [WorkId], bag: [VolumeId]) -> List<Volume> {
@@ -93,7 +94,7 @@ fn plan_around_bag(at_hand: [Volume], wanted: [WorkId], bag: [VolumeId]) -> List
   // The catalog's order keeps the books of a series together, which the planner needs to be quick.
   works = Set.of(at_hand.flat_map(volume => volume.edition.works)).keys()
   needed = works.filter(work => wanted.has(work) and not taken.any(volume => volume.contains(work)))
-  planner.propose(at_hand, needed, taken.map(volume => volume.branch))
+  planner.propose(at_hand, needed.map(work => Need { work }), taken.map(volume => volume.branch))
 }
 
 fn without_spares(volumes: [Volume], wanted: [WorkId], bag: [VolumeId]) -> List<Volume> {

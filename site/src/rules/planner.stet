@@ -1,32 +1,47 @@
-// Finds the least tiring way to collect some works. This is only a proposal, and pickup.stet keeps
-// the pickup list's rules whatever is proposed.
+// Finds the least tiring way to collect some works. This is only a proposal, and its callers keep
+// their rules whatever is proposed.
 import ./catalog { Branch, Volume, VolumeId, WorkId }
+import ./waits { wait_days }
+
+// A work, and how many days the reader can wait for it.
+pub data Need { work: WorkId, days: Int = 0 }
+
+pub fn Need.is_met_by(self, volume: Volume) -> Bool {
+  volume.contains(@work) and wait_days(volume) <= @days
+}
 
 // These are the answers so far, by the works that were still needed.
-type Solved = Map<List<WorkId>, List<Volume>>
+type Solved = Map<List<Need>, List<Volume>>
 
-// Returns volumes that contain all the needed works between them, from as few branches as possible
-// beyond those `visited`, and then in as few volumes. It's empty if the shelves can't supply them.
-pub fn propose(shelved: [Volume], needed: [WorkId], visited: [Branch]) -> List<Volume> {
+// Returns volumes that meet all the needs between them, from as few branches as possible beyond
+// those `visited`, and then in as few volumes. It's empty if the shelves can't supply them.
+pub fn propose(
+  shelved: [Volume],
+  needed: [Need],
+  visited: [Branch],
+  days_to_trip: Int = 0,
+) -> List<Volume> {
   trips = branch_sets().filter(branches => {
-    visited.all(branch => branches.has(branch)) and covers(held_at(shelved, branches), needed)
+    visited.all(branch => branches.has(branch))
+      and covers(within_reach(shelved, branches, days_to_trip), needed)
   })
 
   fewest_stops = trips.map(branches => branches.size).min() else return []
   plans = trips.filter(branches => branches.size == fewest_stops).map(branches => {
     var solved: Solved = Map()
-    lightest_cover(held_at(shelved, branches), needed, edit solved)
+    lightest_cover(within_reach(shelved, branches, days_to_trip), needed, edit solved)
   })
 
   plans.min_by(plan => burden(plan)) else panic("some trip has the fewest stops")
 }
 
-pub fn covers(volumes: [Volume], works: [WorkId]) -> Bool {
-  works.all(work => volumes.any(volume => volume.contains(work)))
+pub fn covers(volumes: [Volume], needs: [Need]) -> Bool {
+  needs.all(need => volumes.any(volume => need.is_met_by(volume)))
 }
 
-fn held_at(volumes: [Volume], branches: [Branch]) -> List<Volume> {
-  volumes.filter(volume => branches.has(volume.branch))
+// A volume that won't be ready for the trip makes no stop on it, so it may be at any branch.
+fn within_reach(volumes: [Volume], branches: [Branch], days_to_trip: Int) -> List<Volume> {
+  volumes.filter(volume => branches.has(volume.branch) or wait_days(volume) > days_to_trip)
 }
 
 fn branch_sets() -> List<List<Branch>> {
@@ -37,14 +52,14 @@ fn branch_sets() -> List<List<Branch>> {
 
 // Some volume has to supply the first work, so this tries each one that could. It's quick when the
 // works that are bound together are near each other in `needed`, since few remainders then differ.
-fn lightest_cover(shelved: [Volume], needed: [WorkId], edit solved: Solved) -> List<Volume> {
+fn lightest_cover(shelved: [Volume], needed: [Need], edit solved: Solved) -> List<Volume> {
   first = needed.first() else return []
   if solved.get(needed) is some(known) { return known }
 
   var plans = List<List<Volume>>()
   for volume in shelved {
-    if not volume.contains(first) { continue }
-    rest = needed.filter(work => not volume.contains(work))
+    if not first.is_met_by(volume) { continue }
+    rest = needed.filter(need => not need.is_met_by(volume))
     plans.push(lightest_cover(shelved, rest, edit solved) + [volume])
   }
 
@@ -54,11 +69,12 @@ fn lightest_cover(shelved: [Volume], needed: [WorkId], edit solved: Solved) -> L
   lightest
 }
 
-// Fewer volumes are better, and then thinner ones. The ids settle every tie in the same way, which
-// keeps the rest of a plan still when one of its volumes goes into the reader's bag.
-fn burden(plan: [Volume]) -> (Int, Int, List<VolumeId>) {
+// Fewer volumes are better, then sooner ones, and then thinner ones. The ids settle every tie in
+// the same way, which keeps the rest of a plan still when one of its volumes is bagged or reserved.
+fn burden(plan: [Volume]) -> (Int, Int, Int, List<VolumeId>) {
   (
     plan.size,
+    plan.sum(wait_days),
     plan.sum(volume => Int(volume.edition.works.size)),
     plan.map(volume => volume.id).sorted(),
   )

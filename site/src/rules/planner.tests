@@ -1,7 +1,7 @@
 import ./samples { Letter, Sketch, effort, every_choice, ids_of, is_in_any, volume, volumes_from }
 
 fn proposed(shelved: [Volume], needed: [WorkId], visited: [Branch] = []) -> Text {
-  propose(shelved, needed, visited).map(it => it.id).sorted().join(" ")
+  propose(shelved, needed.map(work => Need { work }), visited).map(it => it.id).sorted().join(" ")
 }
 
 test "an omnibus is better than two volumes, but worse than one thin one" {
@@ -30,6 +30,23 @@ test "a branch that's being visited anyway costs nothing" {
   expect proposed(shelved, ["a"], visited: [:orchard]) == "2"
 }
 
+test "a sooner volume is better than a thinner one, and one that's too late is no use" {
+  shelved = [
+    volume("1", "a", due_in: 5),
+    volume("2", "a c", due_in: 4),
+    volume("3", "a b", due_in: 8),
+  ]
+  needed = [Need { work: "a", days: 7 }, Need { work: "b", days: 8 }]
+  expect propose(shelved, needed, [], days_to_trip: 7).map(it => it.id).sorted() == ["2", "3"]
+}
+
+test "a volume's branch only counts if it's ready for the trip" {
+  shelved = [volume("1", "a b", due_in: 8), volume("2", "a", branch: :orchard, due_in: 8)]
+  (days, best) = each((7, "2"), (8, "1"))
+  plan = propose(shelved, [Need { work: "a", days: 8 }], [:central], days_to_trip: days)
+  expect plan.map(it => it.id).join(" ") == best
+}
+
 test "nothing is proposed when nothing is needed, or when the shelves can't supply it" {
   expect proposed([volume("1", "a")], []) == "" and proposed([volume("1", "a")], ["a", "b"]) == ""
 }
@@ -43,7 +60,7 @@ test "no choice of volumes beats the proposal" (
   needed = ids_of(letters).filter(work => is_in_any(shelved, work))
   choices = every_choice(shelved).filter(choice => needed.all(work => is_in_any(choice, work)))
   for visited in [branches.first_items(0), branches.first_items(1), branches[..]] {
-    plan = propose(shelved, needed, visited)
+    plan = propose(shelved, needed.map(work => Need { work }), visited)
     expect needed.all(work => is_in_any(plan, work)) and plan.all(it => shelved.has(it))
     expect effort(plan, visited: visited)
       == choices.map(choice => effort(choice, visited: visited)).min()
