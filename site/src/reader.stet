@@ -25,6 +25,7 @@ pub live wanted_listings = @listings.filter(listing => @wanted.has(listing.work.
 live plan = borrowing.plan(library, @ticks, @wanted, @bag, @home)
 pub live picks = @plan.picks
 pub live loans = @plan.loans
+pub live waiting = @plan.waiting
 pub live wanted_at_home = @loans.flat_map(loan => loan.supplies)
 pub live works_at_home = borrowing.works_inside(library, @home)
 pub live works_in_bag = borrowing.works_inside(library, @bag)

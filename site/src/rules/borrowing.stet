@@ -8,7 +8,7 @@ import ./ticks { Ticks }
 // A volume at home, with the wanted works that are credited to it.
 pub data Loan { volume: Volume, supplies: List<WorkId> }
 
-pub data Plan { picks: List<Pick>, loans: List<Loan> }
+pub data Plan { picks: List<Pick>, loans: List<Loan>, waiting: List<WorkId> }
 
 spec fn is_inside(catalog: Catalog, ids: [VolumeId], work: Str) -> Bool {
   any volume in catalog.volumes { ids.has(volume.id) and volume.edition.works.has(work) }
@@ -50,10 +50,19 @@ pub fn plan(
     }
   }
 
-  Plan {
-    picks: pickup.picks(catalog, ticks, not_at_home(catalog, wanted, home), bag),
-    loans: loans(catalog, wanted, home),
+  // A work is waiting if it's wanted, and today's trip, the bag and home don't cover it.
+  claim every work: WorkId {
+    result.waiting.has(work)
+      == (wanted.has(work)
+        and not is_inside(catalog, home, work)
+        and not is_inside(catalog, bag, work)
+        and every pick in result.picks { not pick.volume.edition.works.has(work) })
   }
+
+  sought = not_at_home(catalog, wanted, home)
+  picks = pickup.picks(catalog, ticks, sought, bag)
+  waiting = sought.filter(work => not picks.any(pick => pick.volume.contains(work)))
+  Plan { picks, loans: loans(catalog, wanted, home), waiting }
 }
 
 fn not_at_home(catalog: Catalog, wanted: [WorkId], home: [VolumeId]) -> List<WorkId> {

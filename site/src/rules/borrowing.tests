@@ -26,6 +26,17 @@ test "volumes at home are in order of title, and a work that two share is credit
   expect lines(volumes, ["a", "b", "b"], ["2", "1", "3"]) == " | 3:a 2:b 1:"
 }
 
+test "a wanted work is waiting unless the trip, the bag or home covers it" {
+  volumes = [
+    volume("1", "a", due_in: 3),
+    volume("2", "b", due_in: 3),
+    volume("3", "c"),
+    volume("4", "d", due_in: 3),
+  ]
+  planned = plan(catalog_of("a b c d e", volumes), Ticks {}, ids_of(Letter.all), ["1"], ["2"])
+  expect planned.waiting == ["d", "e"]
+}
+
 test "no trip beats the one that's planned, whatever is at home" (unwanted: List<Letter>) {
   volumes = draw_shelves()
   wanted = ids_of(Letter.all.filter(letter => not unwanted.first_items(2).has(letter)))

@@ -13,10 +13,7 @@ const sample_list: List<WorkId> = [
 
 pub view PickupScreen() {
   live stops = Branch.all.filter(branch => reader.picks.any(pick => pick.volume.branch == branch))
-  live waiting = reader.wanted_listings.filter(listing => {
-    not reader.picks.any(pick => pick.supplies.has(listing.work.id))
-      and not reader.wanted_at_home.has(listing.work.id)
-  })
+  live waiting = reader.wanted_listings.filter(listing => reader.waiting.has(listing.work.id))
 
   <header>
     <hgroup>
