@@ -1,0 +1,131 @@
+// Which copies to reserve for the works that today's trip leaves waiting.
+import text_search { fold }
+import ./catalog { Catalog, Volume, VolumeId, WorkId }
+import ./listings { is_acceptable }
+import ./planner { Need }
+import ./ticks { Ticks }
+import ./waits { wait_days }
+
+// All that the plan needs to know about its reader.
+pub data Wishes { ticks: Ticks, waiting: List<WorkId>, reserved: List<VolumeId>, days_to_trip: Int }
+
+spec fn is_acceptable_copy(volume: Volume, work: Str, ticks: Ticks) -> Bool {
+  volume.edition.works.has(work) and is_acceptable(volume, ticks)
+}
+
+// A copy is in time if it's ready for the next trip, or if no acceptable one would come sooner.
+spec fn is_in_time(volume: Volume, work: Str, catalog: Catalog, wishes: Wishes) -> Bool {
+  is_soonest = every other in catalog.volumes {
+    if is_acceptable_copy(other, work, wishes.ticks) { wait_days(volume) <= wait_days(other) }
+  }
+
+  volume.edition.works.has(work) and (wait_days(volume) <= wishes.days_to_trip or is_soonest)
+}
+
+// The next trip comes first, and goes by branch. Then both parts go by wait, and then by title.
+spec fn may_precede(first: Volume, second: Volume, days_to_trip: Int) -> Bool {
+  if max(wait_days(first), wait_days(second)) <= days_to_trip and first.branch != second.branch {
+    Int(first.branch) < Int(second.branch)
+  } else if wait_days(first) != wait_days(second) {
+    wait_days(first) < wait_days(second)
+  } else {
+    fold(first.edition.title) <= fold(second.edition.title)
+  }
+}
+
+// Returns the reservations and the suggestions, in the order that they're listed.
+fn copies(catalog: Catalog, wishes: Wishes) -> List<Volume> {
+  // Every waiting work that has an acceptable copy gets one in time.
+  claim every work in wishes.waiting {
+    every volume in catalog.volumes {
+      if is_acceptable_copy(volume, work, wishes.ticks) {
+        any listed in result { is_in_time(listed, work, catalog, wishes) }
+      }
+    }
+  }
+
+  // No suggestion is spare. Each is the only copy that's in time for some waiting work.
+  claim every volume in result {
+    wishes.reserved.has(volume.id) or any work in wishes.waiting {
+      every other in result {
+        is_in_time(other, work, catalog, wishes) == (other == volume)
+      }
+    }
+  }
+
+  // Every reservation is listed, and no other copy that the reader didn't agree to.
+  claim every volume in catalog.volumes {
+    if wishes.reserved.has(volume.id) { result.has(volume) }
+  }
+
+  claim every volume in result {
+    catalog.volumes.has(volume)
+      and (wishes.reserved.has(volume.id) or is_acceptable(volume, wishes.ticks))
+  }
+
+  claim result.all_distinct(volume => volume.id)
+  claim every i in 1..result.size { may_precede(result[i - 1], result[i], wishes.days_to_trip) }
+
+  // The catalog's order keeps the books of a series together, which the planner needs to be quick.
+  works = catalog.works.filter(work => wishes.waiting.has(work.id))
+  needs = works.map(work => need_for(work.id, catalog, wishes))
+  offered =
+    catalog.volumes.filter(volume => wishes.reserved.has(volume.id) or wishes.ticks.accepts(volume))
+  obtainable = needs.filter(need => offered.any(volume => need.is_met_by(volume)))
+  chosen = without_spares(shortlist(offered, obtainable, wishes), obtainable, wishes.reserved)
+
+  // Ties stay in the catalog's order, so reserving a copy doesn't move it.
+  chosen.sorted_by(volume => listing_order(volume, wishes.days_to_trip))
+}
+
+fn listing_order(volume: Volume, days_to_trip: Int) -> (Bool, Int, Int, Text) {
+  is_later = wait_days(volume) > days_to_trip
+  (
+    is_later,
+    if is_later { 0 } else { Int(volume.branch) },
+    wait_days(volume),
+    fold(volume.edition.title),
+  )
+}
+
+fn shortest_wait(work: Str, catalog: Catalog, ticks: Ticks) -> Int? {
+  acceptable = catalog.volumes.filter(volume => volume.contains(work) and ticks.accepts(volume))
+  acceptable.map(wait_days).min()
+}
+
+fn need_for(work: Str, catalog: Catalog, wishes: Wishes) -> Need {
+  claim every volume: Volume {
+    result.is_met_by(volume) == is_in_time(volume, work, catalog, wishes)
+  }
+
+  // With no acceptable copy to beat it, a reservation is in time however long it takes.
+  shortest = shortest_wait(work, catalog, wishes.ticks) else Int.max_value()
+  Need { work, days: max(wishes.days_to_trip, shortest) }
+}
+
+// Keeps the reservations and what the planner proposes, as long as that meets every need.
+fn shortlist(offered: [Volume], needs: [Need], wishes: Wishes) -> List<Volume> {
+  proposal = plan_around_reservations(offered, needs, wishes)
+  kept = offered.filter(volume => wishes.reserved.has(volume.id) or proposal.has(volume))
+  if planner.covers(kept, needs) { kept } else { offered.list() }
+}
+
+fn plan_around_reservations(offered: [Volume], needs: [Need], wishes: Wishes) -> List<Volume> {
+  reserved = offered.filter(volume => wishes.reserved.has(volume.id))
+  unmet = needs.filter(need => not reserved.any(volume => need.is_met_by(volume)))
+  ready = reserved.filter(volume => wait_days(volume) <= wishes.days_to_trip)
+  visited = ready.map(volume => volume.branch)
+  planner.propose(offered, unmet, visited, days_to_trip: wishes.days_to_trip)
+}
+
+// One pass is enough, since dropping a copy can't make a needed one spare.
+fn without_spares(volumes: [Volume], needs: [Need], reserved: [VolumeId]) -> List<Volume> {
+  var kept = volumes.list()
+  for volume in volumes {
+    if reserved.has(volume.id) { continue }
+    others = kept.filter(other => other != volume)
+    if planner.covers(others, needs) { kept = others }
+  }
+
+  kept
+}

@@ -1,0 +1,95 @@
+import sim
+import ./catalog { Branch }
+import ./samples { Letter, catalog_of, draw_shelves, every_choice, ids_of, volume }
+
+fn waiting_for(works: [WorkId], reserved: [VolumeId] = []) -> Wishes {
+  Wishes { ticks: Ticks {}, waiting: works.list(), reserved: reserved.list(), days_to_trip: 7 }
+}
+
+fn listed(volumes: [Volume], wishes: Wishes) -> Text {
+  copies(catalog_of("a b c d e", volumes), wishes).map(it => it.id).join(" ")
+}
+
+test "an omnibus brings two works at once, unless that would make one miss the trip" {
+  (days, expected) = each((i16(7), "2"), (i16(8), "1 2"))
+  volumes = [volume("1", "a", due_in: 1), volume("2", "a b", due_in: days)]
+  expect listed(volumes, waiting_for(["a", "b", "b", "gone"])) == expected
+}
+
+test "a reservation's branch is a stop if it's ready for the trip, even if nothing needs it" {
+  (days, expected) = each((i16(7), "2 3"), (i16(8), "1 3"))
+  volumes = [
+    volume("1", "a", due_in: 1),
+    volume("2", "a", branch: :saltgate, due_in: 6),
+    volume("3", "e", branch: :saltgate, due_in: days),
+  ]
+
+  expect listed(volumes, waiting_for(["a"], reserved: ["3", "lost"])) == expected
+}
+
+test "spare suggestions are dropped from a poor proposal, but no reservation is" {
+  poor = [volume("1", "a"), volume("2", "a b"), volume("3", "a b", due_in: 9), volume("4", "e")]
+  needs = [Need { work: "a" }, Need { work: "b", days: 9 }]
+  expect without_spares(poor, needs, ["4"]).map(it => it.id) == ["2", "4"]
+}
+
+// The waits are few and on both sides of each trip's day, so that they often tie or just miss it.
+fn draw_library() -> Catalog {
+  dues: List<i16> = [-2, 3, 7, 8, 14, 15, 21, 22]
+  volumes = draw_shelves().map(it => Volume { ..it, whereabouts: :on_loan(sim.one_of(dues)) })
+  catalog_of("a b c d e", volumes)
+}
+
+fn draw_wishes() -> Wishes {
+  Wishes {
+    ticks: Ticks {},
+    waiting: ids_of(Letter.all.filter(_ => Sim.below(5) > 0)),
+    reserved: List.filled_by(Sim.below(3), _ => "{Sim.below(9)}"),
+    days_to_trip: 7 * (1 + Sim.below(3)),
+  }
+}
+
+// The model is written from the ticket's words, and shares no code with the plan.
+fn acceptable_waits(work: Str, library: Catalog) -> List<Int> {
+  library.volumes.filter(it => it.edition.works.has(work) and it.branch != :orchard).map(wait_days)
+}
+
+fn comes_in_time(it: Volume, work: Str, library: Catalog, days: Int) -> Bool {
+  it.edition.works.has(work)
+    and (wait_days(it) <= days
+      or not acceptable_waits(work, library).any(wait => wait < wait_days(it)))
+}
+
+fn cost(choice: [Volume], days: Int) -> (Int, Int, Int, Int) {
+  stops =
+    Branch.all.count(branch => choice.any(it => it.branch == branch and wait_days(it) <= days))
+  (stops, choice.size, choice.sum(wait_days), choice.flat_map(it => it.edition.works).size)
+}
+
+test "no choice of copies beats the one that's suggested" (_run: u8) {
+  set_time_limit(2m)
+  (library, wishes) = (draw_library(), draw_wishes())
+  days = wishes.days_to_trip
+  reserved = library.volumes.filter(it => wishes.reserved.has(it.id))
+  free = library.volumes.filter(it => it.branch != :orchard and not reserved.has(it))
+  needed = wishes.waiting.filter(work => not acceptable_waits(work, library).is_empty())
+  complete = every_choice(free).map(choice => reserved + choice).filter(choice => {
+    needed.all(work => choice.any(it => comes_in_time(it, work, library, days)))
+  })
+
+  planned = copies(library, wishes)
+  expect complete.any(choice => choice.sorted_by(it => it.id) == planned.sorted_by(it => it.id))
+  expect cost(planned, days) == complete.map(choice => cost(choice, days)).min()
+}
+
+test "the list stays still, in whatever order its suggestions are reserved" (_run: u8) {
+  library = draw_library()
+  var wishes = draw_wishes()
+  planned = copies(library, wishes)
+
+  var left = planned.filter(it => not wishes.reserved.has(it.id))
+  while not left.is_empty() {
+    wishes.reserved.push(left.remove(Sim.below(left.size)).id)
+    expect copies(library, wishes) == planned
+  }
+}
