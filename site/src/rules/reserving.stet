@@ -9,6 +9,12 @@ import ./waits { wait_days }
 // All that the plan needs to know about its reader.
 pub data Wishes { ticks: Ticks, waiting: List<WorkId>, reserved: List<VolumeId>, days_to_trip: Int }
 
+// A reservation or a suggestion, with the waiting works that are credited to it.
+pub data Request { volume: Volume, supplies: List<WorkId>, is_reserved: Bool, is_on_trip: Bool }
+
+// `unsuitable` has the waiting works that are credited to no request.
+pub data Outlook { requests: List<Request>, unsuitable: List<WorkId> }
+
 spec fn is_acceptable_copy(volume: Volume, work: Str, ticks: Ticks) -> Bool {
   volume.edition.works.has(work) and is_acceptable(volume, ticks)
 }
@@ -31,6 +37,101 @@ spec fn may_precede(first: Volume, second: Volume, days_to_trip: Int) -> Bool {
   } else {
     fold(first.edition.title) <= fold(second.edition.title)
   }
+}
+
+// Returns all that the reservations screen draws.
+pub fn outlook(catalog: Catalog, wishes: Wishes) -> Outlook {
+  claim result.requests.map(request => request.volume) == copies(catalog, wishes)
+  claim every request in result.requests {
+    request.is_reserved == wishes.reserved.has(request.volume.id)
+      and request.is_on_trip == (wait_days(request.volume) <= wishes.days_to_trip)
+  }
+
+  // A waiting work is credited to just one copy, which is in time for it.
+  claim every i, request in result.requests {
+    every work in request.supplies {
+      wishes.waiting.has(work)
+        and is_in_time(request.volume, work, catalog, wishes)
+        and every j, other in result.requests { i == j or not other.supplies.has(work) }
+    }
+  }
+
+  claim every request in result.requests { request.supplies.all_distinct(work => work) }
+
+  // That's a reservation before a suggestion, and then the soonest.
+  claim every request in result.requests {
+    every work in request.supplies {
+      every other in result.requests {
+        if is_in_time(other.volume, work, catalog, wishes) {
+          if request.is_reserved == other.is_reserved {
+            wait_days(request.volume) <= wait_days(other.volume)
+          } else {
+            request.is_reserved
+          }
+        }
+      }
+    }
+  }
+
+  // No waiting work drops out of sight, and none is wrongly said to have no acceptable copy.
+  claim every work: WorkId {
+    result.unsuitable.has(work)
+      == (wishes.waiting.has(work)
+        and every request in result.requests { not request.supplies.has(work) })
+  }
+
+  claim every work in result.unsuitable {
+    every volume in catalog.volumes {
+      if volume.edition.works.has(work) {
+        not is_acceptable(volume, wishes.ticks) and not wishes.reserved.has(volume.id)
+      }
+    }
+  }
+
+  // Nobody is told to reserve a copy that's for nothing.
+  claim every request in result.requests { request.is_reserved or not request.supplies.is_empty() }
+
+  volumes = copies(catalog, wishes)
+  requests = List.filled_by(volumes.size, i => Request {
+    volume: volumes[i],
+    supplies: volumes[i].edition.works.filter(
+      work => wishes.waiting.has(work) and supplier(volumes, work, catalog, wishes) == i
+    ),
+    is_reserved: wishes.reserved.has(volumes[i].id),
+    is_on_trip: wait_days(volumes[i]) <= wishes.days_to_trip,
+  })
+
+  unsuitable =
+    wishes.waiting.filter(work => not requests.any(request => request.supplies.has(work)))
+  Outlook { requests, unsuitable }
+}
+
+fn supplier(volumes: [Volume], work: Str, catalog: Catalog, wishes: Wishes) -> Int? {
+  need = need_for(work, catalog, wishes)
+  best = try volumes.find_min_by(
+    volume => (not need.is_met_by(volume), not wishes.reserved.has(volume.id), wait_days(volume))
+  )
+
+  if need.is_met_by(volumes[best]) { best } else { none }
+}
+
+// Returns how much later the work comes in this volume than in the soonest acceptable one, if it
+// does.
+pub fn days_late(volume: Volume, work: Str, catalog: Catalog, ticks: Ticks) -> Int? {
+  claim if result is some(days) {
+    days > 0 and any other in catalog.volumes {
+      is_acceptable_copy(other, work, ticks) and wait_days(volume) - wait_days(other) == days
+    }
+  }
+
+  claim every other in catalog.volumes {
+    if is_acceptable_copy(other, work, ticks) {
+      wait_days(volume) - wait_days(other) <= (result else 0)
+    }
+  }
+
+  days = wait_days(volume) - try shortest_wait(work, catalog, ticks)
+  if days > 0 { days } else { none }
 }
 
 // Returns the reservations and the suggestions, in the order that they're listed.

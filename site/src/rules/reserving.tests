@@ -6,18 +6,21 @@ fn waiting_for(works: [WorkId], reserved: [VolumeId] = []) -> Wishes {
   Wishes { ticks: Ticks {}, waiting: works.list(), reserved: reserved.list(), days_to_trip: 7 }
 }
 
+// Gives each copy's id and the works that are credited to it, and then the works that are left.
 fn listed(volumes: [Volume], wishes: Wishes) -> Text {
-  copies(catalog_of("a b c d e", volumes), wishes).map(it => it.id).join(" ")
+  planned = outlook(catalog_of("a b c d e", volumes), wishes)
+  lines = planned.requests.map(it => "{it.volume.id}:{it.supplies.join("")}")
+  (lines + planned.unsuitable).join(" ")
 }
 
 test "an omnibus brings two works at once, unless that would make one miss the trip" {
-  (days, expected) = each((i16(7), "2"), (i16(8), "1 2"))
+  (days, expected) = each((i16(7), "2:ab c"), (i16(8), "1:a 2:b c"))
   volumes = [volume("1", "a", due_in: 1), volume("2", "a b", due_in: days)]
-  expect listed(volumes, waiting_for(["a", "b", "b", "gone"])) == expected
+  expect listed(volumes, waiting_for(["a", "b", "b", "c"])) == expected
 }
 
 test "a reservation's branch is a stop if it's ready for the trip, even if nothing needs it" {
-  (days, expected) = each((i16(7), "2 3"), (i16(8), "1 3"))
+  (days, expected) = each((i16(7), "2:a 3:"), (i16(8), "1:a 3:"))
   volumes = [
     volume("1", "a", due_in: 1),
     volume("2", "a", branch: :saltgate, due_in: 6),
@@ -25,6 +28,29 @@ test "a reservation's branch is a stop if it's ready for the trip, even if nothi
   ]
 
   expect listed(volumes, waiting_for(["a"], reserved: ["3", "lost"])) == expected
+}
+
+test "a work is credited to a reservation before a suggestion, and then to the soonest" {
+  volumes = [
+    volume("1", "a", due_in: 6),
+    volume("2", "a", due_in: 5),
+    volume("3", "a b", due_in: 1),
+  ]
+  expect listed(volumes, waiting_for(["a", "b"], reserved: ["1", "2"])) == "3:b 2:a 1:"
+}
+
+test "an unacceptable reservation counts, unless it misses the trip and could be bettered" {
+  slow = volume("1", "a b", branch: :orchard, due_in: 30)
+  wishes = waiting_for(["a", "b"], reserved: ["1"])
+  expect listed([slow, volume("2", "a", due_in: 30)], wishes) == "1:ab"
+  expect listed([slow, volume("2", "a", due_in: 29)], wishes) == "2:a 1:b"
+}
+
+test "a work is late only if an acceptable copy would come sooner" {
+  omnibus = volume("1", "a b c", branch: :orchard, due_in: 5)
+  library = catalog_of("a b c", [omnibus, volume("2", "a", due_in: 2), volume("3", "b", due_in: 6)])
+  expect omnibus.edition.works.map(work => days_late(omnibus, work, library, Ticks {}))
+    == [3, none, none]
 }
 
 test "spare suggestions are dropped from a poor proposal, but no reservation is" {
