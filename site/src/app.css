@@ -29,8 +29,15 @@ footer { padding: 1rem 1rem 2rem; text-align: center; font-size: 0.85rem }
 }
 
 @media (max-width: 44rem) {
-  nav { flex: 1 0 100% }
+  nav { flex: 1 0 100%; flex-wrap: wrap }
   nav a { flex: auto; justify-content: center; padding-inline: 0.3rem }
+}
+
+/* Four links fit one row of a phone without their icons. */
+@media (max-width: 28rem) {
+  nav { margin-inline: -1rem }
+  nav a { font-size: 0.85rem }
+  nav :global(svg) { display: none }
 }
 
 @media print {

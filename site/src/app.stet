@@ -8,14 +8,16 @@ import ./reader
 import ./rules/search { Scope }
 import ./views/catalog_screen { CatalogScreen }
 import ./views/pickup_screen { PickupScreen }
+import ./views/reservations_screen { ReservationsScreen }
 import ./views/series_screen { SeriesScreen }
 import ./views/ticks_panel { TicksPanel }
 import ./views/work_screen { WorkScreen }
 
-table Screen | title: Str {
-  catalog    | "Any Edition Will Do"
-  series     | "Series"
-  pickup     | "Your pickup list"
+table Screen   | title: Str {
+  catalog      | "Any Edition Will Do"
+  series       | "Series"
+  pickup       | "Your pickup list"
+  reservations | "Reservations"
 }
 
 view Frame(current: Screen?, children: view()) {
@@ -49,6 +51,9 @@ view Navigation(current: Screen?) {
         <span class="count">"{reader.wanted_listings.size}"</span>
       }
     </a>
+    <a href="/?screen=reservations" aria-current={if current == :reservations { "page" }}>
+      <Icon name={icons.calendar_clock}/>"Reservations"
+    </a>
   </nav>
 }
 
@@ -68,6 +73,7 @@ view Home(
         :catalog => <CatalogScreen query={edit @query} scope={edit @scope}/>
         :series => <SeriesScreen/>
         :pickup => <PickupScreen/>
+        :reservations => <ReservationsScreen/>
       }
     }
   </Frame>

@@ -115,7 +115,9 @@ test "every screen fits a phone and a tablet" {
   tab = open_tab("/?screen=pickup")
   tab.resize(each(340, 740), 800)
   tab.click("Try a sample list")
-  for address in ["/", "/?screen=series", "/?screen=pickup", "/?work=the-salt-ledger"] {
+  for address in [
+    "/", "/?screen=series", "/?screen=pickup", "/?screen=reservations", "/?work=the-salt-ledger",
+  ] {
     tab.visit(address)
     expect not tab.overflows_horizontally(css("html"))
   }
@@ -159,7 +161,15 @@ test "minutes after the reader's midnight, each screen says what a reload would"
   tab.set_time_zone(zone)
   tab.visit("/?screen=pickup")
   tab.click("Try a sample list")
-  tab.visit(each("/", "/?screen=series", "/?screen=pickup", "/?work=a-bonded-death"))
+  tab.visit(
+    each(
+      "/",
+      "/?screen=series",
+      "/?screen=pickup",
+      "/?screen=reservations",
+      "/?work=a-bonded-death",
+    )
+  )
 
   wait(until_midnight + 2m)
   left_open = tab.screen()

@@ -5,10 +5,11 @@ import storage
 import widgets/toasts
 import ./collection/collection { library }
 import ./focus
-import ./profile { Profile }
+import ./profile { Profile, Weeks }
 import ./rules/borrowing
 import ./rules/catalog { VolumeId, WorkId }
 import ./rules/listings { list_works }
+import ./rules/reserving { Wishes }
 import ./rules/ticks { Tick, Ticks }
 
 // Undo of a mark only knows of this tab's steps, so it's withdrawn when another tab saves.
@@ -19,6 +20,8 @@ pub live wanted = @saved.value.wanted
 pub live finished = @saved.value.finished
 live bag = @saved.value.bag
 live home = @saved.value.home
+live reserved = @saved.value.reserved
+pub live weeks_to_trip = @saved.value.weeks_to_trip
 
 pub live listings = list_works(library, @ticks)
 pub live wanted_listings = @listings.filter(listing => @wanted.has(listing.work.id))
@@ -29,6 +32,8 @@ pub live waiting = @plan.waiting
 pub live wanted_at_home = @loans.flat_map(loan => loan.supplies)
 pub live works_at_home = borrowing.works_inside(library, @home)
 pub live works_in_bag = borrowing.works_inside(library, @bag)
+pub live days_to_trip = 7 * @weeks_to_trip
+pub live outlook = reserving.outlook(library, Wishes { ticks: @ticks, waiting: @waiting, reserved: @reserved, days_to_trip: @days_to_trip })
 
 pub fn set_ticks(changed: [Tick], is_on: Bool) {
   @saved.change(it => it.ticks.set_all(changed, is_on))
@@ -97,6 +102,8 @@ pub fn set_in_bag(volume: VolumeId, is_in_bag: Bool) {
 pub fn finish_trip() { @saved.change(it => it.finish_trip()) }
 
 pub fn return_volume(volume: VolumeId) { @saved.change(it => it.return_volume(volume)) }
+
+pub fn choose_trip(weeks: Weeks) { @saved.change(it => it.choose_trip(weeks)) }
 
 // This is saved too, so the notice outlasts a reload, and doesn't come back for the same text.
 data LossNotice { is_showing: Bool = false, unreadable_text: Text? = none }

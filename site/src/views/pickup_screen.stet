@@ -5,6 +5,7 @@ import ../rules/pickup { Pick }
 import ./at_home { AtHome }
 import ./pickup_stop { Stop }
 import ./work_card { WorkCard }
+import ./wording
 
 const sample_list: List<WorkId> = [
   "the-salt-ledger", "low-water", "the-pilots-widow", "mrs-anstys-bell", "the-vicar-regrets",
@@ -33,7 +34,10 @@ pub view PickupScreen() {
   <AtHome/>
   if not @waiting.is_empty() {
     <section class="not-today">
-      <h2>"On your list, but not for today"</h2>
+      <header>
+        <h2>"On your list, but not for today"</h2>
+        <a href="/?screen=reservations">"See what to reserve"</a>
+      </header>
       <ul>
         for listing in @waiting key listing.work.id { <WorkCard listing={listing}/> }
       </ul>
@@ -43,9 +47,7 @@ pub view PickupScreen() {
 
 fn summary(picks: [Pick], stops: Int) -> Text {
   if picks.is_empty() { return "There’s nothing to collect today." }
-  works = picks.sum(pick => Int(pick.supplies.size)).with_noun("work", "works")
-  volumes = picks.size.with_noun("volume", "volumes")
-  "{works} in {volumes}, from {stops.with_noun("branch", "branches")}."
+  wording.trip(picks.sum(pick => Int(pick.supplies.size)), picks.size, stops)
 }
 
 view Toolbar() {

@@ -13,3 +13,8 @@ pub fn take_home(tab: BrowserTab, titles: [Text]) {
   for title in titles { tab.click("In my bag: {title}") }
   tab.click("Finish this trip")
 }
+
+pub fn wait_for(tab: BrowserTab, titles: [Text]) {
+  want(tab, titles)
+  tab.click("Reservations")
+}

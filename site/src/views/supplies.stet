@@ -6,7 +6,7 @@ import ../reader
 import ../rules/catalog { Edition, WorkId }
 
 // `if_covered` is what to say if the edition has wanted works, but other volumes supply them all.
-pub view Supplies(edition: Edition, works: [WorkId], if_covered: Str) {
+pub view Supplies(edition: Edition, works: [WorkId], if_covered: Str = "") {
   <div class="supplies">
     <span class="muted">
       if not works.is_empty() {

@@ -1,4 +1,4 @@
-// The sentences in which the page explains a wait.
+// The sentences in which the page explains a wait or a trip.
 import ../rules/catalog { Edition, Volume, Work }
 
 pub fn wait(days: Int) -> Text {
@@ -32,4 +32,9 @@ pub fn other_title(edition: Edition, work: Work) -> Text? {
   if edition.is_omnibus() { return "Inside {edition.title}" }
   if edition.title != work.title { return "As {edition.title}" }
   none
+}
+
+pub fn trip(works: Int, volumes: Int, stops: Int) -> Text {
+  load = "{works.with_noun("work", "works")} in {volumes.with_noun("volume", "volumes")}"
+  "{load}, from {stops.with_noun("branch", "branches")}."
 }

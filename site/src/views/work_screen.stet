@@ -9,6 +9,7 @@ import ./offer { Offer }
 import ./search_box { SearchLink }
 import ./series_screen { SeriesShelf }
 import ./sooner_hint { SoonerHint }
+import ./today { current_day }
 import ./work_buttons { ReadBox, WantButton }
 
 pub view WorkScreen(listing: Listing) {
@@ -44,17 +45,9 @@ pub view WorkScreen(listing: Listing) {
 }
 
 view ExpectedDate(days: Int) {
-  var today = locale.local_date(Clock.now())
+  live day = current_day()
 
-  // One long sleep would run late if the device slept too.
-  task follow_the_date {
-    loop {
-      await sleep(1m)
-      @today = locale.local_date(Clock.now())
-    }
-  }
-
-  date = @today?.plus_days(days) else return
+  date = @day.date?.plus_days(days) else return
 
   <p class="expected">"Yours around {locale.date(date)}"</p>
 }

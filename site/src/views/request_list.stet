@@ -1,0 +1,43 @@
+// Copies that are suggested or reserved, and when to expect each one.
+import locale
+import time
+import ../collection/collection { library, works_with_ids }
+import ../reader
+import ../rules/reserving { Request, days_late }
+import ../rules/waits { wait_days }
+import ./supplies { Supplies }
+import ./wording
+
+pub view RequestList(requests: [Request], today: time.Date?) {
+  <ul tabindex="-1">
+    for request in requests key request.volume.id { <Line request={request} today={today}/> }
+  </ul>
+}
+
+view Line(request: Request, today: time.Date?) {
+  edition = request.volume.edition
+  source = "{wording.format(edition)}, {edition.year}, at {request.volume.branch.label}"
+  days = wait_days(request.volume)
+
+  <li class="request">
+    <div>
+      <strong>{edition.title}</strong>
+      <p class="edition muted">{source}</p>
+      <p>
+        <span class="days">{days.with_noun("day", "days")}</span>
+        if today?.plus_days(days) is some(date) {
+          ", "<span class="expected">"around {locale.date(date, style: :long)}"</span>
+        }
+      </p>
+      <Credits request={request}/>
+    </div>
+  </li>
+}
+
+view Credits(request: Request) {
+  <Supplies edition={request.volume.edition} works={request.supplies}/>
+  for work in works_with_ids(request.supplies) {
+    days = days_late(request.volume, work.id, library, reader.ticks) else continue
+    <p class="late muted">"{work.title} comes {days.with_noun("day", "days")} later than it could."</p>
+  }
+}

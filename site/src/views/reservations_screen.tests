@@ -1,0 +1,111 @@
+import clock { FakeClock }
+import test_tabs { BrowserTab, css, open_blank_tab, open_tab }
+import ./steps { wait_for, want }
+
+with test_tabs
+
+const trip_choice = "My next trip is in"
+
+fn shown(tab: BrowserTab) -> List<Text> {
+  tab.texts(css("main h2, .summary, .request :is(strong, .edition, .days, .supplied, .late)"))
+}
+
+const january_8_2027 = 1_799_409_600_000
+
+test "one omnibus is for two works, if it's in time" with Clock = FakeClock { ms: january_8_2027 } {
+  tab = open_blank_tab()
+  tab.set_language("en-GB")
+  tab.visit("/")
+  wait_for(tab, ["Here Be Nothing", "True North, False North"])
+  expect tab.texts(css(".date, .expected")) == ["On 29 January 2027", "around 19 January 2027"]
+  expect shown(tab) == [
+    "Your next trip",
+    "2 works in 1 volume, from 1 branch.",
+    "The Complete Atlas",
+    "Hardback, 2022, at Central",
+    "11 days",
+    "Here Be Nothing",
+    "True North, False North",
+    "Here Be Nothing comes 10 days later than it could.",
+  ]
+
+  tab.type(trip_choice, "1 week")
+  expect tab.texts(css(".date, .expected"))
+    == ["On 15 January 2027", "around 9 January 2027", "around 19 January 2027"]
+  expect shown(tab) == [
+    "Your next trip", "1 work in 1 volume, from 1 branch.",
+    "Here Be Nothing", "Hardback, 2013, at Central", "1 day", "Here Be Nothing",
+    "Later",
+    "The Complete Atlas", "Hardback, 2022, at Central", "11 days", "True North, False North",
+  ]
+}
+
+test "a slower copy saves a stop, and the other works come later or have no acceptable copy" {
+  tab = open_tab("/")
+  (marrows, minutes) = ("Death Among the Marrows", "Minutes of the Previous Meeting")
+  wait_for(tab, [marrows, minutes, "Soup, Mostly", "What the Furnace Kept"])
+  tab.type(trip_choice, "2 weeks")
+  expect shown(tab) == [
+    "Your next trip",
+    "2 works in 2 volumes, from 1 branch.",
+    minutes,
+    "Hardback, 2019, at Millbrook",
+    "7 days",
+    minutes,
+    marrows,
+    "Paperback, 1989, at Millbrook",
+    "14 days",
+    marrows,
+    "Death Among the Marrows comes 7 days later than it could.",
+    "Later",
+    "Soup, Mostly",
+    "Hardback, 2023, at Central",
+    "48 days",
+    "Soup, Mostly",
+    "No acceptable copy",
+  ]
+  expect tab.texts(css(".no-copy h3, .sooner"))
+    == ["What the Furnace Kept", "No wait if you tick Spanish"]
+
+  tab.type(trip_choice, "1 week")
+  expect tab.texts(css(".next-trip :is(.summary, h3, strong, .edition)")) == [
+    "2 works in 2 volumes, from 2 branches.",
+    "Central", marrows, "Hardback, 1957, at Central",
+    "Millbrook", minutes, "Hardback, 2019, at Millbrook",
+  ]
+}
+
+// This is what the page saved before it knew of reservations.
+const earlier_profile = `{"ticks":{"formats":["hardback","paperback"],"languages":["english"],`
+  + `"branches":["central","saltgate","millbrook"]},"wanted":["low-water","a-bonded-death"],`
+  + `"finished":[],"bag":[],"home":["the-tide-office-omnibus/paperback/2008/1"]}`
+
+test "an earlier version's lists load as they were, with 3 weeks and no reservations" {
+  tab = open_blank_tab()
+  tab.store(:local, "profile", earlier_profile)
+  tab.visit("/?screen=pickup")
+  expect tab.texts(css(".loan strong, .toast")) == ["The Tide Office Omnibus"]
+  tab.click("Reservations")
+  expect tab.value(trip_choice) == "3"
+  tab.click("Central")
+  expect shown(tab)
+    == ["Later", "A Bonded Death", "Hardback, 2009, at Saltgate", "53 days", "A Bonded Death"]
+}
+
+test "there's nothing to reserve until a work is not for today, and the pickup list links here" {
+  tab = open_tab("/?screen=reservations")
+  tab.store(:local, "profile", each("\{}", `{"wanted":["gone","turnover"],"reserved":["lost"]}`))
+  expect shown(tab) == ["There’s nothing to reserve."]
+
+  want(tab, ["What the Furnace Kept"])
+  tab.click("See what to reserve")
+  expect tab.address() == "/?screen=reservations" and tab.title() == "Reservations"
+  expect shown(tab) == ["No acceptable copy"]
+}
+
+test "the choice of trip is saved, and shared between tabs" {
+  (tab, other) = (open_tab("/?screen=reservations"), open_tab("/?screen=reservations"))
+  tab.type(trip_choice, "2 weeks")
+  tab.reload()
+  expect tab.value(trip_choice) == "2" and other.value(trip_choice) == "2"
+}
