@@ -105,6 +105,12 @@ pub fn return_volume(volume: VolumeId) { @saved.change(it => it.return_volume(vo
 
 pub fn choose_trip(weeks: Weeks) { @saved.change(it => it.choose_trip(weeks)) }
 
+pub fn set_reserved(volume: VolumeId, is_reserved: Bool) {
+  @saved.change(it => it.set_reserved(volume, is_reserved))
+}
+
+pub fn collect(volume: VolumeId) { @saved.change(it => it.collect(volume)) }
+
 // This is saved too, so the notice outlasts a reload, and doesn't come back for the same text.
 data LossNotice { is_showing: Bool = false, unreadable_text: Text? = none }
 LossNotice is Json

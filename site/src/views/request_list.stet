@@ -31,13 +31,45 @@ view Line(request: Request, today: time.Date?) {
       </p>
       <Credits request={request}/>
     </div>
+    <Controls request={request} name="{edition.title}, {source}"/>
   </li>
 }
 
+// Two lines may have the same title, so `name` says which copy this is.
+view Controls(request: Request, name: Str) {
+  <div class="controls">
+    <label>
+      <input
+        type="checkbox"
+        aria-label="I’ve reserved it: {name}"
+        checked={request.is_reserved}
+        on.change={reader.set_reserved(request.volume.id, checked)}
+      />
+      "I’ve reserved it"
+    </label>
+    if request.is_reserved {
+      <button
+        class="small"
+        aria-label="Collected: {name}"
+        on.click={reader.collect(request.volume.id)}
+      >
+        "Collected"
+      </button>
+    }
+  </div>
+}
+
 view Credits(request: Request) {
+  if request.supplies.is_empty() {
+    <p class="unneeded muted">"Your list doesn’t need this copy, so you can cancel it."</p>
+    return
+  }
+
   <Supplies edition={request.volume.edition} works={request.supplies}/>
   for work in works_with_ids(request.supplies) {
     days = days_late(request.volume, work.id, library, reader.ticks) else continue
-    <p class="late muted">"{work.title} comes {days.with_noun("day", "days")} later than it could."</p>
+    <p class="late muted">
+      "{work.title} comes {days.with_noun("day", "days")} later than it could."
+    </p>
   }
 }

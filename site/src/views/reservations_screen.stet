@@ -14,7 +14,10 @@ pub view ReservationsScreen() {
   live unsuitable =
     reader.wanted_listings.filter(listing => reader.outlook.unsuitable.has(listing.work.id))
 
-  <h1>"Reservations"</h1>
+  <hgroup>
+    <h1>"Reservations"</h1>
+    <p>"A reservation here is only your note. You must still ask the library."</p>
+  </hgroup>
   <div class="row toolbar"><TripChoice/></div>
   if reader.outlook.requests.is_empty() and @unsuitable.is_empty() { <NothingToReserve/> }
   if not @on_trip.is_empty() { <NextTrip requests={@on_trip} today={@day.date}/> }

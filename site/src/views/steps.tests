@@ -1,5 +1,5 @@
 // Steps that several screens' tests take.
-import test_tabs { BrowserTab, css }
+import test_tabs { BrowserTab, css, in_row }
 
 pub fn show_list(tab: BrowserTab) { tab.click(css("nav a[href='/?screen=pickup']")) }
 
@@ -18,3 +18,5 @@ pub fn wait_for(tab: BrowserTab, titles: [Text]) {
   want(tab, titles)
   tab.click("Reservations")
 }
+
+pub fn reserve(tab: BrowserTab, title: Str) { tab.click(in_row(title, css(".controls input"))) }
