@@ -32,6 +32,8 @@ pub live waiting = @plan.waiting
 pub live wanted_at_home = @loans.flat_map(loan => loan.supplies)
 pub live works_at_home = borrowing.works_inside(library, @home)
 pub live works_in_bag = borrowing.works_inside(library, @bag)
+pub live works_reserved = borrowing.works_inside(library, @reserved)
+
 pub live days_to_trip = 7 * @weeks_to_trip
 pub live outlook = reserving.outlook(library, Wishes { ticks: @ticks, waiting: @waiting, reserved: @reserved, days_to_trip: @days_to_trip })
 

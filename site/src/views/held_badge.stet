@@ -1,4 +1,4 @@
-// Says that a work is inside a volume that the reader holds.
+// Says that a work is inside a volume that the reader holds or has reserved.
 import icons { Icon }
 import ../reader
 import ../rules/catalog { Work }
@@ -8,5 +8,7 @@ pub view HeldBadge(work: Work) {
     <span class="held badge success"><Icon name={icons.house}/>"At home"</span>
   } else if reader.works_in_bag.has(work.id) {
     <span class="held badge success"><Icon name={icons.shopping_bag}/>"In your bag"</span>
+  } else if reader.works_reserved.has(work.id) {
+    <span class="held badge"><Icon name={icons.calendar_clock}/>"Reserved by you"</span>
   }
 }

@@ -1,5 +1,5 @@
 import test_tabs { css, open_tab }
-import ./steps { take_home, want }
+import ./steps { reserve, take_home, wait_for, want }
 
 with test_tabs
 
@@ -32,10 +32,38 @@ test "home comes before the bag, and neither changes the catalog's waits, order 
     "In your bag",
   ]
 
+  // A work's own badge is followed by that of its series' next unread book.
   for (id, words) in [
-    ("the-orchard-deck", "At home"), ("turnover", "In your bag"), ("low-water", ""),
+    ("the-orchard-deck", "At home, At home"),
+    ("turnover", "In your bag, At home"),
+    ("low-water", ""),
   ] {
     tab.visit("/?work={id}")
-    expect tab.texts(css(".held")).join("") == words
+    expect tab.texts(css(".held")).join(", ") == words
   }
+}
+
+test "every work in a reservation says so, and so does the next unread book, until it's collected" {
+  tab = open_tab("/")
+  guild: List<Text> = ["Here Be Nothing", "The Folded Coast", "True North, False North"]
+  wait_for(tab, guild[each(0, 2)..])
+  reserve(tab, "The Complete Atlas")
+  tab.click("Catalog")
+  expect tab.texts(css(".work:has(.held) h3")).sorted() == guild
+  expect tab.count(css(".held", text: "Reserved by you")) == 3
+
+  next_unread = css(".up-next:has(.held) :is(h3, .held)")
+  tab.click("Series")
+  expect tab.texts(next_unread) == ["Here Be Nothing", "Reserved by you"]
+  for step in ["Reservations", css(".controls button"), "Series"] { tab.click(step) }
+  expect tab.texts(next_unread) == ["Here Be Nothing", "At home"]
+}
+
+test "home and the bag come before a reservation" {
+  (place, words) = each(("home", "At home"), ("bag", "In your bag"))
+  saved = `{"reserved":["the-salt-ledger/hardback/1998/1"],`
+    + `"PLACE":["the-tide-office-omnibus/paperback/2008/1"]}`
+  tab = open_tab("/?work=the-salt-ledger")
+  tab.store(:local, "profile", saved.replace("PLACE", place))
+  expect tab.texts(css(".held")) == [words, words]
 }

@@ -5,6 +5,7 @@ import ../rules/catalog { Work }
 import ../rules/listings { list_work }
 import ../rules/series
 import ./cover { Cover }
+import ./held_badge { HeldBadge }
 import ./offer { Offer }
 import ./sooner_hint { SoonerHint }
 import ./work_buttons { ReadBox, WantButton }
@@ -49,5 +50,5 @@ view UpNext(work: Work) {
   </div>
   <Offer listing={@listing}/>
   <SoonerHint listing={@listing} place={focus.place_of(work)}/>
-  <WantButton work={work}/>
+  <div class="row"><WantButton work={work}/><HeldBadge work={work}/></div>
 }
