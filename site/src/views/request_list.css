@@ -21,3 +21,12 @@ label { font-weight: 400; white-space: nowrap }
 @media (max-width: 44rem) {
   .request { grid-template-columns: 1fr }
 }
+
+@media screen {
+  .on-paper { display: none }
+}
+
+@media print {
+  .request { grid-template-columns: 1fr auto; break-inside: avoid }
+  .controls { display: none }
+}

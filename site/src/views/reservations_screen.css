@@ -11,3 +11,9 @@ ul { display: grid; gap: 0.6rem; margin: 0.6rem 0 0; padding: 0; list-style: non
 @media (max-width: 44rem) {
   section.sheet { padding: 1rem 1rem 0.25rem }
 }
+
+@media print {
+  .toolbar, .no-copy :global(.actions), .no-copy :global(.sooner) { display: none }
+  hgroup, h2, h3 { break-after: avoid }
+  .no-copy :global(.work) { break-inside: avoid }
+}

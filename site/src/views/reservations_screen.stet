@@ -1,3 +1,4 @@
+import icons { Icon }
 import locale
 import time
 import ../reader
@@ -13,13 +14,19 @@ pub view ReservationsScreen() {
   live later = reader.outlook.requests.filter(request => not request.is_on_trip)
   live unsuitable =
     reader.wanted_listings.filter(listing => reader.outlook.unsuitable.has(listing.work.id))
+  live is_empty = reader.outlook.requests.is_empty() and @unsuitable.is_empty()
 
   <hgroup>
     <h1>"Reservations"</h1>
     <p>"A reservation here is only your note. You must still ask the library."</p>
   </hgroup>
-  <div class="row toolbar"><TripChoice/></div>
-  if reader.outlook.requests.is_empty() and @unsuitable.is_empty() { <NothingToReserve/> }
+  <div class="row toolbar">
+    <TripChoice/>
+    if not @is_empty {
+      <button on.click={Window.print()}><Icon name={icons.printer}/>"Print"</button>
+    }
+  </div>
+  if @is_empty { <NothingToReserve/> }
   if not @on_trip.is_empty() { <NextTrip requests={@on_trip} today={@day.date}/> }
   if not @later.is_empty() {
     <section class="later sheet">

@@ -1,6 +1,6 @@
 import clock { FakeClock }
 import test_tabs { BrowserTab, css, open_blank_tab, open_tab }
-import ./steps { wait_for, want }
+import ./steps { reserve, wait_for, want }
 
 with test_tabs
 
@@ -108,4 +108,17 @@ test "the choice of trip is saved, and shared between tabs" {
   tab.type(trip_choice, "2 weeks")
   tab.reload()
   expect tab.value(trip_choice) == "2" and other.value(trip_choice) == "2"
+}
+
+test "a printout has every section and says what's reserved, but has none of the controls" {
+  tab = open_tab("/")
+  wait_for(tab, ["A Bonded Death", "Soup, Mostly", "What the Furnace Kept"])
+  reserve(tab, "Soup, Mostly")
+  on_screen = shown(tab)
+  expect tab.is_visible("Print") and not tab.is_visible("To reserve")
+
+  tab.set_printing(true)
+  expect shown(tab) == on_screen and tab.texts(css(".no-copy h3")) == ["What the Furnace Kept"]
+  expect tab.texts(css(".on-paper")) == ["To reserve", "Already reserved"]
+  expect not tab.is_visible(css("button, input, select, label, nav"))
 }
