@@ -47,7 +47,7 @@ A reservation here is only your note, and you must still ask the library. The lo
 - The pickup list prefers fewer branches, then fewer volumes, and then thinner ones. A branch that something in your bag came from is a stop already. So it may choose a different copy from the one that the catalog shows for a work by itself.
 - Each copy has its own queue. Its wait is the days until it's due, and 21 more for each reader ahead. A copy that's due today is expected tomorrow, and an overdue one in 7 days.
 - A hint only suggests another language if the work has no copy at all in a ticked one.
-- After a hint, the focus follows its work and brings it into view. So it does after Undo, unless you've moved on.
+- After a hint, the focus follows its work and brings it into view. So it does after Undo, unless you've moved on. If a hint in "Reservations" makes its work available today, the work leaves that screen, and the focus stays there.
 - The next book of a series is the earliest unread one, even if you've read a later one.
 - A search goes by letters and digits alone, without case or accents. Each word that you type has to begin one of the work's.
 - A group of boxes with none ticked accepts nothing.

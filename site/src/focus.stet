@@ -4,7 +4,10 @@ import ./rules/catalog { Work }
 // This is the id of a work's card, or of whatever a screen draws for the work in place of one.
 pub fn place_of(work: Work) -> HtmlName { "work-{work.id}" }
 
-pub fn is_in(place: Str) -> Bool { not Window.find("#{place}:focus-within", "id").is_empty() }
+// If a work has left the screen, the focus that it had waits on <main>.
+pub fn is_with(place: Str) -> Bool {
+  not Window.find("#{place}:focus-within, main:focus:not(:has(#{place}))", "id").is_empty()
+}
 
 // A place with no link in its heading takes the focus itself, and so needs a tabindex.
 pub fn move_to(place: Str) {

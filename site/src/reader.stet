@@ -65,7 +65,7 @@ pub action settle_for(missing: List<Tick>, place: Text) {
   names = locale.list(added.map(tick => "{tick.label()}"))
   if await toasts.show_with_button("Ticked {names}.", "Undo") {
     await next_draw()  // The toast gives the focus back as it goes.
-    if focus.is_in(place) { focus.move_to(place) }
+    if focus.is_with(place) { focus.move_to(place) }
     set_ticks(added, false)
   }
 }

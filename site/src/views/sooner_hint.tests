@@ -1,5 +1,5 @@
 import test_tabs { BrowserTab, css, in_row, open_tab }
-import ./steps { want }
+import ./steps { wait_for, want }
 
 with test_tabs
 
@@ -73,6 +73,27 @@ test "on every screen, the focus follows the work through each hint and its Undo
     for key in ["f8", "enter"] { tab.press(key) }
     expect focused_work(tab) == [title] and is_in_view(tab, "{holder}:focus-within")
   }
+}
+
+test "among reservations, the focus follows a hint's work, or waits for Undo to bring it back" {
+  set_time_limit(2m)
+  (landfall, furnace) = ("Landfall, Eventually", "What the Furnace Kept")
+  tab = open_tab("/")
+  tab.click("Hardback")
+  tab.resize(390, window_height)
+  title = each(landfall, furnace)
+  wait_for(tab, [title, "Unreserved", "Soup, Mostly"])
+
+  // Furnace's hint makes it available today, and so takes it off this screen.
+  tab.press_in(in_row(title, css(".sooner button")), "enter")
+  if title == furnace {
+    expect tab.is_focused(css("main"))
+  } else {
+    expect focused_work(tab) == [title] and is_in_view(tab, ".supplied:focus")
+  }
+
+  for key in ["f8", "enter"] { tab.press(key) }
+  expect focused_work(tab) == [title] and is_in_view(tab, ".work:focus-within")
 }
 
 test "Undo of a hint leaves the focus alone if the reader has moved on" {
