@@ -110,6 +110,54 @@ test "the cards are drawn in order of wait, each with its shortest, whatever the
   })
 }
 
+test "reserving every suggestion moves no line, and changes neither today's trip nor the catalog" {
+  set_time_limit(5m)
+  ticks = each(Ticks {}, Ticks.everything(), choosy_readers[3])
+  tab = open_with(ticks, "/", wanted: library.works.map(work => work.id))
+  before = todays_figures(tab)
+
+  tab.click("Reservations")
+  for weeks in ["1 week", "3 weeks", "2 weeks"] {
+    tab.type("My next trip is in", weeks)
+    lines = tab.texts(css("main h2, .summary, .request > :first-child"))
+    for title in tab.texts(css(".request:not(:has(:checked)) strong")) {
+      tab.click(css(".controls input:not(:checked)[aria-label*=': {title},']"))
+      expect tab.texts(css("main h2, .summary, .request > :first-child")) == lines
+    }
+
+    titles = library.works.map(work => work.title).sorted()
+    expect tab.texts(css(".supplied")).sorted()
+      == titles.filter(title => shortest_raw_wait(title, ticks) is some(days) and days > 0)
+    expect tab.texts(css(".no-copy h3")).sorted()
+      == titles.filter(title => shortest_raw_wait(title, ticks) is none)
+  }
+
+  expect tab.count(css(".controls :checked")) >= 5 and todays_figures(tab) == before
+}
+
+fn todays_figures(tab: BrowserTab) -> List<Text> {
+  tab.visit("/")
+  catalog = tab.texts(css("main h2, .work h3, .getting, .tally, .gain"))
+  tab.visit("/?screen=pickup")
+  catalog + tab.texts(css("hgroup p, .stop, .not-today h3"))
+}
+
+test "a reader can reserve the whole collection, and that and the navigation fit a phone" {
+  set_time_limit(120s)
+  var saved = Profile()
+  saved.wanted = library.works.map(work => work.id)
+  saved.ticks.branches = []
+  for volume in library.volumes { saved.set_reserved(volume.id, true) }
+
+  tab = open_on(json.encode(saved), "/?screen=reservations")
+  tab.resize(320, 800)
+  expect tab.count(css(".request")) == library.volumes.size
+  expect tab.texts(css(".supplied")).sorted() == library.works.map(work => work.title).sorted()
+  expect not tab.overflows_horizontally(css("html, .request"))
+  links = tab.bounding_boxes(css("nav a"))
+  expect links.size == 4 and links.all(link => link.x >= 0.0 and link.x + link.width <= 320.0)
+}
+
 test "every screen fits a phone and a tablet" {
   set_time_limit(120s)
   tab = open_tab("/?screen=pickup")
@@ -212,6 +260,8 @@ const unreadable_texts: List<Text> = [
   earlier_profile.first_bytes(150),
   earlier_profile.replace("hardback", "scroll"),
   `{"bag":["1"],"home":["1"]}`,
+  `{"reserved":["1"],"home":["1"]}`,
+  `{"weeks_to_trip":4}`,
 ]
 
 test "whichever screen is opened has the notice if the lists were lost, and only then" {

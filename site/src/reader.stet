@@ -35,7 +35,13 @@ pub live works_in_bag = borrowing.works_inside(library, @bag)
 pub live works_reserved = borrowing.works_inside(library, @reserved)
 
 pub live days_to_trip = 7 * @weeks_to_trip
-pub live outlook = reserving.outlook(library, Wishes { ticks: @ticks, waiting: @waiting, reserved: @reserved, days_to_trip: @days_to_trip })
+
+pub live outlook = reserving.outlook(library, Wishes {
+  ticks: @ticks,
+  waiting: @waiting,
+  reserved: @reserved,
+  days_to_trip: @days_to_trip,
+})
 
 pub fn set_ticks(changed: [Tick], is_on: Bool) {
   @saved.change(it => it.ticks.set_all(changed, is_on))

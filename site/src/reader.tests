@@ -200,6 +200,71 @@ test "two tabs that miss each other's saves move a volume only as the reader say
   }
 }
 
+type Stage = suggested | reserved | collected
+
+// Each of these is the only copy that's ever suggested for its work.
+table Loaned | id: Str                          | title: Str {
+  bonded     | "a-bonded-death/hardback/2009/1" | "A Bonded Death"
+  soup       | "soup-mostly/hardback/2023/1"    | "Soup, Mostly"
+}
+
+test "two tabs that miss each other's saves move a reservation only as the reader says" {
+  set_time_limit(5m)
+  tabs = [open_tab("/?screen=pickup"), open_tab("/?screen=pickup", browser: "other")]
+  var latest = Profile(), rng = random.new(each(1, 2, 3)), weeks = 3
+  var stages: List<Stage> = [:suggested, :suggested]
+  latest.wanted = ["a-bonded-death", "soup-mostly"]
+  for tab in tabs { tab.store(:local, "profile", json.encode(latest)) }
+
+  for _ in 0..80 {
+    (tab, held) = (tabs[rng.below(2)], Loaned.all[rng.below(2)])
+    show(tab, if rng.below(4) == 0 { "pickup" } else { "reservations" })
+    tab.store(:local, "profile", json.encode(latest), is_heard: rng.below(4) == 0)
+    box = css(".controls input[aria-label*='{held.title}']")
+    collected = css(".controls button[aria-label*='{held.title}']")
+    edit stage = stages[Int(held)]
+    if tab.is_visible("Returned: {held.title}") {
+      tab.click("Returned: {held.title}")
+      if stage == :collected { stage = :suggested }
+    } else if not tab.is_visible(box) {
+      continue
+    } else if rng.below(5) == 0 {
+      weeks = if tab.value("My next trip is in") == "1" { 2 } else { 1 }
+      tab.type("My next trip is in", "{weeks}")
+    } else if tab.is_visible(collected) and rng.below(2) == 0 {
+      tab.click(collected)
+      if stage == :reserved { stage = :collected }
+    } else {
+      asked: Stage = if tab.is_checked(box) { :suggested } else { :reserved }
+      tab.click(box)
+      if stage != :collected { stage = asked }
+    }
+
+    latest = saved_in(tab)
+    expect latest.weeks_to_trip == weeks and latest.bag.is_empty()
+    for i, each in Loaned.all {
+      expect latest.reserved.has(each.id) == (stages[i] == :reserved)
+      expect latest.home.has(each.id) == (stages[i] == :collected)
+    }
+  }
+}
+
+test "Undo of a mark or a hint leaves the reservations and the choice of trip as they are now" {
+  tab = open_tab("/?screen=reservations")
+  var before = Profile()
+  before.wanted = ["a-bonded-death", "soup-mostly", "what-the-furnace-kept"]
+  before.set_reserved(Loaned.bonded.id, true)
+  tab.store(:local, "profile", json.encode(before))
+
+  tab.click(each("I’ve read it: What the Furnace Kept", "tick Spanish"))
+  for held in Loaned.all { tab.click(in_row(held.title, css("input"))) }
+  tab.type("My next trip is in", "1 week")
+  tab.click("Undo")
+  after = saved_in(tab)
+  expect after.wanted == before.wanted and after.ticks == before.ticks
+  expect after.reserved == ["{Loaned.soup.id}"] and after.weeks_to_trip == 1
+}
+
 // One thing that a reader can say yes or no to.
 type Choice = wanted(Book) | finished(Book) | in_bag(Holding) | paperback
 
