@@ -1,6 +1,6 @@
 // Which copies to reserve for the works that today's trip leaves waiting.
 import text_search { fold }
-import ./catalog { Catalog, Volume, VolumeId, WorkId }
+import ./catalog { Branch, Catalog, Volume, VolumeId, WorkId }
 import ./listings { is_acceptable }
 import ./planner { Need }
 import ./ticks { Ticks }
@@ -26,6 +26,15 @@ spec fn is_in_time(volume: Volume, work: Str, catalog: Catalog, wishes: Wishes) 
   }
 
   volume.edition.works.has(work) and (wait_days(volume) <= wishes.days_to_trip or is_soonest)
+}
+
+// A work is credited to a reservation before a suggestion, and then to the soonest.
+spec fn is_preferred(credited: Volume, other: Volume, reserved: [VolumeId]) -> Bool {
+  if reserved.has(credited.id) == reserved.has(other.id) {
+    wait_days(credited) <= wait_days(other)
+  } else {
+    reserved.has(credited.id)
+  }
 }
 
 // The next trip comes first, and goes by branch. Then both parts go by wait, and then by title.
@@ -58,16 +67,11 @@ pub fn outlook(catalog: Catalog, wishes: Wishes) -> Outlook {
 
   claim every request in result.requests { request.supplies.all_distinct(work => work) }
 
-  // That's a reservation before a suggestion, and then the soonest.
   claim every request in result.requests {
     every work in request.supplies {
       every other in result.requests {
         if is_in_time(other.volume, work, catalog, wishes) {
-          if request.is_reserved == other.is_reserved {
-            wait_days(request.volume) <= wait_days(other.volume)
-          } else {
-            request.is_reserved
-          }
+          is_preferred(request.volume, other.volume, wishes.reserved)
         }
       }
     }
@@ -92,6 +96,7 @@ pub fn outlook(catalog: Catalog, wishes: Wishes) -> Outlook {
   claim every request in result.requests { request.is_reserved or not request.supplies.is_empty() }
 
   volumes = copies(catalog, wishes)
+  prove every volume in volumes { volume.edition.works.all_distinct(work => work) }
   requests = List.filled_by(volumes.size, i => Request {
     volume: volumes[i],
     supplies: volumes[i].edition.works.filter(
@@ -101,12 +106,31 @@ pub fn outlook(catalog: Catalog, wishes: Wishes) -> Outlook {
     is_on_trip: wait_days(volumes[i]) <= wishes.days_to_trip,
   })
 
+  // This names the request that supplies each work, which the prover doesn't find by itself.
+  prove every work in wishes.waiting {
+    every volume in volumes {
+      if is_in_time(volume, work, catalog, wishes) {
+        supplier(volumes, work, catalog, wishes) is some(i) and requests[i].supplies.has(work)
+      }
+    }
+  }
+
   unsuitable =
     wishes.waiting.filter(work => not requests.any(request => request.supplies.has(work)))
   Outlook { requests, unsuitable }
 }
 
 fn supplier(volumes: [Volume], work: Str, catalog: Catalog, wishes: Wishes) -> Int? {
+  claim if result is some(i) {
+    0 <= i < volumes.size and is_in_time(volumes[i], work, catalog, wishes)
+  }
+
+  claim every other in volumes {
+    if is_in_time(other, work, catalog, wishes) {
+      result is some(i) and is_preferred(volumes[i], other, wishes.reserved)
+    }
+  }
+
   need = need_for(work, catalog, wishes)
   best = try volumes.find_min_by(
     volume => (not need.is_met_by(volume), not wishes.reserved.has(volume.id), wait_days(volume))
@@ -130,7 +154,7 @@ pub fn days_late(volume: Volume, work: Str, catalog: Catalog, ticks: Ticks) -> I
     }
   }
 
-  days = wait_days(volume) - try shortest_wait(work, catalog, ticks)
+  days = wait_days(volume) - wait_days(try soonest_copy(work, catalog, ticks))
   if days > 0 { days } else { none }
 }
 
@@ -167,31 +191,56 @@ fn copies(catalog: Catalog, wishes: Wishes) -> List<Volume> {
   claim result.all_distinct(volume => volume.id)
   claim every i in 1..result.size { may_precede(result[i - 1], result[i], wishes.days_to_trip) }
 
-  // The catalog's order keeps the books of a series together, which the planner needs to be quick.
-  works = catalog.works.filter(work => wishes.waiting.has(work.id))
-  needs = works.map(work => need_for(work.id, catalog, wishes))
   offered =
     catalog.volumes.filter(volume => wishes.reserved.has(volume.id) or wishes.ticks.accepts(volume))
-  obtainable = needs.filter(need => offered.any(volume => need.is_met_by(volume)))
-  chosen = without_spares(shortlist(offered, obtainable, wishes), obtainable, wishes.reserved)
+  needs = needs_met_by(offered, catalog, wishes)
+  chosen = without_spares(shortlist(offered, needs, wishes), needs, wishes.reserved)
 
-  // Ties stay in the catalog's order, so reserving a copy doesn't move it.
-  chosen.sorted_by(volume => listing_order(volume, wishes.days_to_trip))
+  // The soonest acceptable copy of a work is always in time for it.
+  prove every work in wishes.waiting {
+    every volume in catalog.volumes {
+      if is_acceptable_copy(volume, work, wishes.ticks) {
+        soonest_copy(work, catalog, wishes.ticks) is some(soonest)
+          and offered.has(soonest)
+          and is_in_time(soonest, work, catalog, wishes)
+      }
+    }
+  }
+
+  ordered = in_listing_order(chosen, wishes.days_to_trip)
+  prove every volume in ordered { chosen.has(volume) }
+  prove every volume in ordered {
+    wishes.reserved.has(volume.id) or is_essential(volume, ordered, needs)
+  }
+
+  ordered
 }
 
-fn listing_order(volume: Volume, days_to_trip: Int) -> (Bool, Int, Int, Text) {
-  is_later = wait_days(volume) > days_to_trip
-  (
-    is_later,
-    if is_later { 0 } else { Int(volume.branch) },
-    wait_days(volume),
-    fold(volume.edition.title),
-  )
+// Ties stay in the catalog's order, so reserving a copy doesn't move it.
+fn in_listing_order(volumes: [Volume], days_to_trip: Int) -> List<Volume> {
+  claim every volume: Volume { result.has(volume) == volumes.has(volume) }
+  claim if volumes.all_distinct(volume => volume.id) { result.all_distinct(volume => volume.id) }
+  claim every i in 1..result.size { may_precede(result[i - 1], result[i], days_to_trip) }
+
+  volumes.sorted_by(volume => {
+    stop = if wait_days(volume) <= days_to_trip { Int(volume.branch) } else { Branch.all.size }
+    (stop, wait_days(volume), fold(volume.edition.title))
+  })
 }
 
-fn shortest_wait(work: Str, catalog: Catalog, ticks: Ticks) -> Int? {
+fn soonest_copy(work: Str, catalog: Catalog, ticks: Ticks) -> Volume? {
+  claim if result is some(soonest) {
+    catalog.volumes.has(soonest) and is_acceptable_copy(soonest, work, ticks)
+  }
+
+  claim every volume in catalog.volumes {
+    if is_acceptable_copy(volume, work, ticks) {
+      result is some(soonest) and wait_days(soonest) <= wait_days(volume)
+    }
+  }
+
   acceptable = catalog.volumes.filter(volume => volume.contains(work) and ticks.accepts(volume))
-  acceptable.map(wait_days).min()
+  acceptable.min_by(wait_days)
 }
 
 fn need_for(work: Str, catalog: Catalog, wishes: Wishes) -> Need {
@@ -200,12 +249,46 @@ fn need_for(work: Str, catalog: Catalog, wishes: Wishes) -> Need {
   }
 
   // With no acceptable copy to beat it, a reservation is in time however long it takes.
-  shortest = shortest_wait(work, catalog, wishes.ticks) else Int.max_value()
+  shortest = soonest_copy(work, catalog, wishes.ticks).map(wait_days) else Int.max_value()
   Need { work, days: max(wishes.days_to_trip, shortest) }
+}
+
+// Returns a need for each waiting work that one of these volumes is in time for.
+fn needs_met_by(offered: [Volume], catalog: Catalog, wishes: Wishes) -> List<Need> {
+  claim planner.covers(offered, result)
+  claim every need in result {
+    wishes.waiting.has(need.work) and every volume: Volume {
+      need.is_met_by(volume) == is_in_time(volume, need.work, catalog, wishes)
+    }
+  }
+
+  claim every work in wishes.waiting {
+    every volume in offered {
+      if is_in_time(volume, work, catalog, wishes) { result.has(need_for(work, catalog, wishes)) }
+    }
+  }
+
+  // The catalog's order keeps the books of a series together, which the planner needs to be quick.
+  works = Set.of(offered.flat_map(volume => volume.edition.works)).keys()
+  waiting = works.filter(work => wishes.waiting.has(work))
+  needs = waiting.map(work => need_for(work, catalog, wishes))
+  prove every volume in offered {
+    every work in volume.edition.works { works.has(work) }
+  }
+
+  prove every work in waiting { needs.has(need_for(work, catalog, wishes)) }
+  needs.filter(need => offered.any(volume => need.is_met_by(volume)))
 }
 
 // Keeps the reservations and what the planner proposes, as long as that meets every need.
 fn shortlist(offered: [Volume], needs: [Need], wishes: Wishes) -> List<Volume> {
+  claim if planner.covers(offered, needs) { planner.covers(result, needs) }
+  claim if offered.all_distinct(volume => volume.id) { result.all_distinct(volume => volume.id) }
+  claim every volume in result { offered.has(volume) }
+  claim every volume in offered {
+    if wishes.reserved.has(volume.id) { result.has(volume) }
+  }
+
   proposal = plan_around_reservations(offered, needs, wishes)
   kept = offered.filter(volume => wishes.reserved.has(volume.id) or proposal.has(volume))
   if planner.covers(kept, needs) { kept } else { offered.list() }
@@ -219,12 +302,35 @@ fn plan_around_reservations(offered: [Volume], needs: [Need], wishes: Wishes) ->
   planner.propose(offered, unmet, visited, days_to_trip: wishes.days_to_trip)
 }
 
-// One pass is enough, since dropping a copy can't make a needed one spare.
+spec fn is_essential(volume: Volume, volumes: [Volume], needs: [Need]) -> Bool {
+  any need in needs {
+    every other in volumes { need.is_met_by(other) == (other == volume) }
+  }
+}
+
 fn without_spares(volumes: [Volume], needs: [Need], reserved: [VolumeId]) -> List<Volume> {
+  proved require planner.covers(volumes, needs)
+  claim planner.covers(result, needs)
+  claim every volume in result {
+    reserved.has(volume.id) or is_essential(volume, result, needs)
+  }
+
+  claim if volumes.all_distinct(volume => volume.id) { result.all_distinct(volume => volume.id) }
+  claim every volume in result { volumes.has(volume) }
+  claim every volume in volumes {
+    if reserved.has(volume.id) { result.has(volume) }
+  }
+
   var kept = volumes.list()
-  for volume in volumes {
+  for at, volume in volumes {
+    // One pass is enough, since dropping a copy can't make an essential one spare.
+    invariant every seen in volumes[..at] {
+      if kept.has(seen) { reserved.has(seen.id) or is_essential(seen, kept, needs) }
+    }
+
     if reserved.has(volume.id) { continue }
     others = kept.filter(other => other != volume)
+    prove planner.covers(others, needs) or is_essential(volume, kept, needs)
     if planner.covers(others, needs) { kept = others }
   }
 

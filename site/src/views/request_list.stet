@@ -32,7 +32,9 @@ view Line(request: Request, today: time.Date?) {
       <Credits request={request}/>
     </div>
     <Controls request={request} name="{edition.title}, {source}"/>
-    <p class="on-paper">if request.is_reserved { "Already reserved" } else { "To reserve" }</p>
+    <p class="on-paper">
+      if request.is_reserved { "Already reserved" } else { "To reserve" }
+    </p>
   </li>
 }
 
