@@ -1,7 +1,8 @@
 // Which copies to reserve for the works that today's trip leaves waiting.
 import text_search { fold }
+import ./borrowing
 import ./catalog { Branch, Catalog, Volume, VolumeId, WorkId }
-import ./listings { is_acceptable }
+import ./listings { can_take_now, is_acceptable }
 import ./planner { Need }
 import ./ticks { Ticks }
 import ./waits { wait_days }
@@ -214,6 +215,21 @@ fn copies(catalog: Catalog, wishes: Wishes) -> List<Volume> {
   }
 
   ordered
+}
+
+// Nobody is told to queue for a copy that's in their hands, or that they could take today.
+pub proof fn suggestions_are_out_of_reach(
+  catalog: Catalog,
+  wishes: Wishes,
+  wanted: [WorkId],
+  bag: [VolumeId],
+  home: [VolumeId],
+  suggested: Volume,
+) {
+  require wishes.waiting == borrowing.plan(catalog, wishes.ticks, wanted, bag, home).waiting
+  require copies(catalog, wishes).has(suggested) and not wishes.reserved.has(suggested.id)
+  claim not bag.has(suggested.id) and not home.has(suggested.id)
+  claim not can_take_now(suggested, wishes.ticks)
 }
 
 // Ties stay in the catalog's order, so reserving a copy doesn't move it.
