@@ -292,7 +292,6 @@ fn needs_met_by(offered: [Volume], catalog: Catalog, wishes: Wishes) -> List<Nee
     every work in volume.edition.works { works.has(work) }
   }
 
-  prove every work in waiting { needs.has(need_for(work, catalog, wishes)) }
   needs.filter(need => offered.any(volume => need.is_met_by(volume)))
 }
 
