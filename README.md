@@ -30,7 +30,7 @@ A reservation here is only your note, and you must still ask the library. The lo
 - Each waiting work that has an acceptable copy gets one in time, reserved or suggested. No suggestion is spare.
 - The plan prefers the fewest branches on the next trip, counting those of all your reservations that are ready by then. Then it prefers the fewest copies, the smallest sum of waits, and the thinnest. The copies' ids break any other tie.
 - A waiting work is credited once, to a copy that's in time: a reservation before a suggestion, and then the soonest. If that's later than its shortest acceptable wait, it says by how much.
-- "Your next trip" has the copies that are ready by then, by branch, wait and title. "Later" has the others, by wait and title. Titles are ordered as they are at home. Reserving a copy changes no other suggestion, and moves no line.
+- "Your next trip" has the copies that are ready by then, by branch, wait and title. "Later" has the others, by wait and title. Titles are ordered as they are at home. Reserving a copy changes no other suggestion, and moves no line, though it may take the credit for a work that it shares with one.
 - A reservation stays, and counts, whatever your ticks, list, marks, Undo or choice of trip. It goes only when you untick it or collect it, which takes it straight home. If nothing is credited to it, it says that you can cancel it.
 - No volume is ever in two of your reservations, bag and home. So in a tab that's out of date, reserving a volume that you hold does nothing, and nor does collecting one that's no longer reserved.
 - Reserving, cancelling and choosing the next trip never change today's pickup list, or any wait, order or count in the catalog.
@@ -82,11 +82,22 @@ The pickup list:
 - The trip is just what it would be if the works at home weren't on your list.
 - "At home" has exactly your volumes at home, once each and in order of title. The works that count as at home, or as in your bag, are exactly those inside the volumes there.
 
+Reservations:
+
+- The waiting works are exactly the wanted ones that are in no volume on today's list, in your bag or at home.
+- **Every waiting work that has an acceptable copy gets one in time, and no suggestion is spare.** Each is in time for a waiting work that no other suggestion or reservation is in time for. As with the pickup list, the planner's proposal is checked on every call, and a plan with perhaps more stops stands behind it.
+- A suggestion is acceptable, and is never a copy that you hold or could take today.
+- Every reservation is listed, and no copy twice. Those that are ready by the trip are on it, and all are in the order given above.
+- A waiting work is credited just once, to a copy that's in time: a reservation first, and then the soonest. If it's credited to none, it's among those with no acceptable copy, and has no reserved one either.
+- A work's days late are exactly its copy's wait less its shortest acceptable one, when that's more than none.
+
 Your lists, after any order of steps:
 
 - Adding, removing, marking, ticking off, finishing a trip and returning change only what the rules above say.
+- **A reservation goes only when you untick it or collect it,** and collecting takes just that volume home.
+- **Reserving, cancelling and choosing the next trip change nothing else that's saved.** So they leave alone the ticks, list, bag and home, from which the catalog and today's trip are worked out.
 - A volume enters your bag only when you tick it, and leaves only when you untick it or finish the trip. Finishing takes the whole bag home, and a volume leaves home only when it's the one returned.
-- No volume is both in your bag and at home. Saved text that says otherwise counts as unreadable.
+- **No volume is in two of your reservations, bag and home.** Saved text that says otherwise counts as unreadable.
 - Undo clears the marks that its step made, puts back the works that it took off your list, and changes nothing else. It never marks a work as read. Straight after the mark, it gives back all that you had.
 
 ## What's only tested
@@ -95,6 +106,8 @@ Your lists, after any order of steps:
 - Everything that's drawn, including the counts, hints, dates, timelines and floor plans. For several sets of ticks, the order, waits and counts on the page are compared with ones worked out from the raw collection.
 - That the page passes your ticks and lists to the rules, and saves what they return. Four walks of 100 random steps compare the saved list, marks, bag and volumes at home with a plain model.
 - That a trip has the fewest stops, then the fewest volumes, and then the thinnest. The planner and the pickup list are each compared with trying every choice on small generated shelves, with and without a bag or volumes at home.
+- That the suggestions have the fewest stops, then the fewest copies, the shortest waits and the thinnest, and that they stay still as you reserve them. They're compared with trying every choice on small generated shelves.
+- That the catalog and the pickup list are drawn the same after you reserve copies and choose a trip.
 - The order along one shelf, and that the list stays still as you tick it off.
 - Which words match a work, the suggestions, and which copy is offered or hinted when waits are equal.
 - That Undo starts from what was really saved, and reverses nothing that another tab has changed since.
@@ -109,5 +122,5 @@ The page uses Stet's look, icons, combobox, dialog, toasts, tooltips and data ta
 
 - **Tabs,** since the screens are links with addresses of their own.
 - **MultiSelect,** since twelve boxes are easier to read when they're all in sight, with their counts.
-- **The data table for the catalog, the pickup list and "At home",** since their order is the point, and shouldn't be changed by a click on a heading. It's used for a work's copies.
+- **The data table for the catalog, the pickup list, "At home" and "Reservations",** since their order is the point, and shouldn't be changed by a click on a heading. It's used for a work's copies.
 - **Shortcuts,** since there are too few commands to need them.
