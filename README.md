@@ -15,10 +15,28 @@ It's a web page with no server, written in Stet. Stet's pages are experimental, 
 - **Search** by author, subject, series or title. Open a work to see every copy, and the sum behind each wait.
 - **Mark what you've read,** and each series points to your next book.
 - **Add works to your list.** The pickup list chooses the volumes, and gives them by branch and shelf, with a floor plan. Tick each one as it goes in your bag, or print the list.
+- **Choose a copy,** if you want one in particular, by ticking "Take this copy" in its work's "Every copy" table.
 - **Finish the trip,** and your bag moves to "At home" until you return each volume. The catalog says which works you hold.
 - **Reserve what isn't for today.** "Reservations" suggests the copies to ask for. Tick each one that you've reserved, and press "Collected" when you have it.
 
-Your ticks, lists, borrowed volumes, reservations and choice of trip are saved in your browser, and shared between its tabs. Older saves load with 3 weeks and no reservations. A version from before "At home" or "Reservations" doesn't know of them, and drops them when it saves.
+Your ticks, lists, chosen copies, borrowed volumes, reservations and choice of trip are saved in your browser, and shared between its tabs. Older saves load with no choices, and older ones still with 3 weeks and no reservations. A version from before "At home", "Reservations" or "Take this copy" doesn't know of them, and drops them when it saves.
+
+## Choosing a copy
+
+- Each copy that you could take today has the box. As in the catalog, that goes by your ticks and the shelves, and not by what you hold.
+- Ticking it makes that copy your choice for that work alone, in place of any other, and adds the work to your list.
+- Unticking it clears the choice, and leaves the work on your list. Nothing else clears it. In a tab that's out of date, unticking a choice that has been replaced does nothing.
+- A choice **counts** while its work is on your list and not at home, and you could take its copy today. Otherwise the pickup list is as if you hadn't chosen, and the copy's row keeps its ticked box.
+- The pickup list sends you for the copy of a choice that counts, and its line says "Your choice". The rest of the trip has the usual preferences, with that copy's branch as a stop already.
+- A choice never sends you for a copy that you couldn't take today, and never costs you a wanted work that you could have had today.
+- A choice changes no wait, order or availability in the catalog, nor the copy that the catalog offers.
+
+The brief says that the list never asks for a second volume to supply a work already covered, and **that outranks a choice:**
+
+- The trip goes round an omnibus that would make a chosen copy spare, even if that takes another stop. It still does once the copy is in your bag, so that the list stays still.
+- If every trip would make the copy spare, the choice is **set aside,** and the page says so. That happens when its wanted works are in your bag already, or in an omnibus that you need for another work. So you aren't sent for the paperback of The Pilot’s Widow while Low Water needs The Tide Office Omnibus. The box stays ticked.
+- If either of two choices could be kept but not both, the later one is.
+- A work is credited to its chosen copy, unless it's in your bag in another volume and the chosen copy isn't there yet.
 
 ## Reservations
 
