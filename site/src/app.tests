@@ -262,6 +262,7 @@ const unreadable_texts: List<Text> = [
   `{"bag":["1"],"home":["1"]}`,
   `{"reserved":["1"],"home":["1"]}`,
   `{"weeks_to_trip":4}`,
+  `{"choices":[{"work":"a","volume":"1"},{"work":"a","volume":"2"}]}`,
 ]
 
 test "whichever screen is opened has the notice if the lists were lost, and only then" {

@@ -1,6 +1,7 @@
 // Everything that's saved about a reader.
 import json { Json }
 import ./rules/catalog { VolumeId, WorkId }
+import ./rules/choices { Choice }
 import ./rules/lists { set_member, set_members }
 import ./rules/ticks { Ticks }
 
@@ -17,6 +18,8 @@ pub type Profile {
   // These are the volumes that the reader says they've asked the library for.
   pub readonly reserved: List<VolumeId> = [],
   pub readonly weeks_to_trip: Weeks = 3,
+  // These are in the order that they were made.
+  pub readonly choices: List<Choice> = [],
 }
   // No volume is in two places.
   // allow(slow-guard): neither list outgrows the collection.
@@ -28,6 +31,9 @@ pub type Profile {
   claim every method except [finish_trip, collect, return_volume] { @home == old @home }
   claim every method except [set_reserved, collect] { @reserved == old @reserved }
   claim every method except [choose_trip] { @weeks_to_trip == old @weeks_to_trip }
+  // A work has one choice at most, and only its boxes change that.
+  claim @choices.all_distinct(choice => choice.work)
+  claim every method except [choose_copy, clear_choice] { @choices == old @choices }
 
 pub Profile is Json
 
@@ -55,6 +61,26 @@ pub fn Profile.set_finished(edit self, works: [WorkId], is_finished: Bool) {
 
   set_members(edit @finished, works, is_finished)
   if is_finished { @set_wanted(works, false) }
+}
+
+pub fn Profile.choose_copy(edit self, choice: Choice) {
+  claim identical(self, Profile { ..old self, wanted: @wanted, choices: @choices })
+  claim @choices == (old @choices).filter(other => other.work != choice.work) + [choice]
+  claim every work: WorkId {
+    @wanted.has(work) == (work == choice.work or old @wanted.has(work))
+  }
+
+  set_member(edit @wanted, choice.work, true)
+  @choices.retain(other => other.work != choice.work)
+  @choices.push(choice)
+}
+
+// Another tab may just have chosen a different copy of the work, and then that choice stays.
+pub fn Profile.clear_choice(edit self, choice: Choice) {
+  claim identical(self, Profile { ..old self, choices: @choices })
+  claim @choices == (old @choices).filter(other => other != choice)
+
+  @choices.retain(other => other != choice)
 }
 
 // Another tab may just have taken the volume home, and then it stays there. A reservation stays

@@ -50,3 +50,27 @@ test "a reservation outlasts a finished trip, and goes when it's collected or un
   saved.set_reserved("3", false)
   expect saved == Profile { home: ["2", "1"], reserved: ["4"] }
 }
+
+fn choice(work: Str, volume: Str) -> Choice { Choice { work, volume } }
+
+test "choosing a copy lists its work, and replaces that work's choice with a later one" {
+  var saved = Profile()
+  for made in [choice("a", "1"), choice("b", "1"), choice("a", "2")] { saved.choose_copy(made) }
+  expect saved == Profile { wanted: ["a", "b"], choices: [choice("b", "1"), choice("a", "2")] }
+}
+
+test "clearing a choice leaves its work on the list, and spares the one that replaced it" {
+  var saved = Profile { wanted: ["a", "b"], choices: [choice("b", "1"), choice("a", "2")] }
+  saved.clear_choice(choice("a", "1"))
+  expect saved.choices.size == 2
+  saved.clear_choice(choice("b", "1"))
+  expect saved == Profile { wanted: ["a", "b"], choices: [choice("a", "2")] }
+}
+
+test "a choice outlasts its copy's loan, and its work's place on the list" {
+  var saved = Profile { wanted: ["a"], bag: ["1"], choices: [choice("a", "1")] }
+  saved.finish_trip()
+  saved.set_finished(["a"], true)
+  saved.return_volume("1")
+  expect saved == Profile { finished: ["a"], choices: [choice("a", "1")] }
+}
