@@ -1,5 +1,6 @@
 // The pickup list, which says what to take from which shelf.
 import ./catalog { Catalog, Volume, VolumeId, WorkId }
+import ./choices { Choice, counted }
 import ./listings { can_take_now }
 import ./planner { Need }
 import ./ticks { Ticks }
@@ -31,6 +32,7 @@ pub fn pickup_list(
   ticks: Ticks,
   wanted: [WorkId],
   bag: [VolumeId],
+  choices: [Choice] = [],
 ) -> List<Volume> {
   // It never asks for a second volume to supply a work that's already covered.
   claim every i, volume in result { bag.has(volume.id) or is_essential(result, i, wanted) }
@@ -62,7 +64,62 @@ pub fn pickup_list(
     bag.has(volume.id) or (ticks.accepts(volume) and wait_days(volume) == 0)
   })
 
-  without_spares(shortlist(at_hand, wanted, bag).sorted_by(walking_order), wanted, bag)
+  chosen = counted(catalog, ticks, wanted, choices)
+    .flat_map(choice => at_hand.filter(volume => volume.id == choice.volume))
+
+  trips = ways_to_keep(chosen, at_hand, wanted, bag).map(way => shortlist(way, wanted, bag))
+  best = trips.min_by(trip => planner.cost(trip)) else panic("there's always a way")
+  without_spares(best.sorted_by(walking_order), wanted, bag)
+}
+
+// A chosen copy is spare unless it's the only source of some wanted work. So this returns the ways
+// to narrow what's at hand until each one is, and any trip that's planned from those needs them
+// all. If there's no way to keep a copy along with the later ones, it's set aside.
+fn ways_to_keep(
+  chosen: [Volume],
+  at_hand: [Volume],
+  wanted: [WorkId],
+  bag: [VolumeId],
+) -> List<List<Volume>> {
+  var ways: List<List<Volume>> = [at_hand.list()]
+  for volume in reverse chosen {
+    narrowed = ways.flat_map(way => ways_to_need(volume, way, wanted, bag))
+
+    // The ways only differ where omnibuses overlap, so there are few without the repeats.
+    if not narrowed.is_empty() { ways = Set.of(narrowed).keys() }
+  }
+
+  ways
+}
+
+// Returns a way for each wanted work that could be left to the chosen copy alone, without losing
+// another work or anything in the bag.
+fn ways_to_need(
+  chosen: Volume,
+  way: [Volume],
+  wanted: [WorkId],
+  bag: [VolumeId],
+) -> List<List<Volume>> {
+  own_works = chosen.edition.works.filter(work => wanted.has(work))
+  narrowed = own_works.map(work => way.filter(volume => {
+    volume == chosen
+      or (not volume.contains(work) and (bag.has(volume.id) or adds_to(volume, chosen, wanted)))
+  }))
+
+  narrowed.filter(kept => {
+    kept.has(chosen)
+      and way.all(volume => not bag.has(volume.id) or kept.has(volume))
+      and loses_no_work(kept, way, wanted)
+  })
+}
+
+fn adds_to(volume: Volume, chosen: Volume, wanted: [WorkId]) -> Bool {
+  volume.edition.works.any(work => wanted.has(work) and not chosen.contains(work))
+}
+
+fn loses_no_work(kept: [Volume], at_hand: [Volume], wanted: [WorkId]) -> Bool {
+  obtainable = wanted.filter(work => at_hand.any(volume => volume.contains(work)))
+  obtainable.all(work => kept.any(volume => volume.contains(work)))
 }
 
 fn walking_order(volume: Volume) -> (Int, Int, Text, Text) {
@@ -83,9 +140,7 @@ fn shortlist(at_hand: [Volume], wanted: [WorkId], bag: [VolumeId]) -> List<Volum
 
   proposal = plan_around_bag(at_hand, wanted, bag)
   kept = at_hand.filter(volume => bag.has(volume.id) or proposal.has(volume))
-  obtainable = wanted.filter(work => at_hand.any(volume => volume.contains(work)))
-  is_complete = obtainable.all(work => kept.any(volume => volume.contains(work)))
-  if is_complete { kept } else { at_hand.list() }
+  if loses_no_work(kept, at_hand, wanted) { kept } else { at_hand.list() }
 }
 
 fn plan_around_bag(at_hand: [Volume], wanted: [WorkId], bag: [VolumeId]) -> List<Volume> {

@@ -69,6 +69,11 @@ fn lightest_cover(shelved: [Volume], needed: [Need], edit solved: Solved) -> Lis
   lightest
 }
 
+// Orders whole trips as `propose` does.
+pub fn cost(trip: [Volume]) -> (Int, (Int, Int, Int, List<VolumeId>)) {
+  (Branch.all.count(branch => trip.any(volume => volume.branch == branch)), burden(trip))
+}
+
 // Fewer volumes are better, then sooner ones, and then thinner ones. The ids settle every tie in
 // the same way, which keeps the rest of a plan still when one of its volumes is bagged or reserved.
 fn burden(plan: [Volume]) -> (Int, Int, Int, List<VolumeId>) {
