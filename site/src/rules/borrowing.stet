@@ -1,6 +1,7 @@
 // What the reader has at home, and the trip that's left to make.
 import text_search { fold }
 import ./catalog { Catalog, Volume, VolumeId, WorkId }
+import ./choices { Choice }
 import ./listings { can_take_now }
 import ./pickup { Pick, supplier }
 import ./ticks { Ticks }
@@ -21,9 +22,11 @@ pub fn plan(
   wanted: [WorkId],
   bag: [VolumeId],
   home: [VolumeId],
+  choices: [Choice] = [],
 ) -> Plan {
   // The trip is planned as if the works at home weren't wanted, so their branches are no stops.
-  claim result.picks == pickup.picks(catalog, ticks, not_at_home(catalog, wanted, home), bag)
+  claim result.picks
+    == pickup.picks(catalog, ticks, not_at_home(catalog, wanted, home), bag, choices: choices)
   claim result.loans == loans(catalog, wanted, home)
 
   // Nobody is sent for a volume that they hold.
@@ -60,7 +63,7 @@ pub fn plan(
   }
 
   sought = not_at_home(catalog, wanted, home)
-  picks = pickup.picks(catalog, ticks, sought, bag)
+  picks = pickup.picks(catalog, ticks, sought, bag, choices: choices)
   waiting = sought.filter(work => not picks.any(pick => pick.volume.contains(work)))
   Plan { picks, loans: loans(catalog, wanted, home), waiting }
 }
@@ -112,14 +115,14 @@ fn loans(catalog: Catalog, wanted: [WorkId], home: [VolumeId]) -> List<Loan> {
   lines = List.filled_by(volumes.size, i => Loan {
     volume: volumes[i],
     supplies: volumes[i].edition.works.filter(
-      work => wanted.has(work) and supplier(volumes, work, []) == i
+      work => wanted.has(work) and supplier(volumes, work, [], []) == i
     ),
   })
 
   // This names the line that supplies each work, which the prover doesn't find by itself.
   prove every work in wanted {
     if is_inside(catalog, home, work) {
-      supplier(volumes, work, []) is some(i) and lines[i].supplies.has(work)
+      supplier(volumes, work, [], []) is some(i) and lines[i].supplies.has(work)
     }
   }
 

@@ -1,4 +1,5 @@
 import sim
+import ./borrowing
 import ./pickup { pickup_list }
 import ./samples {
   Letter, catalog_of, draw_shelves, effort, every_choice, ids_of, is_in_any, volume,
@@ -62,6 +63,40 @@ test "a chosen omnibus may share its work with another, if it has one of its own
   expect trip(volumes[..2], ["b", "c"], "b1") == "2"
   expect trip(volumes, ["a", "b", "c"], "b1") == "1 2"
   expect trip(volumes, ["a", "b", "c", "d"], "a1") == "1 3"
+}
+
+// Each line is a volume's id, a star if it's chosen, and the works that it supplies.
+fn lines(
+  volumes: [Volume],
+  wanted: [WorkId],
+  chosen: Str,
+  bag: [VolumeId] = [],
+  home: [VolumeId] = [],
+) -> Text {
+  library = catalog_of("a b c d e", volumes)
+  picks = borrowing.plan(library, Ticks {}, wanted, bag, home, choices: choices_of(chosen)).picks
+  picks
+    .map(it => "{it.volume.id}{if it.is_chosen { "*" } else { ":" }}{it.supplies.join("")}")
+    .join(" ")
+}
+
+test "a shared work is credited to its chosen copy, unless only the other is in the bag" {
+  (volumes, wanted) = ([volume("1", "a b"), volume("2", "b c d")], ids_of([:a, :b, :c]))
+  expect lines(volumes, wanted, "") == "1:a 2:bc" and lines(volumes, wanted, "b1") == "1*ab 2:c"
+  expect lines(volumes, wanted, "b1", bag: ["2"]) == "1*a 2:bc"
+  expect lines(volumes, wanted, "b1", bag: ["1", "2"]) == "1*ab 2:c"
+}
+
+test "a line isn't marked for a choice that doesn't count, even if its copy is listed" {
+  volumes = [volume("1", "a b"), volume("2", "c", branch: :orchard)]
+  expect lines(volumes, ["b", "c"], "a1 c2", bag: ["2"]) == "1:b 2:c"
+}
+
+test "a choice doesn't count while its work is at home" {
+  volumes = [volume("1", "a"), volume("2", "a b"), volume("3", "b")]
+  expect lines(volumes, ["a", "b"], "a2") == "2*ab"
+  expect lines(volumes, ["a", "b"], "a2", home: ["2"]) == ""
+  expect lines(volumes, ["a", "b"], "a2", home: ["1"]) == "3:b"
 }
 
 // Some of these won't count.

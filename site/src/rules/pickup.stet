@@ -191,11 +191,17 @@ fn is_only_source(volumes: [Volume], position: Int, wanted: [WorkId]) -> Bool {
 }
 
 // One line of the list, with the wanted works that its volume is there to supply.
-pub data Pick { volume: Volume, supplies: List<WorkId>, is_in_bag: Bool }
+pub data Pick { volume: Volume, supplies: List<WorkId>, is_in_bag: Bool, is_chosen: Bool }
 
 // Returns the lines that the pickup screen draws.
-pub fn picks(catalog: Catalog, ticks: Ticks, wanted: [WorkId], bag: [VolumeId]) -> List<Pick> {
-  spec listed = pickup_list(catalog, ticks, wanted, bag)
+pub fn picks(
+  catalog: Catalog,
+  ticks: Ticks,
+  wanted: [WorkId],
+  bag: [VolumeId],
+  choices: [Choice] = [],
+) -> List<Pick> {
+  spec listed = pickup_list(catalog, ticks, wanted, bag, choices: choices)
   claim result.map(pick => pick.volume) == listed
   claim every pick in result { pick.is_in_bag == bag.has(pick.volume.id) }
   claim every work in wanted {
@@ -225,19 +231,21 @@ pub fn picks(catalog: Catalog, ticks: Ticks, wanted: [WorkId], bag: [VolumeId]) 
     every work in pick.supplies { pick.is_in_bag or not is_bagged(listed, work, bag) }
   }
 
-  volumes = pickup_list(catalog, ticks, wanted, bag)
+  volumes = pickup_list(catalog, ticks, wanted, bag, choices: choices)
+  counting = counted(catalog, ticks, wanted, choices)
   lines = List.filled_by(volumes.size, i => Pick {
     volume: volumes[i],
     supplies: volumes[i].edition.works.filter(
-      work => wanted.has(work) and supplier(volumes, work, bag) == i
+      work => wanted.has(work) and supplier(volumes, work, bag, counting) == i
     ),
     is_in_bag: bag.has(volumes[i].id),
+    is_chosen: counting.any(choice => choice.volume == volumes[i].id),
   })
 
   // This names the line that supplies each work, which saves the prover a long search.
   prove every work in wanted {
     if is_covered(volumes, work) {
-      supplier(volumes, work, bag) is some(i) and lines[i].supplies.has(work)
+      supplier(volumes, work, bag, counting) is some(i) and lines[i].supplies.has(work)
     }
   }
 
@@ -248,8 +256,9 @@ spec fn is_bagged(volumes: [Volume], work: Str, bag: [VolumeId]) -> Bool {
   any volume in volumes { bag.has(volume.id) and volume.edition.works.has(work) }
 }
 
-// A work is credited to a volume in the bag if it can be, and otherwise to the fattest one.
-pub fn supplier(volumes: [Volume], work: Str, bag: [VolumeId]) -> Int? {
+// A work is credited to a volume in the bag if it can be, then to its chosen copy, and otherwise to
+// the fattest one.
+pub fn supplier(volumes: [Volume], work: Str, bag: [VolumeId], choices: [Choice]) -> Int? {
   claim every volume in volumes {
     if volume.edition.works.has(work) {
       result is some(i)
@@ -259,7 +268,8 @@ pub fn supplier(volumes: [Volume], work: Str, bag: [VolumeId]) -> Int? {
     }
   }
 
-  volumes.find_max_by(
-    volume => (volume.contains(work), bag.has(volume.id), volume.edition.works.size)
-  )
+  volumes.find_max_by(volume => {
+    is_chosen = choices.any(choice => choice.work == work and choice.volume == volume.id)
+    (volume.contains(work), bag.has(volume.id), is_chosen, volume.edition.works.size)
+  })
 }

@@ -2,6 +2,7 @@
 import text_search { fold }
 import ./borrowing
 import ./catalog { Branch, Catalog, Volume, VolumeId, WorkId }
+import ./choices { Choice }
 import ./listings { can_take_now, is_acceptable }
 import ./planner { Need }
 import ./ticks { Ticks }
@@ -224,9 +225,10 @@ pub proof fn suggestions_are_out_of_reach(
   wanted: [WorkId],
   bag: [VolumeId],
   home: [VolumeId],
+  choices: [Choice],
   suggested: Volume,
 ) {
-  require wishes.waiting == borrowing.plan(catalog, wishes.ticks, wanted, bag, home).waiting
+  require wishes.waiting == borrowing.plan(catalog, wishes.ticks, wanted, bag, home, choices: choices).waiting
   require copies(catalog, wishes).has(suggested) and not wishes.reserved.has(suggested.id)
   claim not bag.has(suggested.id) and not home.has(suggested.id)
   claim not can_take_now(suggested, wishes.ticks)
