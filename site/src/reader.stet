@@ -8,6 +8,7 @@ import ./focus
 import ./profile { Profile, Weeks }
 import ./rules/borrowing
 import ./rules/catalog { VolumeId, WorkId }
+import ./rules/choices { Choice }
 import ./rules/listings { list_works }
 import ./rules/reserving { Wishes }
 import ./rules/ticks { Tick, Ticks }
@@ -18,6 +19,7 @@ live saved = storage.slot("profile", Profile(), on.outside_change: offer_undo.st
 pub live ticks = @saved.value.ticks
 pub live wanted = @saved.value.wanted
 pub live finished = @saved.value.finished
+pub live choices = @saved.value.choices
 live bag = @saved.value.bag
 live home = @saved.value.home
 live reserved = @saved.value.reserved
@@ -25,7 +27,7 @@ pub live weeks_to_trip = @saved.value.weeks_to_trip
 
 pub live listings = list_works(library, @ticks)
 pub live wanted_listings = @listings.filter(listing => @wanted.has(listing.work.id))
-live plan = borrowing.plan(library, @ticks, @wanted, @bag, @home)
+live plan = borrowing.plan(library, @ticks, @wanted, @bag, @home, choices: @choices)
 pub live picks = @plan.picks
 pub live loans = @plan.loans
 pub live waiting = @plan.waiting
@@ -101,6 +103,10 @@ action offer_undo(works: List<WorkId>, before: Profile) {
       toasts.show("That can’t be undone, since another tab has saved a change.")
     }
   }
+}
+
+pub fn set_chosen(choice: Choice, is_chosen: Bool) {
+  @saved.change(it => if is_chosen { it.choose_copy(choice) } else { it.clear_choice(choice) })
 }
 
 pub fn set_in_bag(volume: VolumeId, is_in_bag: Bool) {

@@ -266,9 +266,9 @@ test "Undo of a mark or a hint leaves the reservations and the choice of trip as
 }
 
 // One thing that a reader can say yes or no to.
-type Choice = wanted(Book) | finished(Book) | in_bag(Holding) | paperback
+type Decision = wanted(Book) | finished(Book) | in_bag(Holding) | paperback
 
-fn Choice.is_made(self, profile: Profile) -> Bool {
+fn Decision.is_made(self, profile: Profile) -> Bool {
   match self {
     :wanted(book) => profile.wanted.has(book.id)
     :finished(book) => profile.finished.has(book.id)
@@ -278,7 +278,7 @@ fn Choice.is_made(self, profile: Profile) -> Bool {
 }
 
 // Saves what another tab would on reversing these choices. A frozen tab doesn't hear of it.
-fn reverse_elsewhere(tab: BrowserTab, choices: [Choice], is_heard: Bool) {
+fn reverse_elsewhere(tab: BrowserTab, choices: [Decision], is_heard: Bool) {
   var profile = saved_in(tab)
   for choice in choices {
     is_on = not choice.is_made(profile)
@@ -293,9 +293,9 @@ fn reverse_elsewhere(tab: BrowserTab, choices: [Choice], is_heard: Bool) {
   tab.store(:local, "profile", json.encode(profile), is_heard: is_heard)
 }
 
-const every_choice = Book.all.flat_map(book => [Choice.wanted(book), :finished(book)])
-  + Holding.all.map(held => Choice.in_bag(held))
-  + [Choice.paperback]
+const every_choice = Book.all.flat_map(book => [Decision.wanted(book), :finished(book)])
+  + Holding.all.map(held => Decision.in_bag(held))
+  + [Decision.paperback]
 
 // The Pilot’s Widow is in the bag twice over, and its card has a hint to tick Paperback.
 fn mid_trip() -> Profile {
@@ -365,9 +365,9 @@ test "Undo doesn't tick a volume that was put back while this tab was frozen" {
 test "Undo gives back just what was saved before its step, whatever this tab had missed" {
   set_time_limit(2m)
   (step, needs_undo) = each(
-    ("I’ve read it: The Pilot’s Widow", Choice.wanted(:widow)),
-    ("I’ve read it: The Salt Ledger", Choice.wanted(:ledger)),
-    (in_row("The Salt Ledger", "tick Paperback"), Choice.paperback),
+    ("I’ve read it: The Pilot’s Widow", Decision.wanted(:widow)),
+    ("I’ve read it: The Salt Ledger", Decision.wanted(:ledger)),
+    (in_row("The Salt Ledger", "tick Paperback"), Decision.paperback),
   )
 
   tab = open_tab("/?query=tide+omnibus")

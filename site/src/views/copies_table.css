@@ -3,6 +3,7 @@
 .unticked { color: var(--muted-foreground); --waiting-fill: var(--unsuitable) }
 .unticked .days { font-weight: 400 }
 .ready { color: var(--ready) }
+.choice { justify-self: start; padding-block: 0.2rem; font-weight: 400; white-space: nowrap }
 .method { font-size: 0.85rem }
 
 .timeline { display: flex; width: min(18rem, 45vw); height: 0.6rem }

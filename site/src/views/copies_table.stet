@@ -3,6 +3,7 @@ import fields
 import extra/data_table
 import ../reader
 import ../rules/catalog { Volume, Work }
+import ../rules/choices { Choice, can_choose }
 import ../rules/listings { Listing }
 import ../rules/ticks { Ticks }
 import ../rules/waits { days_until_back, loan_days, overdue_days, wait_days }
@@ -18,6 +19,7 @@ data CopyRow {
   reservations: Int,
   wait: Int,
   is_acceptable: Bool,
+  can_choose: Bool,
 }
 
 CopyRow is fields.Fields
@@ -33,6 +35,7 @@ fn row_for(volume: Volume, work: Work, ticks: Ticks) -> CopyRow {
     reservations: volume.reservations,
     wait: wait_days(volume),
     is_acceptable: ticks.accepts(volume),
+    can_choose: can_choose(volume, ticks),
   }
 }
 
@@ -52,7 +55,9 @@ pub view CopiesTable(listing: Listing) {
   )
 
   <data_table.Table table={@table} label="Copies" class="sheet copies">
-    view cell(row, field) { <Cell row={row} field={field} longest={@longest}/> }
+    view cell(row, field) {
+      <Cell row={row} work={listing.work} field={field} longest={@longest}/>
+    }
   </data_table.Table>
   <p class="method muted">
     "A solid bar is the rest of the current loan, and each striped one is {loan_days} days for a reader ahead of you. "
@@ -60,12 +65,18 @@ pub view CopiesTable(listing: Listing) {
   </p>
 }
 
-view Cell(row: CopyRow, field: Str, longest: Int) {
-  <div class="cell" class.unticked={not row.is_acceptable}>
+// The cell takes the focus if its box goes on being unticked.
+view Cell(row: CopyRow, work: Work, field: Str, longest: Int) {
+  <div
+    class="cell"
+    class.unticked={not row.is_acceptable}
+    tabindex={if field == "edition" { "-1" }}
+  >
     match field {
       "edition" => {
         <span class="edition">{row.edition}</span>
         if row.other_title is some(title) { <em>{title}</em> }
+        <ChoiceBox row={row} choice={Choice { work: work.id, volume: row.id }}/>
       }
       "branch" => <span class="branch">{row.branch}</span>
       "whereabouts" => {
@@ -80,6 +91,25 @@ view Cell(row: CopyRow, field: Str, longest: Int) {
       }
     }
   </div>
+}
+
+// A choice that has stopped counting keeps its box, so that it can be cleared.
+view ChoiceBox(row: CopyRow, choice: Choice) {
+  live is_chosen = reader.choices.has(choice)
+
+  if not row.can_choose and not @is_chosen { return }
+
+  title = row.other_title.map(other => ", {other}") else ""
+
+  <label class="choice">
+    <input
+      type="checkbox"
+      aria-label="Take this copy: {row.edition}, at {row.branch}{title}"
+      checked={@is_chosen}
+      on.change={reader.set_chosen(choice, checked)}
+    />
+    "Take this copy"
+  </label>
 }
 
 view Timeline(row: CopyRow, longest: Int) {

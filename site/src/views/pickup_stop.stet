@@ -47,6 +47,7 @@ view Line(pick: Pick) {
       <span>
         <strong>{edition.title}</strong>
         <span class="edition muted">"{wording.format(edition)}, {edition.year}"</span>
+        if pick.is_chosen { " "<span class="chosen badge primary">"Your choice"</span> }
       </span>
     </label>
     <Supplies edition={edition} works={pick.supplies} if_covered={if_covered}/>

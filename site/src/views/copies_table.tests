@@ -1,0 +1,149 @@
+import test_tabs { BrowserTab, css, open_blank_tab, open_tab }
+import ./steps { show_list, want }
+
+with test_tabs
+
+const ferry = "The Last Ferry Is at Four"
+const hardback = "Take this copy: Hardback, 2016, at Saltgate"
+const paperback = "Take this copy: Paperback, 2017, at Central"
+const omnibus = "Take this copy: Paperback, 2008, at Central, Inside The Tide Office Omnibus"
+
+fn open_work(tab: BrowserTab, title: Str) {
+  tab.click("Catalog")
+  tab.click(css("h3 a", text: title))
+}
+
+fn toggle(tab: BrowserTab, title: Str, box: Str) {
+  open_work(tab, title)
+  tab.click(box)
+}
+
+// Gives the summary, and then each stop with its editions, their marks and the works they supply.
+fn trip(tab: BrowserTab) -> Text {
+  show_list(tab)
+  tab.texts(css("hgroup p, .stop h2, .pick .edition, .chosen, .pick .supplied")).join(" | ")
+}
+
+const one_volume = "1 work in 1 volume, from 1 branch."
+
+test "the copies that could be taken today have a box, and one choice replaces another" {
+  tab = open_tab("/")
+  open_work(tab, ferry)
+  expect tab.count(css("tbody tr")) == 5
+  expect tab.texts(css("tr:has(.choice) :is(.edition, .branch)"))
+    == ["Hardback, 2016", "Saltgate", "Paperback, 2017", "Central"]
+  expect tab.texts(css(".choice")) == ["Take this copy", "Take this copy"]
+
+  tab.click(paperback)
+  expect tab.is_visible("On my list: {ferry}")
+  expect trip(tab) == "{one_volume} | Central | Paperback, 2017 | Your choice | {ferry}"
+
+  toggle(tab, ferry, hardback)
+  expect tab.is_checked(hardback) and not tab.is_checked(paperback)
+  expect trip(tab) == "{one_volume} | Saltgate | Hardback, 2016 | Your choice | {ferry}"
+}
+
+test "a choice may add a stop, is saved and shared, and leaves its work listed when it's cleared" {
+  (tab, other) = (open_tab("/"), open_tab("/?screen=pickup"))
+  want(tab, [ferry, "Islands That Weren’t"])
+  before = trip(tab)
+  expect before.starts_with("2 works in 2 volumes, from 1 branch. | Central |")
+
+  toggle(tab, ferry, hardback)
+  chosen = trip(tab)
+  expect tab.is_visible("2 works in 2 volumes, from 2 branches.")
+  expect tab.texts(css(".pick:has(.chosen) strong")) == ["{ferry}"]
+  tab.reload()
+  expect trip(tab) == chosen and trip(other) == chosen
+
+  toggle(tab, ferry, hardback)
+  expect trip(tab) == before and trip(other) == before and not tab.is_visible("Your choice")
+}
+
+test "the rest of the trip follows a chosen copy to its branch" {
+  tab = open_tab("/")
+  want(tab, [ferry, "The Vicar Regrets"])
+  expect tab.texts(css(".stop h2")) == ["Saltgate"]
+
+  toggle(tab, ferry, paperback)
+  expect trip(tab)
+    == "2 works in 2 volumes, from 1 branch. | Central"
+      + " | Hardback, 1979 | The Vicar Regrets | Paperback, 2017 | Your choice | {ferry}"
+  expect tab.is_visible("Three for a Winter Night")
+}
+
+test "an omnibus is chosen for one work alone, and the catalog offers what it did" {
+  tab = open_tab("/")
+  figures = css("main h2, .work h3, .getting, .tally, .gain")
+  catalog = tab.texts(figures)
+  want(tab, ["The Pilot’s Widow"])
+  expect trip(tab) == "{one_volume} | Millbrook | Paperback, 2004 | The Pilot’s Widow"
+
+  toggle(tab, "The Pilot’s Widow", omnibus)
+  expect tab.is_visible("Paperback at Millbrook") and tab.is_visible("20 of 40 works available now")
+  expect trip(tab) == "{one_volume} | Central | Paperback, 2008 | Your choice | The Pilot’s Widow"
+  tab.click("Catalog")
+  expect tab.texts(figures) == catalog
+  open_work(tab, "Low Water")
+  expect not tab.is_checked(omnibus)
+}
+
+test "a choice doesn't count while its copy isn't acceptable, but keeps its box" {
+  tab = open_tab("/")
+  toggle(tab, ferry, hardback)
+  tab.click("Saltgate")
+  expect tab.is_checked(hardback)
+  expect trip(tab) == "{one_volume} | Central | Paperback, 2017 | {ferry}"
+  tab.click("Saltgate")
+  expect trip(tab) == "{one_volume} | Saltgate | Hardback, 2016 | Your choice | {ferry}"
+}
+
+test "clearing a choice that doesn't count takes its box away, and leaves the focus in its row" {
+  tab = open_tab("/")
+  toggle(tab, ferry, hardback)
+  tab.click("Saltgate")
+  tab.click(hardback)
+  expect not tab.is_visible(hardback) and tab.is_visible("On my list: {ferry}")
+  expect tab.texts(css(".cell:focus")) == ["Hardback, 2016"]
+}
+
+test "a choice outlasts a mark, and counts again after Undo" {
+  tab = open_tab("/")
+  toggle(tab, ferry, paperback)
+  tab.click("I’ve read it: {ferry}")
+  expect tab.is_checked(paperback) and trip(tab) == "There’s nothing to collect today."
+  tab.click("Undo")
+  expect trip(tab) == "{one_volume} | Central | Paperback, 2017 | Your choice | {ferry}"
+}
+
+// This is what the page saved before it knew of choices.
+const earlier_profile = `{"ticks":{"formats":["hardback","paperback"],"languages":["english"],`
+  + `"branches":["central","saltgate","millbrook"]},`
+  + `"wanted":["the-last-ferry-is-at-four","a-bonded-death"],"finished":[],"bag":[],"home":[],`
+  + `"reserved":["a-bonded-death/hardback/2009/1"],"weeks_to_trip":1}`
+
+test "an earlier version's lists load with nothing lost, and no choices" {
+  tab = open_blank_tab()
+  tab.store(:local, "profile", earlier_profile)
+  tab.visit("/?screen=reservations")
+  expect not tab.is_visible("Your saved lists couldn’t be read, so you’re starting afresh.")
+  expect tab.value("My next trip is in") == "1"
+  expect tab.is_checked("I’ve reserved it: A Bonded Death, Hardback, 2009, at Central")
+  expect trip(tab) == "{one_volume} | Saltgate | Hardback, 2016 | {ferry}"
+}
+
+test "a chosen copy is printed as such, goes in the bag and home, and is still chosen after that" {
+  tab = open_tab("/")
+  toggle(tab, ferry, paperback)
+  before = trip(tab)
+  tab.set_printing(true)
+  expect tab.is_visible("Your choice")
+  tab.set_printing(false)
+
+  tab.click("In my bag: {ferry}")
+  expect tab.is_checked("In my bag: {ferry}") and trip(tab) == before
+  tab.click("Finish this trip")
+  expect trip(tab) == "There’s nothing to collect today."
+  tab.click("Returned: {ferry}")
+  expect trip(tab) == before
+}
