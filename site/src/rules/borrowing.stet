@@ -1,7 +1,7 @@
 // What the reader has at home, and the trip that's left to make.
 import text_search { fold }
 import ./catalog { Catalog, Volume, VolumeId, WorkId }
-import ./choices { Choice }
+import ./choices { Choice, counted }
 import ./listings { can_take_now }
 import ./pickup { Pick, supplier }
 import ./ticks { Ticks }
@@ -9,7 +9,8 @@ import ./ticks { Ticks }
 // A volume at home, with the wanted works that are credited to it.
 pub data Loan { volume: Volume, supplies: List<WorkId> }
 
-pub data Plan { picks: List<Pick>, loans: List<Loan>, waiting: List<WorkId> }
+// `set_aside` has the choices that count, but whose copies would be spare.
+pub data Plan { picks: List<Pick>, loans: List<Loan>, waiting: List<WorkId>, set_aside: List<Choice> }
 
 spec fn is_inside(catalog: Catalog, ids: [VolumeId], work: Str) -> Bool {
   any volume in catalog.volumes { ids.has(volume.id) and volume.edition.works.has(work) }
@@ -65,7 +66,8 @@ pub fn plan(
   sought = not_at_home(catalog, wanted, home)
   picks = pickup.picks(catalog, ticks, sought, bag, choices: choices)
   waiting = sought.filter(work => not picks.any(pick => pick.volume.contains(work)))
-  Plan { picks, loans: loans(catalog, wanted, home), waiting }
+  set_aside = counted(catalog, ticks, sought, choices).filter(choice => not picks.any(pick => pick.volume.id == choice.volume))
+  Plan { picks, loans: loans(catalog, wanted, home), waiting, set_aside }
 }
 
 fn not_at_home(catalog: Catalog, wanted: [WorkId], home: [VolumeId]) -> List<WorkId> {

@@ -59,6 +59,11 @@ pub view CopiesTable(listing: Listing) {
       <Cell row={row} work={listing.work} field={field} longest={@longest}/>
     }
   </data_table.Table>
+  <div role="status">
+    if reader.works_set_aside.has(listing.work.id) {
+      <p class="set-aside alert warning">{wording.set_aside(listing.work)}</p>
+    }
+  </div>
   <p class="method muted">
     "A solid bar is the rest of the current loan, and each striped one is {loan_days} days for a reader ahead of you. "
     "A copy that’s due today is expected tomorrow, and an overdue one in {overdue_days} days."

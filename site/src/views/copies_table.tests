@@ -94,6 +94,7 @@ test "a choice doesn't count while its copy isn't acceptable, but keeps its box"
   tab.click("Saltgate")
   expect tab.is_checked(hardback)
   expect trip(tab) == "{one_volume} | Central | Paperback, 2017 | {ferry}"
+  expect tab.count(css(".set-aside")) == 0
   tab.click("Saltgate")
   expect trip(tab) == "{one_volume} | Saltgate | Hardback, 2016 | Your choice | {ferry}"
 }
@@ -146,4 +147,40 @@ test "a chosen copy is printed as such, goes in the bag and home, and is still c
   expect trip(tab) == "There’s nothing to collect today."
   tab.click("Returned: {ferry}")
   expect trip(tab) == before
+}
+
+const widow = "The Pilot’s Widow"
+const single = "Take this copy: Paperback, 2004, at Millbrook"
+
+const set_aside = "Another volume on your pickup list covers The Pilot’s Widow, "
+  + "so the copy that you chose is left out."
+
+test "a choice is set aside, and says so, while another work can only come in an omnibus with it" {
+  tab = open_tab("/")
+  want(tab, ["Low Water"])
+  toggle(tab, widow, single)
+  expect tab.is_checked(single) and tab.texts(css(".set-aside")) == ["{set_aside}"]
+  expect trip(tab)
+    == "2 works in 1 volume, from 1 branch. | Central | Paperback, 2008 | Low Water | {widow}"
+  expect tab.texts(css(".set-aside")) == ["{set_aside}"]
+
+  tab.click("Audiobook")
+  expect trip(tab)
+    == "2 works in 2 volumes, from 2 branches. | Central | Audiobook, 2015"
+      + " | Low Water | Millbrook | Paperback, 2004 | Your choice | {widow}"
+  expect not tab.is_visible(set_aside)
+}
+
+test "a choice is set aside while its work is in the bag in another volume" {
+  tab = open_tab("/")
+  toggle(tab, widow, single)
+  show_list(tab)
+  tab.click("In my bag: {widow}")
+  toggle(tab, widow, omnibus)
+  expect trip(tab) == "{one_volume} | Millbrook | Paperback, 2004 | {widow}"
+  expect tab.is_visible(set_aside)
+
+  tab.click("In my bag: {widow}")
+  expect trip(tab) == "{one_volume} | Central | Paperback, 2008 | Your choice | {widow}"
+  expect not tab.is_visible(set_aside)
 }

@@ -1,4 +1,5 @@
 import icons { Icon }
+import ../collection/collection { works_with_ids }
 import ../reader
 import ../rules/catalog { Branch, WorkId }
 import ../rules/pickup { Pick }
@@ -24,6 +25,9 @@ pub view PickupScreen() {
     if not reader.picks.is_empty() or not reader.wanted_at_home.is_empty() { <Toolbar/> }
   </header>
   if reader.wanted_listings.is_empty() { <NothingWanted/> }
+  for work in works_with_ids(reader.works_set_aside) {
+    <p class="set-aside alert warning">{wording.set_aside(work)}</p>
+  }
   for index, branch in @stops key branch {
     <Stop
       number={index + 1}

@@ -34,6 +34,10 @@ pub fn other_title(edition: Edition, work: Work) -> Text? {
   none
 }
 
+pub fn set_aside(work: Work) -> Text {
+  "Another volume on your pickup list covers {work.title}, so the copy that you chose is left out."
+}
+
 pub fn trip(works: Int, volumes: Int, stops: Int) -> Text {
   load = "{works.with_noun("work", "works")} in {volumes.with_noun("volume", "volumes")}"
   "{load}, from {stops.with_noun("branch", "branches")}."
