@@ -4,6 +4,7 @@ import text_search
 import ./collection/collection { library }
 import ./profile { Profile }
 import ./rules/catalog { Branch, Format, Language, Volume, WorkId }
+import ./rules/choices { Choice }
 import ./rules/ticks { Ticks }
 
 with test_tabs
@@ -15,11 +16,14 @@ fn is_ticked(volume: Volume, ticks: Ticks) -> Bool {
 }
 
 // This works the answer out from the raw collection, without any of the rules' code.
-fn titles_on_shelves(ticks: Ticks) -> List<Text> {
-  free = library.volumes.filter(volume => {
+fn free_copies(ticks: Ticks) -> List<Volume> {
+  library.volumes.filter(volume => {
     volume.whereabouts == :on_shelf and volume.reservations == 0 and is_ticked(volume, ticks)
   })
+}
 
+fn titles_on_shelves(ticks: Ticks) -> List<Text> {
+  free = free_copies(ticks)
   works = library.works.filter(work => free.any(volume => volume.edition.works.has(work.id)))
   works.map(work => work.title).sorted()
 }
@@ -140,6 +144,52 @@ fn todays_figures(tab: BrowserTab) -> List<Text> {
   catalog = tab.texts(css("main h2, .work h3, .getting, .tally, .gain"))
   tab.visit("/?screen=pickup")
   catalog + tab.texts(css("hgroup p, .stop, .not-today h3"))
+}
+
+test "every work's table has a box for each free copy, under a name of its own, and fits a phone" {
+  set_time_limit(5m)
+  ticks = Ticks.everything()
+  tab = open_with(ticks, "/")
+  tab.resize(320, 800)
+  for work in library.works {
+    tab.visit("/?work={work.id}")
+    free = free_copies(ticks).filter(volume => volume.edition.works.has(work.id))
+    expect tab.count(css(".copies input")) == free.size
+    names = List.filled_by(free.size, i => {
+      tab.attribute(css("tbody tr:nth-child({i + 1}) input"), "aria-label")
+        else panic("it has no name")
+    })
+
+    expect Set.of(names).size == free.size
+    expect not tab.overflows_horizontally(css("html, .copies, .choice"))
+  }
+}
+
+test "a choice for every work loses none, and changes neither the catalog nor the suggestions" {
+  set_time_limit(5m)
+  (ticks, is_reversed) = (each(Ticks {}, Ticks.everything()), each(false, true))
+  var saved = Profile()
+  (saved.ticks, saved.wanted) = (ticks, library.works.map(work => work.id))
+  tab = open_on(json.encode(saved), "/")
+  before = other_screens(tab)
+
+  volumes = free_copies(Ticks.everything())
+  for volume in if is_reversed { volumes.reversed() } else { volumes } {
+    for work in volume.edition.works { saved.choose_copy(Choice { work, volume: volume.id }) }
+  }
+
+  tab.store(:local, "profile", json.encode(saved))
+  expect other_screens(tab) == before
+  tab.visit("/?screen=pickup")
+  expect tab.texts(css(".supplied")).sorted() == titles_on_shelves(ticks)
+  expect tab.count(css(".pick:not(:has(.supplied))")) == 0 and tab.count(css(".chosen")) >= 5
+}
+
+fn other_screens(tab: BrowserTab) -> List<Text> {
+  ["/", "/?screen=series", "/?screen=reservations"].map(address => {
+    tab.visit(address)
+    tab.screen()
+  })
 }
 
 test "a reader can reserve the whole collection, and that and the navigation fit a phone" {

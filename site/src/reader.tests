@@ -249,6 +249,31 @@ test "two tabs that miss each other's saves move a reservation only as the reade
   }
 }
 
+table Ferry | id: Str                                      | box: Str {
+  hardback  | "the-last-ferry-is-at-four/hardback/2016/1"  | "Take this copy: Hardback, 2016, at Saltgate"
+  paperback | "the-last-ferry-is-at-four/paperback/2017/1" | "Take this copy: Paperback, 2017, at Central"
+}
+
+test "two tabs that miss each other's saves change a choice only as the reader says" {
+  set_time_limit(2m)
+  work = "the-last-ferry-is-at-four"
+  tabs = [open_tab("/?work={work}"), open_tab("/?work={work}", browser: "other")]
+  var latest = Profile(), rng = random.new(each(1, 2, 3))
+  var chosen: Ferry? = none
+  for _ in 0..40 {
+    (tab, row) = (tabs[rng.below(2)], Ferry.all[rng.below(2)])
+    tab.store(:local, "profile", json.encode(latest), is_heard: rng.below(4) == 0)
+    if not tab.is_checked(row.box) { chosen = row } else if chosen == row { chosen = none }
+    tab.click(row.box)
+
+    latest = saved_in(tab)
+    expected = Ferry.all.filter(it => chosen == it)
+    expect latest.choices == expected.map(it => Choice { work, volume: it.id })
+    expect latest.wanted == ["{work}"]
+      and Ferry.all.filter(it => tab.is_checked(it.box)) == expected
+  }
+}
+
 test "Undo of a mark or a hint leaves the reservations and the choice of trip as they are now" {
   tab = open_tab("/?screen=reservations")
   var before = Profile()

@@ -10,7 +10,12 @@ import ./ticks { Ticks }
 pub data Loan { volume: Volume, supplies: List<WorkId> }
 
 // `set_aside` has the choices that count, but whose copies would be spare.
-pub data Plan { picks: List<Pick>, loans: List<Loan>, waiting: List<WorkId>, set_aside: List<Choice> }
+pub data Plan {
+  picks: List<Pick>,
+  loans: List<Loan>,
+  waiting: List<WorkId>,
+  set_aside: List<Choice>,
+}
 
 spec fn is_inside(catalog: Catalog, ids: [VolumeId], work: Str) -> Bool {
   any volume in catalog.volumes { ids.has(volume.id) and volume.edition.works.has(work) }
@@ -66,7 +71,8 @@ pub fn plan(
   sought = not_at_home(catalog, wanted, home)
   picks = pickup.picks(catalog, ticks, sought, bag, choices: choices)
   waiting = sought.filter(work => not picks.any(pick => pick.volume.contains(work)))
-  set_aside = counted(catalog, ticks, sought, choices).filter(choice => not picks.any(pick => pick.volume.id == choice.volume))
+  set_aside = counted(catalog, ticks, sought, choices)
+    .filter(choice => not picks.any(pick => pick.volume.id == choice.volume))
   Plan { picks, loans: loans(catalog, wanted, home), waiting, set_aside }
 }
 

@@ -228,7 +228,8 @@ pub proof fn suggestions_are_out_of_reach(
   choices: [Choice],
   suggested: Volume,
 ) {
-  require wishes.waiting == borrowing.plan(catalog, wishes.ticks, wanted, bag, home, choices: choices).waiting
+  require wishes.waiting
+    == borrowing.plan(catalog, wishes.ticks, wanted, bag, home, choices: choices).waiting
   require copies(catalog, wishes).has(suggested) and not wishes.reserved.has(suggested.id)
   claim not bag.has(suggested.id) and not home.has(suggested.id)
   claim not can_take_now(suggested, wishes.ticks)
