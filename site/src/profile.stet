@@ -32,7 +32,10 @@ pub type Profile {
   claim every method except [set_reserved, collect] { @reserved == old @reserved }
   claim every method except [choose_trip] { @weeks_to_trip == old @weeks_to_trip }
   // A work has one choice at most, and only its boxes change that.
-  claim @choices.all_distinct(choice => choice.work)
+  // allow(slow-guard): so there are no more choices than works.
+  claim every later in 0..@choices.size {
+    every earlier in 0..later { @choices[earlier].work != @choices[later].work }
+  }
   claim every method except [choose_copy, clear_choice] { @choices == old @choices }
 
 pub Profile is Json
