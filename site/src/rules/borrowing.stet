@@ -1,7 +1,7 @@
 // What the reader has at home, and the trip that's left to make.
 import text_search { fold }
 import ./catalog { Catalog, Volume, VolumeId, WorkId }
-import ./choices { Choice, counted }
+import ./choices { Choice, counted, counts }
 import ./listings { can_take_now }
 import ./pickup { Pick, supplier }
 import ./ticks { Ticks }
@@ -66,6 +66,24 @@ pub fn plan(
         and not is_inside(catalog, home, work)
         and not is_inside(catalog, bag, work)
         and every pick in result.picks { not pick.volume.edition.works.has(work) })
+  }
+
+  // Choices have no part in that, so they can't cost the reader a work, or change what to reserve.
+  claim every work in wanted {
+    result.waiting.has(work) == every volume in catalog.volumes {
+      if volume.edition.works.has(work) {
+        not (home.has(volume.id) or bag.has(volume.id) or can_take_now(volume, ticks))
+      }
+    }
+  }
+
+  // No choice that counts is dropped without a word.
+  claim every choice: Choice {
+    result.set_aside.has(choice)
+      == (choices.has(choice)
+        and counts(choice, catalog, ticks, wanted)
+        and not is_inside(catalog, home, choice.work)
+        and every pick in result.picks { pick.volume.id != choice.volume })
   }
 
   sought = not_at_home(catalog, wanted, home)

@@ -1,6 +1,6 @@
 // The pickup list, which says what to take from which shelf.
 import ./catalog { Catalog, Volume, VolumeId, WorkId }
-import ./choices { Choice, counted }
+import ./choices { Choice, chosen_copies, counted, counts, is_chosen }
 import ./listings { can_take_now }
 import ./planner { Need }
 import ./ticks { Ticks }
@@ -15,6 +15,40 @@ spec fn is_essential(volumes: [Volume], position: Int, wanted: [WorkId]) -> Bool
 
 spec fn is_covered(volumes: [Volume], work: WorkId) -> Bool {
   any volume in volumes { volume.edition.works.has(work) }
+}
+
+// Whether this volume is among them, and is the only one with some wanted work.
+spec fn needs(volumes: [Volume], volume: Volume, wanted: [WorkId]) -> Bool {
+  volumes.has(volume) and any work in wanted {
+    every other in volumes { other.edition.works.has(work) == (other == volume) }
+  }
+}
+
+// Whether this is some of what's at hand, with the whole bag and every wanted work.
+spec fn is_complete(part: [Volume], at_hand: [Volume], wanted: [WorkId], bag: [VolumeId]) -> Bool {
+  (every volume in part { at_hand.has(volume) })
+    and (every volume in at_hand {
+      if bag.has(volume.id) { part.has(volume) }
+    })
+    and every work in wanted {
+      if is_covered(at_hand, work) { is_covered(part, work) }
+    }
+}
+
+// Whether the brief would allow this trip, however tiring it is.
+spec fn is_allowed(trip: [Volume], at_hand: [Volume], wanted: [WorkId], bag: [VolumeId]) -> Bool {
+  is_complete(trip, at_hand, wanted, bag)
+    and every volume in trip { bag.has(volume.id) or needs(trip, volume, wanted) }
+}
+
+// Whether the other trip needs each chosen copy that this one does, and another too.
+spec fn keeps_more(other: [Volume], trip: [Volume], chosen: [Volume], wanted: [WorkId]) -> Bool {
+  (every volume in chosen {
+    if needs(trip, volume, wanted) { needs(other, volume, wanted) }
+  })
+    and any volume in chosen {
+      needs(other, volume, wanted) and not needs(trip, volume, wanted)
+    }
 }
 
 spec fn never_doubles_back(volumes: [Volume]) -> Bool {
@@ -60,16 +94,104 @@ pub fn pickup_list(
     if bag.has(volume.id) { result.has(volume) }
   }
 
+  // A chosen copy is only left out if it has to be.
+  spec within_reach =
+    catalog.volumes.filter(volume => bag.has(volume.id) or can_take_now(volume, ticks))
+  spec asked_for = chosen_copies(catalog, ticks, wanted, choices)
+  claim every other: List<Volume> {
+    if is_allowed(other, within_reach, wanted, bag) {
+      not keeps_more(other, result, asked_for, wanted)
+    }
+  }
+
   at_hand = catalog.volumes.filter(volume => {
     bag.has(volume.id) or (ticks.accepts(volume) and wait_days(volume) == 0)
   })
 
-  chosen = counted(catalog, ticks, wanted, choices)
-    .flat_map(choice => at_hand.filter(volume => volume.id == choice.volume))
+  prove at_hand == within_reach
+  best_trip(chosen_copies(catalog, ticks, wanted, choices), at_hand, wanted, bag)
+}
 
-  trips = ways_to_keep(chosen, at_hand, wanted, bag).map(way => shortlist(way, wanted, bag))
-  best = trips.min_by(trip => planner.cost(trip)) else panic("there's always a way")
-  without_spares(best.sorted_by(walking_order), wanted, bag)
+fn best_trip(
+  chosen: [Volume],
+  at_hand: [Volume],
+  wanted: [WorkId],
+  bag: [VolumeId],
+) -> List<Volume> {
+  claim every i, volume in result { bag.has(volume.id) or is_essential(result, i, wanted) }
+  claim if at_hand.all_distinct(volume => volume.id) { result.all_distinct(volume => volume.id) }
+  claim never_doubles_back(result) and is_complete(result, at_hand, wanted, bag)
+  claim every other: List<Volume> {
+    if is_allowed(other, at_hand, wanted, bag) { not keeps_more(other, result, chosen, wanted) }
+  }
+
+  ways = ways_to_keep(chosen, at_hand, wanted, bag)
+  trips = ways.map(way => trip_from(way, wanted, bag))
+  best = trips.find_min_by(trip => planner.cost(trip)) else panic("there's always a way")
+  proof keeps_the_most(trips[best], ways, best, chosen, at_hand, wanted, bag)
+  trips[best]
+}
+
+fn trip_from(way: [Volume], wanted: [WorkId], bag: [VolumeId]) -> List<Volume> {
+  claim every i, volume in result { bag.has(volume.id) or is_essential(result, i, wanted) }
+  claim if way.all_distinct(volume => volume.id) { result.all_distinct(volume => volume.id) }
+  claim never_doubles_back(result) and is_complete(result, way, wanted, bag)
+
+  without_spares(shortlist(way, wanted, bag).sorted_by(walking_order), wanted, bag)
+}
+
+proof fn keeps_the_most(
+  trip: [Volume],
+  ways: [List<Volume>],
+  at: Int,
+  chosen: [Volume],
+  at_hand: [Volume],
+  wanted: [WorkId],
+  bag: [VolumeId],
+) {
+  require 0 <= at < ways.size and is_complete(trip, ways[at], wanted, bag)
+  require every other: List<Volume> {
+    if is_allowed(other, at_hand, wanted, bag) { is_fair_to(other, chosen, ways, wanted) }
+  }
+
+  claim every other: List<Volume> {
+    if is_allowed(other, at_hand, wanted, bag) { not keeps_more(other, trip, chosen, wanted) }
+  }
+
+  prove every volume in chosen {
+    if needs(ways[at], volume, wanted) { needs(trip, volume, wanted) }
+  }
+}
+
+spec fn is_kept(volume: Volume, ways: [List<Volume>], wanted: [WorkId]) -> Bool {
+  every way in ways { needs(way, volume, wanted) }
+}
+
+spec fn is_only_copy(chosen: Volume, work: Str, volumes: [Volume]) -> Bool {
+  volumes.has(chosen)
+    and every volume in volumes { volume == chosen or not volume.edition.works.has(work) }
+}
+
+spec fn is_within(trip: [Volume], way: [Volume]) -> Bool {
+  every volume in trip { way.has(volume) }
+}
+
+// A trip that needs the copies that are kept is still open, and needs none that was set aside.
+spec fn is_fair_to(
+  trip: [Volume],
+  chosen: [Volume],
+  ways: [List<Volume>],
+  wanted: [WorkId],
+) -> Bool {
+  if every volume in chosen {
+    if is_kept(volume, ways, wanted) { needs(trip, volume, wanted) }
+  } {
+    (any way in ways { is_within(trip, way) }) and every volume in chosen {
+      if needs(trip, volume, wanted) { is_kept(volume, ways, wanted) }
+    }
+  } else {
+    true
+  }
 }
 
 // A chosen copy is spare unless it's the only source of some wanted work. So this returns the ways
@@ -81,36 +203,134 @@ fn ways_to_keep(
   wanted: [WorkId],
   bag: [VolumeId],
 ) -> List<List<Volume>> {
-  var ways: List<List<Volume>> = [at_hand.list()]
-  for volume in reverse chosen {
-    narrowed = ways.flat_map(way => ways_to_need(volume, way, wanted, bag))
+  claim not result.is_empty()
+  claim every way in result { is_complete(way, at_hand, wanted, bag) }
+  claim if at_hand.all_distinct(volume => volume.id) {
+    every way in result { way.all_distinct(volume => volume.id) }
+  }
 
-    // The ways only differ where omnibuses overlap, so there are few without the repeats.
-    if not narrowed.is_empty() { ways = Set.of(narrowed).keys() }
+  claim every trip: List<Volume> {
+    if is_allowed(trip, at_hand, wanted, bag) { is_fair_to(trip, chosen, result, wanted) }
+  }
+
+  var ways: List<List<Volume>> = [at_hand.list()]
+  for at, volume in reverse chosen {
+    invariant not ways.is_empty() and every way in ways { is_complete(way, at_hand, wanted, bag) }
+    invariant if at_hand.all_distinct(it => it.id) {
+      every way in ways { way.all_distinct(it => it.id) }
+    }
+
+    invariant every trip: List<Volume> {
+      if is_allowed(trip, at_hand, wanted, bag) { is_fair_to(trip, chosen[at..], ways, wanted) }
+    }
+
+    narrowed = ways_to_need(volume, ways, wanted, bag)
+    spec before = ways
+    if not narrowed.is_empty() { ways = narrowed }
+    prove every earlier in chosen {
+      if is_kept(earlier, before, wanted) { is_kept(earlier, ways, wanted) }
+    }
   }
 
   ways
 }
 
-// Returns a way for each wanted work that could be left to the chosen copy alone, without losing
-// another work or anything in the bag.
 fn ways_to_need(
   chosen: Volume,
-  way: [Volume],
+  ways: [List<Volume>],
   wanted: [WorkId],
   bag: [VolumeId],
 ) -> List<List<Volume>> {
-  own_works = chosen.edition.works.filter(work => wanted.has(work))
-  narrowed = own_works.map(work => way.filter(volume => {
+  claim is_kept(chosen, result, wanted)
+  claim every kept in result {
+    any way in ways {
+      is_complete(kept, way, wanted, bag)
+        and if way.all_distinct(it => it.id) { kept.all_distinct(it => it.id) }
+    }
+  }
+
+  claim every trip: List<Volume> {
+    every way in ways {
+      if is_allowed(trip, way, wanted, bag) and needs(trip, chosen, wanted) {
+        any kept in result { is_within(trip, kept) }
+      }
+    }
+  }
+
+  // The ways only differ where omnibuses overlap, so there are few without the repeats.
+  narrowed = ways.flat_map(way => ways_within(way, chosen, wanted, bag))
+  distinct = Set.of(narrowed).keys()
+  prove every kept in narrowed { distinct.has(kept) }
+  distinct
+}
+
+// Returns a way for each wanted work that could be left to the chosen copy alone.
+fn ways_within(
+  way: [Volume],
+  chosen: Volume,
+  wanted: [WorkId],
+  bag: [VolumeId],
+) -> List<List<Volume>> {
+  claim every kept in result {
+    needs(kept, chosen, wanted)
+      and is_complete(kept, way, wanted, bag)
+      and if way.all_distinct(it => it.id) { kept.all_distinct(it => it.id) }
+  }
+
+  claim every trip: List<Volume> {
+    if is_allowed(trip, way, wanted, bag) and needs(trip, chosen, wanted) {
+      any kept in result { is_within(trip, kept) }
+    }
+  }
+
+  var found = List<List<Volume>>()
+  for at, work in chosen.edition.works {
+    invariant every trip: List<Volume> {
+      every seen in chosen.edition.works[..at] {
+        if wanted.has(seen)
+            and is_allowed(trip, way, wanted, bag)
+            and is_only_copy(chosen, seen, trip) {
+          any kept in found { is_within(trip, kept) }
+        }
+      }
+    }
+
+    if wanted.has(work) and leave_to(chosen, work, way, wanted, bag) is some(kept) {
+      found.push(kept)
+    }
+  }
+
+  found
+}
+
+// Drops the work's other copies, and any that the chosen one makes useless. Returns none if that
+// would lose another work, or something in the bag.
+fn leave_to(
+  chosen: Volume,
+  work: Str,
+  way: [Volume],
+  wanted: [WorkId],
+  bag: [VolumeId],
+) -> List<Volume>? {
+  claim if result is some(kept) {
+    is_complete(kept, way, wanted, bag)
+      and is_only_copy(chosen, work, kept)
+      and if way.all_distinct(it => it.id) { kept.all_distinct(it => it.id) }
+  }
+
+  claim every trip: List<Volume> {
+    if is_allowed(trip, way, wanted, bag) and is_only_copy(chosen, work, trip) {
+      result is some(kept) and is_within(trip, kept)
+    }
+  }
+
+  kept = way.filter(volume => {
     volume == chosen
       or (not volume.contains(work) and (bag.has(volume.id) or adds_to(volume, chosen, wanted)))
-  }))
-
-  narrowed.filter(kept => {
-    kept.has(chosen)
-      and way.all(volume => not bag.has(volume.id) or kept.has(volume))
-      and loses_no_work(kept, way, wanted)
   })
+
+  has_whole_bag = way.all(volume => not bag.has(volume.id) or kept.has(volume))
+  if kept.has(chosen) and has_whole_bag and loses_no_work(kept, way, wanted) { kept } else { none }
 }
 
 fn adds_to(volume: Volume, chosen: Volume, wanted: [WorkId]) -> Bool {
@@ -118,6 +338,10 @@ fn adds_to(volume: Volume, chosen: Volume, wanted: [WorkId]) -> Bool {
 }
 
 fn loses_no_work(kept: [Volume], at_hand: [Volume], wanted: [WorkId]) -> Bool {
+  claim result == every work in wanted {
+    if is_covered(at_hand, work) { is_covered(kept, work) }
+  }
+
   obtainable = wanted.filter(work => at_hand.any(volume => volume.contains(work)))
   obtainable.all(work => kept.any(volume => volume.contains(work)))
 }
@@ -231,8 +455,25 @@ pub fn picks(
     every work in pick.supplies { pick.is_in_bag or not is_bagged(listed, work, bag) }
   }
 
+  // Just the chosen copies are marked, and each supplies its work, unless the bag got there first.
+  claim every pick in result {
+    pick.is_chosen == is_chosen(pick.volume, catalog, ticks, wanted, choices)
+  }
+
+  claim if choices.all_distinct(choice => choice.work) {
+    every choice in choices {
+      every pick in result {
+        if pick.volume.id == choice.volume and counts(choice, catalog, ticks, wanted) {
+          pick.supplies.has(choice.work)
+            == (pick.is_in_bag or not is_bagged(listed, choice.work, bag))
+        }
+      }
+    }
+  }
+
   volumes = pickup_list(catalog, ticks, wanted, bag, choices: choices)
   counting = counted(catalog, ticks, wanted, choices)
+  prove every volume in volumes { volume.edition.works.all_distinct(work => work) }
   lines = List.filled_by(volumes.size, i => Pick {
     volume: volumes[i],
     supplies: volumes[i].edition.works.filter(
@@ -242,10 +483,24 @@ pub fn picks(
     is_chosen: counting.any(choice => choice.volume == volumes[i].id),
   })
 
+  prove every pick in lines { pick.supplies.all_distinct(work => work) }
+
   // This names the line that supplies each work, which saves the prover a long search.
   prove every work in wanted {
     if is_covered(volumes, work) {
       supplier(volumes, work, bag, counting) is some(i) and lines[i].supplies.has(work)
+    }
+  }
+
+  prove if choices.all_distinct(choice => choice.work) {
+    every choice in counting {
+      every i, volume in volumes {
+        if volume.id == choice.volume {
+          volume.edition.works.has(choice.work)
+            and (supplier(volumes, choice.work, bag, counting) == i)
+              == (bag.has(volume.id) or not is_bagged(volumes, choice.work, bag))
+        }
+      }
     }
   }
 
@@ -268,8 +523,30 @@ pub fn supplier(volumes: [Volume], work: Str, bag: [VolumeId], choices: [Choice]
     }
   }
 
+  claim every volume in volumes {
+    if volume.edition.works.has(work) and choices.has(Choice { work, volume: volume.id }) {
+      result is some(i)
+        and (bag.has(volumes[i].id) != bag.has(volume.id)
+          or choices.has(Choice { work, volume: volumes[i].id }))
+    }
+  }
+
   volumes.find_max_by(volume => {
-    is_chosen = choices.any(choice => choice.work == work and choice.volume == volume.id)
-    (volume.contains(work), bag.has(volume.id), is_chosen, volume.edition.works.size)
+    is_choice = choices.has(Choice { work, volume: volume.id })
+    (volume.contains(work), bag.has(volume.id), is_choice, volume.edition.works.size)
   })
+}
+
+// The list is just what it would be without the choices that don't count.
+pub proof fn idle_choices_change_nothing(
+  catalog: Catalog,
+  ticks: Ticks,
+  wanted: [WorkId],
+  bag: [VolumeId],
+  choices: [Choice],
+  fewer: [Choice],
+) {
+  require fewer == choices.filter(choice => counts(choice, catalog, ticks, wanted))
+  claim picks(catalog, ticks, wanted, bag, choices: choices)
+    == picks(catalog, ticks, wanted, bag, choices: fewer)
 }
