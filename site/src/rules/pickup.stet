@@ -2,6 +2,9 @@
 import ./catalog { Catalog, Volume, VolumeId, WorkId }
 import ./choices { Choice, chosen_copies, counted, counts, is_chosen }
 import ./listings { can_take_now }
+import ./narrowing {
+  is_allowed, is_complete, is_covered, keeps_more, keeps_the_most, loses_no_work, ways_to_keep,
+}
 import ./planner { Need }
 import ./ticks { Ticks }
 import ./waits { wait_days }
@@ -11,44 +14,6 @@ spec fn is_essential(volumes: [Volume], position: Int, wanted: [WorkId]) -> Bool
   any work in wanted {
     every i, volume in volumes { volume.edition.works.has(work) == (i == position) }
   }
-}
-
-spec fn is_covered(volumes: [Volume], work: WorkId) -> Bool {
-  any volume in volumes { volume.edition.works.has(work) }
-}
-
-// Whether this volume is among them, and is the only one with some wanted work.
-spec fn needs(volumes: [Volume], volume: Volume, wanted: [WorkId]) -> Bool {
-  volumes.has(volume) and any work in wanted {
-    every other in volumes { other.edition.works.has(work) == (other == volume) }
-  }
-}
-
-// Whether this is some of what's at hand, with the whole bag and every wanted work.
-spec fn is_complete(part: [Volume], at_hand: [Volume], wanted: [WorkId], bag: [VolumeId]) -> Bool {
-  (every volume in part { at_hand.has(volume) })
-    and (every volume in at_hand {
-      if bag.has(volume.id) { part.has(volume) }
-    })
-    and every work in wanted {
-      if is_covered(at_hand, work) { is_covered(part, work) }
-    }
-}
-
-// Whether the brief would allow this trip, however tiring it is.
-spec fn is_allowed(trip: [Volume], at_hand: [Volume], wanted: [WorkId], bag: [VolumeId]) -> Bool {
-  is_complete(trip, at_hand, wanted, bag)
-    and every volume in trip { bag.has(volume.id) or needs(trip, volume, wanted) }
-}
-
-// Whether the other trip needs each chosen copy that this one does, and another too.
-spec fn keeps_more(other: [Volume], trip: [Volume], chosen: [Volume], wanted: [WorkId]) -> Bool {
-  (every volume in chosen {
-    if needs(trip, volume, wanted) { needs(other, volume, wanted) }
-  })
-    and any volume in chosen {
-      needs(other, volume, wanted) and not needs(trip, volume, wanted)
-    }
 }
 
 spec fn never_doubles_back(volumes: [Volume]) -> Bool {
@@ -138,212 +103,6 @@ fn trip_from(way: [Volume], wanted: [WorkId], bag: [VolumeId]) -> List<Volume> {
   claim never_doubles_back(result) and is_complete(result, way, wanted, bag)
 
   without_spares(shortlist(way, wanted, bag).sorted_by(walking_order), wanted, bag)
-}
-
-proof fn keeps_the_most(
-  trip: [Volume],
-  ways: [List<Volume>],
-  at: Int,
-  chosen: [Volume],
-  at_hand: [Volume],
-  wanted: [WorkId],
-  bag: [VolumeId],
-) {
-  require 0 <= at < ways.size and is_complete(trip, ways[at], wanted, bag)
-  require every other: List<Volume> {
-    if is_allowed(other, at_hand, wanted, bag) { is_fair_to(other, chosen, ways, wanted) }
-  }
-
-  claim every other: List<Volume> {
-    if is_allowed(other, at_hand, wanted, bag) { not keeps_more(other, trip, chosen, wanted) }
-  }
-
-  prove every volume in chosen {
-    if needs(ways[at], volume, wanted) { needs(trip, volume, wanted) }
-  }
-}
-
-spec fn is_kept(volume: Volume, ways: [List<Volume>], wanted: [WorkId]) -> Bool {
-  every way in ways { needs(way, volume, wanted) }
-}
-
-spec fn is_only_copy(chosen: Volume, work: Str, volumes: [Volume]) -> Bool {
-  volumes.has(chosen)
-    and every volume in volumes { volume == chosen or not volume.edition.works.has(work) }
-}
-
-spec fn is_within(trip: [Volume], way: [Volume]) -> Bool {
-  every volume in trip { way.has(volume) }
-}
-
-// A trip that needs the copies that are kept is still open, and needs none that was set aside.
-spec fn is_fair_to(
-  trip: [Volume],
-  chosen: [Volume],
-  ways: [List<Volume>],
-  wanted: [WorkId],
-) -> Bool {
-  if every volume in chosen {
-    if is_kept(volume, ways, wanted) { needs(trip, volume, wanted) }
-  } {
-    (any way in ways { is_within(trip, way) }) and every volume in chosen {
-      if needs(trip, volume, wanted) { is_kept(volume, ways, wanted) }
-    }
-  } else {
-    true
-  }
-}
-
-// A chosen copy is spare unless it's the only source of some wanted work. So this returns the ways
-// to narrow what's at hand until each one is, and any trip that's planned from those needs them
-// all. If there's no way to keep a copy along with the later ones, it's set aside.
-fn ways_to_keep(
-  chosen: [Volume],
-  at_hand: [Volume],
-  wanted: [WorkId],
-  bag: [VolumeId],
-) -> List<List<Volume>> {
-  claim not result.is_empty()
-  claim every way in result { is_complete(way, at_hand, wanted, bag) }
-  claim if at_hand.all_distinct(volume => volume.id) {
-    every way in result { way.all_distinct(volume => volume.id) }
-  }
-
-  claim every trip: List<Volume> {
-    if is_allowed(trip, at_hand, wanted, bag) { is_fair_to(trip, chosen, result, wanted) }
-  }
-
-  var ways: List<List<Volume>> = [at_hand.list()]
-  for at, volume in reverse chosen {
-    invariant not ways.is_empty() and every way in ways { is_complete(way, at_hand, wanted, bag) }
-    invariant if at_hand.all_distinct(it => it.id) {
-      every way in ways { way.all_distinct(it => it.id) }
-    }
-
-    invariant every trip: List<Volume> {
-      if is_allowed(trip, at_hand, wanted, bag) { is_fair_to(trip, chosen[at..], ways, wanted) }
-    }
-
-    narrowed = ways_to_need(volume, ways, wanted, bag)
-    spec before = ways
-    if not narrowed.is_empty() { ways = narrowed }
-    prove every earlier in chosen {
-      if is_kept(earlier, before, wanted) { is_kept(earlier, ways, wanted) }
-    }
-  }
-
-  ways
-}
-
-fn ways_to_need(
-  chosen: Volume,
-  ways: [List<Volume>],
-  wanted: [WorkId],
-  bag: [VolumeId],
-) -> List<List<Volume>> {
-  claim is_kept(chosen, result, wanted)
-  claim every kept in result {
-    any way in ways {
-      is_complete(kept, way, wanted, bag)
-        and if way.all_distinct(it => it.id) { kept.all_distinct(it => it.id) }
-    }
-  }
-
-  claim every trip: List<Volume> {
-    every way in ways {
-      if is_allowed(trip, way, wanted, bag) and needs(trip, chosen, wanted) {
-        any kept in result { is_within(trip, kept) }
-      }
-    }
-  }
-
-  // The ways only differ where omnibuses overlap, so there are few without the repeats.
-  narrowed = ways.flat_map(way => ways_within(way, chosen, wanted, bag))
-  distinct = Set.of(narrowed).keys()
-  prove every kept in narrowed { distinct.has(kept) }
-  distinct
-}
-
-// Returns a way for each wanted work that could be left to the chosen copy alone.
-fn ways_within(
-  way: [Volume],
-  chosen: Volume,
-  wanted: [WorkId],
-  bag: [VolumeId],
-) -> List<List<Volume>> {
-  claim every kept in result {
-    needs(kept, chosen, wanted)
-      and is_complete(kept, way, wanted, bag)
-      and if way.all_distinct(it => it.id) { kept.all_distinct(it => it.id) }
-  }
-
-  claim every trip: List<Volume> {
-    if is_allowed(trip, way, wanted, bag) and needs(trip, chosen, wanted) {
-      any kept in result { is_within(trip, kept) }
-    }
-  }
-
-  var found = List<List<Volume>>()
-  for at, work in chosen.edition.works {
-    invariant every trip: List<Volume> {
-      every seen in chosen.edition.works[..at] {
-        if wanted.has(seen)
-            and is_allowed(trip, way, wanted, bag)
-            and is_only_copy(chosen, seen, trip) {
-          any kept in found { is_within(trip, kept) }
-        }
-      }
-    }
-
-    if wanted.has(work) and leave_to(chosen, work, way, wanted, bag) is some(kept) {
-      found.push(kept)
-    }
-  }
-
-  found
-}
-
-// Drops the work's other copies, and any that the chosen one makes useless. Returns none if that
-// would lose another work, or something in the bag.
-fn leave_to(
-  chosen: Volume,
-  work: Str,
-  way: [Volume],
-  wanted: [WorkId],
-  bag: [VolumeId],
-) -> List<Volume>? {
-  claim if result is some(kept) {
-    is_complete(kept, way, wanted, bag)
-      and is_only_copy(chosen, work, kept)
-      and if way.all_distinct(it => it.id) { kept.all_distinct(it => it.id) }
-  }
-
-  claim every trip: List<Volume> {
-    if is_allowed(trip, way, wanted, bag) and is_only_copy(chosen, work, trip) {
-      result is some(kept) and is_within(trip, kept)
-    }
-  }
-
-  kept = way.filter(volume => {
-    volume == chosen
-      or (not volume.contains(work) and (bag.has(volume.id) or adds_to(volume, chosen, wanted)))
-  })
-
-  has_whole_bag = way.all(volume => not bag.has(volume.id) or kept.has(volume))
-  if kept.has(chosen) and has_whole_bag and loses_no_work(kept, way, wanted) { kept } else { none }
-}
-
-fn adds_to(volume: Volume, chosen: Volume, wanted: [WorkId]) -> Bool {
-  volume.edition.works.any(work => wanted.has(work) and not chosen.contains(work))
-}
-
-fn loses_no_work(kept: [Volume], at_hand: [Volume], wanted: [WorkId]) -> Bool {
-  claim result == every work in wanted {
-    if is_covered(at_hand, work) { is_covered(kept, work) }
-  }
-
-  obtainable = wanted.filter(work => at_hand.any(volume => volume.contains(work)))
-  obtainable.all(work => kept.any(volume => volume.contains(work)))
 }
 
 fn walking_order(volume: Volume) -> (Int, Int, Text, Text) {
