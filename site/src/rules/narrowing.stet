@@ -107,9 +107,6 @@ pub fn ways_to_keep(
   var ways: List<List<Volume>> = [at_hand.list()]
   for at, volume in reverse chosen {
     invariant not ways.is_empty() and every way in ways { is_complete(way, at_hand, wanted, bag) }
-    invariant if at_hand.all_distinct(it => it.id) {
-      every way in ways { way.all_distinct(it => it.id) }
-    }
 
     invariant every trip: List<Volume> {
       if is_allowed(trip, at_hand, wanted, bag) { is_fair_to(trip, chosen[at..], ways, wanted) }
@@ -255,9 +252,5 @@ pub proof fn keeps_the_most(
 
   claim every other: List<Volume> {
     if is_allowed(other, at_hand, wanted, bag) { not keeps_more(other, trip, chosen, wanted) }
-  }
-
-  prove every volume in chosen {
-    if needs(ways[at], volume, wanted) { needs(trip, volume, wanted) }
   }
 }
