@@ -62,7 +62,7 @@ A reservation here is only your note, and you must still ask the library. The lo
 - Volumes at home are in order of the whole title, including any "The" or "A", without case or accents.
 - A work in a volume that you hold says "At home", or else "In your bag", wanted or not. Failing those, one in a reservation says "Reserved by you". A series' next unread book shows all three. That changes no wait, order or count in the catalog.
 - Marking a work as read takes it off the list, and Undo puts it back. Neither moves a volume. Undo is withdrawn if another tab saves a change.
-- The pickup list prefers fewer branches, then fewer volumes, and then thinner ones. A branch that something in your bag came from is a stop already. So it may choose a different copy from the one that the catalog shows for a work by itself.
+- The pickup list prefers fewer branches, then fewer volumes, and then thinner ones. A chosen copy's branch is a stop already, and so is one that something in your bag came from. So it may choose a different copy from the one that the catalog shows for a work by itself.
 - Each copy has its own queue. Its wait is the days until it's due, and 21 more for each reader ahead. A copy that's due today is expected tomorrow, and an overdue one in 7 days.
 - A hint only suggests another language if the work has no copy at all in a ticked one.
 - After a hint, the focus follows its work and brings it into view. So it does after Undo, unless you've moved on. If a hint in "Reservations" makes its work available today, the work leaves that screen, and the focus stays there.
@@ -100,6 +100,14 @@ The pickup list:
 - The trip is just what it would be if the works at home weren't on your list.
 - "At home" has exactly your volumes at home, once each and in order of title. The works that count as at home, or as in your bag, are exactly those inside the volumes there.
 
+Choices:
+
+- **A choice never sends you for a copy that you couldn't take, or costs you a work.** All of the above holds whatever you've chosen, and the same works are left waiting.
+- **A chosen copy is only left out if it has to be.** No trip could need it, along with the chosen copies that this one needs, without a spare volume or a lost work. Which of two rival choices is kept is only tested.
+- The list is exactly what it would be without the choices that don't count.
+- A line is marked as your choice just if it's the copy of one that counts. It's credited with that work, unless you've yet to take it and the work is in your bag.
+- The choices that are said to be set aside are exactly those that count, but whose copies aren't listed.
+
 Reservations:
 
 - The waiting works are exactly the wanted ones that are in no volume on today's list, in your bag or at home.
@@ -112,8 +120,9 @@ Reservations:
 Your lists, after any order of steps:
 
 - Adding, removing, marking, ticking off, finishing a trip and returning change only what the rules above say.
+- **A work has one choice at most, which only its boxes change.** Ticking one lists the work, and unticking it clears just that choice. Neither changes anything else that's saved, such as the ticks from which the catalog is worked out. Saved text with two choices for a work counts as unreadable.
 - **A reservation goes only when you untick it or collect it,** and collecting takes just that volume home.
-- **Reserving, cancelling and choosing the next trip change nothing else that's saved.** So they leave alone the ticks, list, bag and home, from which the catalog and today's trip are worked out.
+- **Reserving, cancelling and choosing the next trip change nothing else that's saved.** So they leave alone the ticks, list, choices, bag and home, from which the catalog and today's trip are worked out.
 - A volume enters your bag only when you tick it, and leaves only when you untick it or finish the trip. Finishing takes the whole bag home, and a volume leaves home only when it's the one returned.
 - **No volume is in two of your reservations, bag and home.** Saved text that says otherwise counts as unreadable.
 - Undo clears the marks that its step made, puts back the works that it took off your list, and changes nothing else. It never marks a work as read. Straight after the mark, it gives back all that you had.
@@ -124,9 +133,11 @@ Your lists, after any order of steps:
 - Everything that's drawn, including the counts, hints, dates, timelines and floor plans. For several sets of ticks, the order, waits and counts on the page are compared with ones worked out from the raw collection.
 - That the page passes your ticks and lists to the rules, and saves what they return. Four walks of 100 random steps compare the saved list, marks, bag and volumes at home with a plain model.
 - That a trip has the fewest stops, then the fewest volumes, and then the thinnest. The planner and the pickup list are each compared with trying every choice on small generated shelves, with and without a bag or volumes at home.
+- That the later of two rival choices is kept, and that the rest of the trip has the usual preferences. That's compared with trying every trip on small generated shelves.
 - That the suggestions have the fewest stops, then the fewest copies, the shortest waits and the thinnest, and that they stay still as you reserve them. They're compared with trying every choice on small generated shelves.
-- That the catalog and the pickup list are drawn the same after you reserve copies and choose a trip.
-- The order along one shelf, and that the list stays still as you tick it off.
+- That the catalog and the pickup list are drawn the same after you reserve copies and choose a trip, and the catalog, series and suggestions after you choose copies.
+- Which rows have "Take this copy", and that no two boxes in a table have the same name.
+- The order along one shelf, and that the list stays still as you tick it off, with or without choices.
 - Which words match a work, the suggestions, and which copy is offered or hinted when waits are equal.
 - That Undo starts from what was really saved, and reverses nothing that another tab has changed since.
 - The notice of lost lists, where a hint leaves the focus, and /index.html.
