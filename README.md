@@ -75,7 +75,10 @@ A reservation here is only your note, and you must still ask the library. The lo
 
 ## What's proved
 
-These hold for any collection and any reader. They're claims about the functions in site/src/rules and site/src/profile.stet, for calls that return. No claim reaches what's drawn or stored.
+These hold for any collection and any reader. They're claims about the functions in site/src/rules and site/src/profile.stet, for calls that return. They share two gaps:
+
+- No claim reaches what's drawn, saved or loaded. If two tabs save in the same instant, one change can be lost.
+- No claim says that a trip or a set of suggestions is the best one. A planner proposes each, and its proposal is checked on every call. If it left a work out, a plan with perhaps more stops would be used.
 
 The brief's rules:
 
@@ -94,7 +97,7 @@ The catalog:
 
 The pickup list:
 
-- It only sends you for copies that you could take now, and it covers every wanted work that has one and isn't at home. The planner itself isn't proved: its proposal is checked on every call, and if that left a work out, a list with perhaps more stops would be used.
+- It only sends you for copies that you could take now, and it covers every wanted work that has one and isn't at home.
 - It has every volume in your bag, and no volume twice. It never goes back to a branch, or to a shelf within one.
 - A wanted work is credited to a volume at home if one contains it, or else to one in your bag if one does. So a volume that's credited with nothing can be put back.
 - The trip is just what it would be if the works at home weren't on your list.
@@ -102,30 +105,33 @@ The pickup list:
 
 Choices:
 
-- **A choice never sends you for a copy that you couldn't take, or costs you a work.** All of the above holds whatever you've chosen, and the same works are left waiting.
-- **A chosen copy is only left out if it has to be.** No trip could need it, along with the chosen copies that this one needs, without a spare volume or a lost work. Which of two rival choices is kept is only tested.
+- **A choice never sends you for a copy that you couldn't take, or costs you a work.** The pickup list's rules hold whatever you've chosen, and the same works are left waiting.
+- **A chosen copy is only left out if it has to be.** What's proved is a little less: any trip with that copy would lose a wanted work, ask for a spare volume, or push out another chosen copy. Making a chosen copy in your bag spare counts as pushing it out, so a choice can be left out though the list could have both. Which of two rival choices is kept is only tested.
 - The list is exactly what it would be without the choices that don't count.
-- A line is marked as your choice just if it's the copy of one that counts. It's credited with that work, unless you've yet to take it and the work is in your bag.
-- The choices that are said to be set aside are exactly those that count, but whose copies aren't listed.
+- A line says "Your choice" if, and only if, you chose its copy and that choice counts. The line is for the work that you chose it for, unless that work is in your bag and the copy isn't.
+- You're told of every choice that counts but is left out, and of no other. So you aren't told of one whose work is at home.
 
 Reservations:
 
 - The waiting works are exactly the wanted ones that are in no volume on today's list, in your bag or at home.
-- **Every waiting work that has an acceptable copy gets one in time, and no suggestion is spare.** Each is in time for a waiting work that no other suggestion or reservation is in time for. As with the pickup list, the planner's proposal is checked on every call, and a plan with perhaps more stops stands behind it.
+- **Every waiting work that has an acceptable copy gets a copy in time,** which means by your next trip, or else as soon as any acceptable one. It may be a copy that you reserved with other ticks.
+- **No suggestion is spare.** Without it, some waiting work would have no copy in time.
 - A suggestion is acceptable, and is never a copy that you hold or could take today.
 - Every reservation is listed, and no copy twice. Those that are ready by the trip are on it, and all are in the order given above.
-- A waiting work is credited just once, to a copy that's in time: a reservation first, and then the soonest. If it's credited to none, it's among those with no acceptable copy, and has no reserved one either.
-- A work's days late are exactly its copy's wait less its shortest acceptable one, when that's more than none.
+- A waiting work is credited just once, to a copy that's in time: a reservation first, and then the soonest. The rest are listed under "No acceptable copy", and really have none, nor a reserved one.
+- If a work comes later than its soonest acceptable copy would, the number of days is exact.
 
 Your lists, after any order of steps:
 
 - Adding, removing, marking, ticking off, finishing a trip and returning change only what the rules above say.
-- **A work has one choice at most, which only its boxes change.** Ticking one lists the work, and unticking it clears just that choice. Neither changes anything else that's saved, such as the ticks from which the catalog is worked out. Saved text with two choices for a work counts as unreadable.
+- **A work has one choice at most, which only its boxes change.** Ticking one lists the work, and unticking it clears just that choice. Neither changes anything else that's saved, such as the ticks from which the catalog is worked out.
 - **A reservation goes only when you untick it or collect it,** and collecting takes just that volume home.
 - **Reserving, cancelling and choosing the next trip change nothing else that's saved.** So they leave alone the ticks, list, choices, bag and home, from which the catalog and today's trip are worked out.
 - A volume enters your bag only when you tick it, and leaves only when you untick it or finish the trip. Finishing takes the whole bag home, and a volume leaves home only when it's the one returned.
-- **No volume is in two of your reservations, bag and home.** Saved text that says otherwise counts as unreadable.
-- Undo clears the marks that its step made, puts back the works that it took off your list, and changes nothing else. It never marks a work as read. Straight after the mark, it gives back all that you had.
+- **No volume is in two of your reservations, bag and home.**
+- Undo of "I’ve read it" clears the marks that it made, puts back the works that it took off your list, and changes nothing else. It never marks a work as read. Straight after the mark, it gives back all that you had.
+
+Saved text is checked whenever it's loaded. If it has two choices for a work, or a volume in two places, it counts as unreadable.
 
 ## What's only tested
 
@@ -139,7 +145,7 @@ Your lists, after any order of steps:
 - Which rows have "Take this copy", and that no two boxes in a table have the same name.
 - The order along one shelf, and that the list stays still as you tick it off, with or without choices.
 - Which words match a work, the suggestions, and which copy is offered or hinted when waits are equal.
-- That Undo starts from what was really saved, and reverses nothing that another tab has changed since.
+- That Undo starts from what was really saved, and that Undo of a mark reverses nothing that another tab has changed since. Undo of a hint unticks its boxes, even if another tab has unticked and ticked them again.
 - The notice of lost lists, where a hint leaves the focus, and /index.html.
 - Saving, loading an earlier version's lists, Undo of a hint's ticks, two tabs at once, printing and small screens.
 
