@@ -1,5 +1,6 @@
 #!/usr/bin/env python3
 """On a phone 390 pixels wide, the page fits with the browser's type at up to 32 pixels."""
+import json
 import pathlib
 import sys
 
@@ -9,15 +10,19 @@ WIDTH = 390
 SPILLS = pathlib.Path(__file__).with_name("spills.js").read_text()
 SCREENS = ["/", "/?screen=series", "/?screen=pickup", "/?screen=reservations"]
 
+# A browser's "large" type is 20 pixels, and the layout for large type starts there.
+LARGE = 20
+SIZES = [16, LARGE - 1, LARGE, 24, 32]
+
 faults = []
 
 
 def expect_fit(tab, where, sizes, wide=()):
-    """Nothing spills, and each selector in `wide` finds something half as wide as the window."""
+    """Nothing spills, and with large type, what each of `wide` finds is half as wide as the window."""
     for size in sizes:
         tab.set_type_size(size)
         found = tab.evaluate(SPILLS)
-        for selector in wide:
+        for selector in wide if size >= LARGE else []:
             if tab.evaluate(f"document.querySelector('{selector}').offsetWidth") < WIDTH / 2:
                 found.append(f"{selector} is too narrow")
         faults.extend(f"{where}, at {size} pixels: {fault}" for fault in found)
@@ -32,9 +37,63 @@ def sample_list_fits(tab):
         expect_fit(tab, address, [24, 32], wide)
 
 
+def every_screen_fits(tab, state, works):
+    for address in SCREENS + [f"/?work={work}" for work in works]:
+        tab.visit(address)
+        wide = [".search input", ".blurb"] if address == "/" else []
+        expect_fit(tab, f"{address} {state}", SIZES, wide)
+
+
+def every_state_fits(tab):
+    """Takes a reader who wants every work through their trip, so that each control gets drawn."""
+    tab.evaluate("localStorage.clear()")
+    every_screen_fits(tab, "on a first visit", ["no-such-work"])
+
+    tab.visit("/")
+    works = tab.evaluate("[...document.querySelectorAll('.work')].map(it => it.id.slice('work-'.length))")
+    tab.evaluate(f"localStorage.profile = JSON.stringify({json.dumps({'wanted': works})})")
+    for work in works:
+        tab.visit(f"/?work={work}")
+        click_all(tab, "tbody tr:first-child input")
+        expect_fit(tab, f"{work} with a choice", SIZES, [".blurb"])
+
+    tab.visit("/?screen=reservations")
+    click_all(tab, ".request input")
+    tab.visit("/?screen=pickup")
+    click_all(tab, ".stop:first-of-type input")
+    tab.click(".toolbar .primary", then=".at-home")
+    click_all(tab, ".pick input")
+    every_screen_fits(tab, "with volumes reserved, bagged and at home", works)
+
+
+def click_all(tab, selector):
+    tab.evaluate(f"document.querySelectorAll('{selector}').forEach(it => it.click())")
+
+
+def what_opens_over_the_page_fits(tab):
+    for size in SIZES:
+        tab.evaluate("localStorage.clear()")
+        tab.set_type_size(size)
+        tab.visit("/?query=nothing-has-this&scope=subject")
+        expect_fit(tab, "an empty search", [size])
+
+        tab.visit("/")
+        tab.evaluate("document.querySelector('.search input').focus()")
+        tab.call("Input.insertText", text="ma")
+        tab.wait_for(".suggestion")
+        expect_fit(tab, "the suggestions", [size])
+
+        tab.visit("/")
+        tab.click(".sooner button", then=".toast")
+        tab.click(".opener", then="dialog")
+        expect_fit(tab, "a toast and the sheet of ticks", [size])
+
+
 with open_tab() as phone:
     phone.resize(WIDTH, 800)
     sample_list_fits(phone)
+    every_state_fits(phone)
+    what_opens_over_the_page_fits(phone)
 
 if faults:
     sys.exit("\n".join(faults[:40] + [f"{len(faults)} faults in all"]))
