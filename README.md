@@ -7,6 +7,7 @@ It's a web page with no server, written in Stet. Stet's pages are experimental, 
     stet run --watch    # serves it at http://127.0.0.1:8080, and needs Node 22.15 or later
     stet prove          # proves the claims
     stet test           # runs the tests, a few of which need Chromium
+    stet test --scripts # also tries large type on the built site, and needs Python 3.10 or later
     stet release        # writes site/dist, to be served as plain files at the top of a site
 
 ## Using it
@@ -52,6 +53,10 @@ A reservation here is only your note, and you must still ask the library. The lo
 - A reservation stays, and counts, whatever your ticks, list, marks, Undo or choice of trip. It goes only when you untick it or collect it, which takes it straight home. If nothing is credited to it, it says that you can cancel it.
 - No volume is ever in two of your reservations, bag and home. So in a tab that's out of date, reserving a volume that you hold does nothing, and nor does collecting one that's no longer reserved.
 - Reserving, cancelling and choosing the next trip never change today's pickup list, or any wait, order or count in the catalog.
+
+## On a phone
+
+- At 390 pixels, with the browser's type at up to 32 pixels, no screen scrolls sideways, and text and controls stay inside their cards. Only the strip of subjects scrolls, by itself. From 20 pixels, what was side by side is stacked.
 
 ## Where the brief was silent
 
@@ -146,6 +151,7 @@ Saved text is checked whenever it's loaded. If it has two choices for a work, or
 - The order along one shelf, and that the list stays still as you tick it off, with or without choices.
 - Which words match a work, the suggestions, and which copy is offered or hinted when waits are equal.
 - That Undo starts from what was really saved, and that Undo of a mark reverses nothing that another tab has changed since. Undo of a hint unticks its boxes, even if another tab has unticked and ticked them again.
+- That every screen fits a phone with large type. test/large_type.py measures each element, at five sizes.
 - The notice of lost lists, where a hint leaves the focus, and /index.html.
 - Saving, loading an earlier version's lists, Undo of a hint's ticks, two tabs at once, printing and small screens.
 

@@ -31,6 +31,7 @@ hgroup p { margin-top: 0.4rem; font-size: 1rem }
 [id^="work-"], #verdict { scroll-margin-block: 1rem 6rem }
 
 .empty { gap: 0.8rem; overflow-wrap: anywhere }
+.empty button { white-space: normal }
 
 .eyebrow {
   font: 700 0.72rem var(--font-sans);
@@ -43,3 +44,16 @@ button:not(.primary, .link, .plain, th *) { box-shadow: inset 0 0 0 1px var(--ru
 
 a.quiet { color: inherit; text-decoration: none }
 a.quiet:hover { text-decoration: underline }
+
+/* Large type leaves a phone under 20rem wide. Each sheet then stacks what was side by side. */
+@media screen {
+  body { container-type: inline-size }
+}
+
+@container (width < 20rem) {
+  main { overflow-wrap: break-word }
+  button, .button { max-width: 100%; white-space: normal }
+  .empty { padding-inline: 0.6rem }
+  .toast { flex-wrap: wrap; justify-content: space-between }
+  .toast > :first-child { flex-basis: 100% }
+}

@@ -91,6 +91,7 @@ def what_opens_over_the_page_fits(tab):
 
 with open_tab() as phone:
     phone.resize(WIDTH, 800)
+    phone.call("Emulation.setTouchEmulationEnabled", enabled=True)
     sample_list_fits(phone)
     every_state_fits(phone)
     what_opens_over_the_page_fits(phone)

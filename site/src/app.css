@@ -40,6 +40,12 @@ footer { padding: 1rem 1rem 2rem; text-align: center; font-size: 0.85rem }
   nav :global(svg) { display: none }
 }
 
+@container (width < 20rem) {
+  .masthead, .frame { padding-inline: 0.5rem }
+  nav { margin-inline: -0.5rem }
+  nav a { flex-basis: 40%; padding-inline: 0.1rem }
+}
+
 @media print {
   .masthead { display: none }
 }

@@ -19,6 +19,11 @@ button { flex: none }
   .at-home { padding: 1rem 1rem 0.25rem }
 }
 
+@container (width < 20rem) {
+  .at-home { padding-inline: 0.6rem }
+  .loan { flex-direction: column; gap: 0.5rem }
+}
+
 @media print {
   .at-home { display: none }
 }

@@ -25,6 +25,13 @@ strong { display: block; font: 700 1.15rem/1.2 var(--font-heading) }
   .stop { grid-template-columns: 1fr; padding: 1rem }
 }
 
+@container (width < 20rem) {
+  .stop { grid-template-columns: minmax(0, 1fr); padding-inline: 0.6rem }
+  label { flex-wrap: wrap; row-gap: 0.3rem }
+  label > :last-child { flex-basis: 100% }
+  .pick :global(.supplies) { margin-left: 0 }
+}
+
 @media print {
   .stop { grid-template-columns: 13rem 1fr; break-inside: avoid }
 }

@@ -22,6 +22,10 @@ label { font-weight: 400; white-space: nowrap }
   .request { grid-template-columns: 1fr }
 }
 
+@container (width < 20rem) {
+  .controls { flex-direction: column; align-items: start; height: 4.5rem }
+}
+
 @media screen {
   .on-paper { display: none }
 }

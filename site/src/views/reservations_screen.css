@@ -12,6 +12,11 @@ ul { display: grid; gap: 0.6rem; margin: 0.6rem 0 0; padding: 0; list-style: non
   section.sheet { padding: 1rem 1rem 0.25rem }
 }
 
+@container (width < 20rem) {
+  section.sheet { padding-inline: 0.6rem }
+  label { flex-wrap: wrap }
+}
+
 @media print {
   .toolbar, .no-copy :global(.actions), .no-copy :global(.sooner) { display: none }
   hgroup, h2, h3 { break-after: avoid }

@@ -24,3 +24,7 @@ li :global(.cover) { transition: translate 0.2s, opacity 0.2s }
   li > a { padding-inline: 0.6rem }
   .up-next { padding: 0.8rem 0 0; border-left: 0; border-top: 1px dashed var(--rule) }
 }
+
+@container (width < 20rem) {
+  .series { padding-inline: 0.6rem; overflow-wrap: anywhere }
+}

@@ -21,8 +21,12 @@ legend { margin: 0 0 0.3rem; padding: 0 }
 
 @media (max-width: 62rem) {
   aside { display: none }
-  .opener { display: inline-flex }
+  .opener { display: inline-flex; white-space: normal }
   fieldset { grid-template-columns: 1fr 1fr; gap: 0.6rem 1.5rem }
+}
+
+@container (width < 20rem) {
+  fieldset { grid-template-columns: 1fr }
 }
 
 @media print {

@@ -18,3 +18,10 @@ h3 a:hover { text-decoration-color: var(--ready) }
   .work { grid-template-columns: auto 1fr }
   .getting { grid-column: 1 / -1; padding: 0.7rem 0 0; border-left: 0; border-top: 1px dashed var(--rule) }
 }
+
+@container (width < 20rem) {
+  .work { --cover-width: 16vw; grid-template-columns: auto minmax(0, 1fr); gap: 0.4rem 0.6rem; padding-inline: 0.6rem }
+  .about { display: contents }
+  .about > :global(:not(h3)) { grid-column: 1 / -1 }
+  h3 { align-self: center }
+}

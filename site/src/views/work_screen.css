@@ -14,3 +14,8 @@ ol { margin: 0.4rem 0 0 }
   header { --cover-width: 5.5rem; grid-template-columns: auto 1fr; column-gap: 1rem }
   .verdict { grid-column: 1 / -1 }
 }
+
+@container (width < 20rem) {
+  header { grid-template-columns: minmax(0, 1fr) }
+  .verdict, .omnibus { padding-inline: 0.6rem }
+}
