@@ -249,3 +249,16 @@ test "after any trips, the next is what a new reader's would be for the works no
     if not bag.is_empty() { tab.click("Finish this trip") }
   }
 }
+
+test "ticking off the sample list, and unticking it, moves none of its boxes" {
+  set_time_limit(2m)
+  tab = open_sample()
+  tab.resize(each(320, 390, 768, 1024, 1280), 2400)
+  (titles, before) = (tab.texts(css(".pick strong")), tab.bounding_boxes(css(".pick input")))
+  expect titles.size == 5
+  for i, title in titles + titles.reversed() {
+    tab.click("In my bag: {title}")
+    expect tab.bounding_boxes(css(".pick input")) == before
+    expect tab.is_visible("Finish this trip") == (i < 9)
+  }
+}
