@@ -37,6 +37,19 @@ def sample_list_fits(tab):
         expect_fit(tab, address, [24, 32], wide)
 
 
+def ticks_move_no_line(tab):
+    tops = "[...document.querySelectorAll('main li, footer')].map(it => it.offsetTop)"
+    for size in SIZES:
+        tab.set_type_size(size)
+        for address in ["/?screen=pickup", "/?screen=reservations"]:
+            tab.visit(address)
+            before = tab.evaluate(tops)
+            for selector in ["input", "input:checked"]:
+                click_all(tab, f":is(.pick, .request) {selector}")
+                if tab.evaluate(tops) != before:
+                    faults.append(f"{address}, at {size} pixels: a tick moves a line")
+
+
 def every_screen_fits(tab, state, works):
     for address in SCREENS + [f"/?work={work}" for work in works]:
         tab.visit(address)
@@ -93,6 +106,7 @@ with open_tab() as phone:
     phone.resize(WIDTH, 800)
     phone.call("Emulation.setTouchEmulationEnabled", enabled=True)
     sample_list_fits(phone)
+    ticks_move_no_line(phone)
     every_state_fits(phone)
     what_opens_over_the_page_fits(phone)
 
