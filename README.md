@@ -57,6 +57,7 @@ A reservation here is only your note, and you must still ask the library. The lo
 ## On a phone
 
 - At 390 pixels, with the browser's type at up to 32 pixels, no screen scrolls sideways, and text and controls stay inside their cards. Only the strip of subjects scrolls, by itself. From 20 pixels, what was side by side is stacked.
+- At any width from 320 pixels, the pickup list keeps room for its buttons, so ticking or unticking a line moves none. Lines only change when the plan or a work's credit does.
 
 ## Where the brief was silent
 
@@ -148,7 +149,7 @@ Saved text is checked whenever it's loaded. If it has two choices for a work, or
 - That the suggestions have the fewest stops, then the fewest copies, the shortest waits and the thinnest, and that they stay still as you reserve them. They're compared with trying every choice on small generated shelves.
 - That the catalog and the pickup list are drawn the same after you reserve copies and choose a trip, and the catalog, series and suggestions after you choose copies.
 - Which rows have "Take this copy", and that no two boxes in a table have the same name.
-- The order along one shelf, and that the list stays still as you tick it off, with or without choices.
+- The order along one shelf, and that the list keeps its lines as you tick it off, with or without choices. That they keep their places on the screen is measured on random lists, at several widths.
 - Which words match a work, the suggestions, and which copy is offered or hinted when waits are equal.
 - That Undo starts from what was really saved, and that Undo of a mark reverses nothing that another tab has changed since. Undo of a hint unticks its boxes, even if another tab has unticked and ticked them again.
 - That every screen fits a phone with large type. test/large_type.py measures each element, at five sizes.

@@ -57,26 +57,36 @@ fn summary(picks: [Pick], stops: Int) -> Text {
 view Toolbar() {
   live in_bag = reader.picks.filter(pick => pick.is_in_bag).flat_map(pick => pick.supplies)
   live held = @in_bag + reader.wanted_at_home
-  live place = if reader.wanted_at_home.is_empty() {
-    "in my bag"
-  } else if @in_bag.is_empty() {
-    "at home"
-  } else {
-    "in my bag and at home"
-  }
 
-  <div class="row toolbar">
-    if not @held.is_empty() {
-      <button on.click={reader.set_finished(@held, true)}>
-        "I’ve read the {@held.size.with_noun("work", "works")} {@place}"
-      </button>
-    }
-    if not reader.picks.is_empty() {
-      <button on.click={Window.print()}><Icon name={icons.printer}/>"Print"</button>
-    }
-    if reader.picks.any(pick => pick.is_in_bag) {
-      <button class="primary" on.click={reader.finish_trip()}>"Finish this trip"</button>
-    }
+  <div class="toolbar">
+    <div class="row">
+      if not @held.is_empty() {
+        <button on.click={reader.set_finished(@held, true)}>
+          {wording.have_read(@in_bag.size, reader.wanted_at_home.size)}
+        </button>
+      }
+      if not reader.picks.is_empty() {
+        <button on.click={Window.print()}><Icon name={icons.printer}/>"Print"</button>
+      }
+      if reader.picks.any(pick => pick.is_in_bag) {
+        <button class="primary" on.click={reader.finish_trip()}>"Finish this trip"</button>
+      }
+    </div>
+    if not reader.picks.is_empty() { <RoomForButtons/> }
+  </div>
+}
+
+// An unseen copy of the toolbar as it is with every line ticked, so that no tick makes it grow.
+view RoomForButtons() {
+  live on_trip = reader.picks.sum(pick => Int(pick.supplies.size))
+
+  <div class="row room">
+    <span
+      class="button"
+      data-words={wording.have_read(@on_trip, reader.wanted_at_home.size)}
+    ></span>
+    <span class="button" data-words="Print"><Icon name={icons.printer}/></span>
+    <span class="button primary" data-words="Finish this trip"></span>
   </div>
 }
 

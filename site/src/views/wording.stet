@@ -42,3 +42,15 @@ pub fn trip(works: Int, volumes: Int, stops: Int) -> Text {
   load = "{works.with_noun("work", "works")} in {volumes.with_noun("volume", "volumes")}"
   "{load}, from {stops.with_noun("branch", "branches")}."
 }
+
+pub fn have_read(in_bag: Int, at_home: Int) -> Text {
+  place = if at_home == 0 {
+    "in my bag"
+  } else if in_bag == 0 {
+    "at home"
+  } else {
+    "in my bag and at home"
+  }
+
+  "I’ve read the {(in_bag + at_home).with_noun("work", "works")} {place}"
+}
