@@ -1,5 +1,5 @@
 import test_tabs { BrowserTab, css, open_blank_tab, open_tab }
-import ./steps { show_list, want }
+import ./steps { show_list, take_home, want }
 
 with test_tabs
 
@@ -183,4 +183,54 @@ test "a choice is set aside while its work is in the bag in another volume" {
   tab.click("In my bag: {widow}")
   expect trip(tab) == "{one_volume} | Central | Paperback, 2008 | Your choice | {widow}"
   expect not tab.is_visible(set_aside)
+}
+
+fn at_home_notice(title: Str) -> Text {
+  "You have {title} at home, so the copy that you chose is left out."
+}
+
+// Gives the notices on the work's screen, and then those on the pickup list.
+fn notices(tab: BrowserTab, title: Str) -> List<Text> {
+  open_work(tab, title)
+  on_work = tab.texts(css(".set-aside"))
+  show_list(tab)
+  on_work + tab.texts(css(".set-aside"))
+}
+
+test "a choice is left out, and says so, while another copy of its work is at home" {
+  tab = open_tab("/")
+  toggle(tab, ferry, paperback)
+  show_list(tab)
+  take_home(tab, [ferry])
+  expect notices(tab, ferry).is_empty()
+
+  toggle(tab, ferry, hardback)
+  expect notices(tab, ferry) == [at_home_notice(ferry), at_home_notice(ferry)]
+  expect trip(tab) == "There’s nothing to collect today."
+
+  tab.click("Returned: {ferry}")
+  expect notices(tab, ferry).is_empty()
+  expect trip(tab) == "{one_volume} | Saltgate | Hardback, 2016 | Your choice | {ferry}"
+}
+
+test "there's no notice once the chosen copy is on the pickup list for another work" {
+  tab = open_tab("/")
+  want(tab, [widow])
+  take_home(tab, [widow])
+  toggle(tab, widow, omnibus)
+  expect notices(tab, widow) == [at_home_notice(widow), at_home_notice(widow)]
+
+  want(tab, ["Low Water"])
+  expect trip(tab) == "{one_volume} | Central | Paperback, 2008 | Low Water"
+  expect notices(tab, widow).is_empty()
+}
+
+test "there's no notice for a work at home that's off the list, or a copy that couldn't be taken" {
+  tab = open_tab("/")
+  want(tab, [widow])
+  take_home(tab, [widow])
+  toggle(tab, widow, omnibus)
+  expect tab.is_visible(at_home_notice(widow))
+  tab.click(each("On my list: {widow}", "Central"))
+  expect notices(tab, widow).is_empty()
 }
