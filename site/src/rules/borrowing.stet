@@ -77,6 +77,16 @@ pub fn plan(
     }
   }
 
+  // A reader who chose a copy that they could take, for a wanted work, has it on the list or at
+  // home, or is told why not.
+  claim every choice in choices {
+    if counts(choice, catalog, ticks, wanted) {
+      result.set_aside.has(choice)
+        or home.has(choice.volume)
+        or any pick in result.picks { pick.volume.id == choice.volume }
+    }
+  }
+
   // No choice that counts is dropped without a word.
   claim every choice: Choice {
     result.set_aside.has(choice)
