@@ -28,6 +28,7 @@ Your ticks, lists, chosen copies, borrowed volumes, reservations and choice of t
 - Ticking it makes that copy your choice for that work alone, in place of any other, and adds the work to your list.
 - Unticking it clears the choice, and leaves the work on your list. Nothing else clears it. In a tab that's out of date, unticking a choice that has been replaced does nothing.
 - A choice **counts** while its work is on your list and not at home, and you could take its copy today. Otherwise the pickup list is as if you hadn't chosen, and the copy's row keeps its ticked box.
+- If the work is on your list but at home, and you could take the chosen copy today, the pickup list and the work's screen say that it's left out. They don't if that copy is at home itself, or on the pickup list anyway.
 - The pickup list sends you for the copy of a choice that counts, and its line says "Your choice". The rest of the trip has the usual preferences, with that copy's branch as a stop already.
 - A choice never sends you for a copy that you couldn't take today, and never costs you a wanted work that you could have had today.
 - A choice changes no wait, order or availability in the catalog, nor the copy that the catalog offers.
@@ -115,7 +116,7 @@ Choices:
 - **A chosen copy is only left out if it has to be.** What's proved is a little less: any trip with that copy would lose a wanted work, ask for a spare volume, or push out another chosen copy. Making a chosen copy in your bag spare counts as pushing it out, so a choice can be left out though the list could have both. Which of two rival choices is kept is only tested.
 - The list is exactly what it would be without the choices that don't count.
 - A line says "Your choice" if, and only if, you chose its copy and that choice counts. The line is for the work that you chose it for, unless that work is in your bag and the copy isn't.
-- You're told of every choice that counts but is left out, and of no other. So you aren't told of one whose work is at home.
+- **If you chose a copy that you could take today, for a work on your list, then it's on your pickup list, or at home, or you're told why not.** You're told of no other choice. When you're told, the work really is at home, or else supplied by another volume on the list. That the page gives the right one of those reasons is only tested.
 
 Reservations:
 

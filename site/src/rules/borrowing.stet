@@ -9,7 +9,7 @@ import ./ticks { Ticks }
 // A volume at home, with the wanted works that are credited to it.
 pub data Loan { volume: Volume, supplies: List<WorkId> }
 
-// `set_aside` has the choices that count, but whose copies would be spare.
+// `set_aside` has the choices whose copies could be taken for a wanted work, but are left out.
 pub data Plan {
   picks: List<Pick>,
   loans: List<Loan>,
@@ -87,20 +87,28 @@ pub fn plan(
     }
   }
 
-  // No choice that counts is dropped without a word.
+  // They're told of no other choice.
   claim every choice: Choice {
     result.set_aside.has(choice)
       == (choices.has(choice)
         and counts(choice, catalog, ticks, wanted)
-        and not is_inside(catalog, home, choice.work)
+        and not home.has(choice.volume)
         and every pick in result.picks { pick.volume.id != choice.volume })
+  }
+
+  // The reason that they're given is true: the work is at home, or else another volume supplies it.
+  claim every choice in result.set_aside {
+    is_inside(catalog, home, choice.work)
+      or any pick in result.picks { pick.supplies.has(choice.work) }
   }
 
   sought = not_at_home(catalog, wanted, home)
   picks = pickup.picks(catalog, ticks, sought, bag, choices: choices)
   waiting = sought.filter(work => not picks.any(pick => pick.volume.contains(work)))
-  set_aside = counted(catalog, ticks, sought, choices)
-    .filter(choice => not picks.any(pick => pick.volume.id == choice.volume))
+  set_aside = counted(catalog, ticks, wanted, choices).filter(choice => {
+    not home.has(choice.volume) and not picks.any(pick => pick.volume.id == choice.volume)
+  })
+
   Plan { picks, loans: loans(catalog, wanted, home), waiting, set_aside }
 }
 

@@ -7,6 +7,7 @@ import ../rules/choices { Choice, can_choose }
 import ../rules/listings { Listing }
 import ../rules/ticks { Ticks }
 import ../rules/waits { days_until_back, loan_days, overdue_days, wait_days }
+import ./choice_notice { ChoiceNotice }
 import ./wording
 
 data CopyRow {
@@ -60,9 +61,7 @@ pub view CopiesTable(listing: Listing) {
     }
   </data_table.Table>
   <div role="status">
-    if reader.works_set_aside.has(listing.work.id) {
-      <p class="set-aside alert warning">{wording.set_aside(listing.work)}</p>
-    }
+    if reader.works_set_aside.has(listing.work.id) { <ChoiceNotice work={listing.work}/> }
   </div>
   <p class="method muted">
     "A solid bar is the rest of the current loan, and each striped one is {loan_days} days for a reader ahead of you. "

@@ -5,6 +5,7 @@ import ../rules/catalog { Branch, WorkId }
 import ../rules/pickup { Pick }
 import ./at_home { AtHome }
 import ./pickup_stop { Stop }
+import ./choice_notice { ChoiceNotice }
 import ./work_card { WorkCard }
 import ./wording
 
@@ -25,9 +26,7 @@ pub view PickupScreen() {
     if not reader.picks.is_empty() or not reader.wanted_at_home.is_empty() { <Toolbar/> }
   </header>
   if reader.wanted_listings.is_empty() { <NothingWanted/> }
-  for work in works_with_ids(reader.works_set_aside) {
-    <p class="set-aside alert warning">{wording.set_aside(work)}</p>
-  }
+  for work in works_with_ids(reader.works_set_aside) { <ChoiceNotice work={work}/> }
   for index, branch in @stops key branch {
     <Stop
       number={index + 1}

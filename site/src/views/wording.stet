@@ -34,8 +34,14 @@ pub fn other_title(edition: Edition, work: Work) -> Text? {
   none
 }
 
-pub fn set_aside(work: Work) -> Text {
-  "Another volume on your pickup list covers {work.title}, so the copy that you chose is left out."
+pub fn set_aside(work: Work, is_at_home: Bool) -> Text {
+  reason = if is_at_home {
+    "You have {work.title} at home"
+  } else {
+    "Another volume on your pickup list covers {work.title}"
+  }
+
+  "{reason}, so the copy that you chose is left out."
 }
 
 pub fn trip(works: Int, volumes: Int, stops: Int) -> Text {
