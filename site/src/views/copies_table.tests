@@ -1,5 +1,5 @@
 import test_tabs { BrowserTab, css, open_blank_tab, open_tab }
-import ./steps { show_list, take_home, want }
+import ./steps { reserve, show_list, take_home, wait_for, want }
 
 with test_tabs
 
@@ -203,8 +203,12 @@ test "a choice is left out, and says so, while another copy of its work is at ho
   show_list(tab)
   take_home(tab, [ferry])
   expect notices(tab, ferry).is_empty()
+  open_work(tab, ferry)
+  expect tab.texts(css("tr:has(:checked) .whereabouts")) == ["At home"]
+    and tab.is_checked(paperback)
 
-  toggle(tab, ferry, hardback)
+  tab.click(hardback)
+  expect not tab.is_visible(paperback)
   expect notices(tab, ferry) == [at_home_notice(ferry), at_home_notice(ferry)]
   expect trip(tab) == "There’s nothing to collect today."
 
@@ -233,4 +237,54 @@ test "there's no notice for a work at home that's off the list, or a copy that c
   expect tab.is_visible(at_home_notice(widow))
   tab.click(each("On my list: {widow}", "Central"))
   expect notices(tab, widow).is_empty()
+}
+
+// Gives each row's words, with a slash between its cells.
+fn rows(tab: BrowserTab) -> List<Text> {
+  List.filled_by(tab.count(css("tbody tr")), i => {
+    tab.texts(
+      css("tbody tr:nth-child({i + 1}) :is(.edition, .choice, .branch, .whereabouts, .days)")
+    ).join(" / ")
+  })
+}
+
+test "a copy's row says when it's in the bag or at home, and the catalog goes by the shelves" {
+  (tab, zucchini) = (open_tab("/"), "Too Many Zucchini")
+  elsewhere = "Hardback, 2015 / Orchard Hill / Due in 9 days / 9 days"
+  want(tab, [zucchini])
+  for (step, row) in [
+    ("In my bag: {zucchini}", "Hardback, 2015 / Take this copy / Millbrook / In your bag"),
+    ("Finish this trip", "Hardback, 2015 / Millbrook / At home"),
+    ("Returned: {zucchini}", "Hardback, 2015 / Take this copy / Millbrook / On the shelf / None"),
+  ] {
+    show_list(tab)
+    tab.click(step)
+    open_work(tab, zucchini)
+    expect rows(tab) == [row, elsewhere]
+    expect tab.is_visible("Hardback at Millbrook")
+      and tab.is_visible("20 of 40 works available now")
+  }
+}
+
+test "a collected reservation keeps its place in the table, with no bar and no wait" {
+  tab = open_tab("/")
+  wait_for(tab, ["A Bonded Death"])
+  reserve(tab, "A Bonded Death")
+  tab.click("Collected: A Bonded Death, Hardback, 2009, at Central")
+  open_work(tab, "A Bonded Death")
+  expect rows(tab)[..2] == [
+    "Hardback, 2009 / Central / At home",
+    "Hardback, 2009 / Saltgate / Due in 11 days, 2 readers ahead / 53 days",
+  ]
+  expect tab.count(css("tr:nth-child(1) .timeline")) == 0
+  expect tab.count(css("tr:nth-child(2) .timeline")) == 1
+}
+
+test "clearing the choice of a copy at home takes its box away, and leaves the focus in its row" {
+  tab = open_tab("/")
+  toggle(tab, ferry, paperback)
+  show_list(tab)
+  take_home(tab, [ferry])
+  toggle(tab, ferry, paperback)
+  expect not tab.is_visible(paperback) and tab.texts(css(".cell:focus")) == ["Paperback, 2017"]
 }
