@@ -1,4 +1,8 @@
+import json
+import random
 import test_tabs { BrowserTab, css, open_blank_tab, open_tab }
+import ../collection/collection { library }
+import ../profile { Profile }
 import ./steps { reserve, show_list, take_home, wait_for, want }
 
 with test_tabs
@@ -287,4 +291,66 @@ test "clearing the choice of a copy at home takes its box away, and leaves the f
   take_home(tab, [ferry])
   toggle(tab, ferry, paperback)
   expect not tab.is_visible(paperback) and tab.texts(css(".cell:focus")) == ["Paperback, 2017"]
+}
+
+// About a quarter of the copies are at home, a quarter in the bag, and a quarter reserved.
+fn draw_reader(edit rng: random.Rng) -> Profile {
+  var saved = Profile()
+  for volume in library.volumes {
+    if rng.below(4) == 0 { saved.set_in_bag(volume.id, true) }
+  }
+
+  saved.finish_trip()
+  for volume in library.volumes {
+    match rng.below(3) {
+      0 => saved.set_in_bag(volume.id, true)
+      1 => saved.set_reserved(volume.id, true)
+      else => {}
+    }
+
+    if rng.below(3) == 0 {
+      saved.choose_copy(Choice { work: volume.edition.works[0], volume: volume.id })
+    }
+  }
+
+  saved
+}
+
+test "whatever is held, its rows say where, and the rest is what a reader who holds nothing sees" {
+  set_time_limit(5m)
+  var rng = random.new(each(1, 2))
+  saved = draw_reader(edit rng)
+  var empty_handed = Profile()
+  for choice in saved.choices { empty_handed.choose_copy(choice) }
+
+  (tab, other) = (open_tab("/"), open_tab("/", browser: "other"))
+  tab.store(:local, "profile", json.encode(saved))
+  other.store(:local, "profile", json.encode(empty_handed))
+  for work in library.works {
+    for it in [tab, other] { it.visit("/?work={work.id}") }
+    expect tab.texts(css(".verdict")) == other.texts(css(".verdict"))
+
+    volumes = library.volumes
+      .filter(volume => volume.contains(work.id))
+      .sorted_by(volume => (not saved.ticks.accepts(volume), wait_days(volume)))
+    var expected = rows(other)
+    for i, volume in volumes {
+      is_at_home = saved.home.has(volume.id)
+      is_held = is_at_home or saved.bag.has(volume.id)
+      has_bar = tab.count(css("tr:nth-child({i + 1}) .timeline")) == 1
+      expect has_bar == (wait_days(volume) > 0 and not is_held)
+      if not is_held { continue }
+
+      var cells = expected[i].split_text(" / ").list().map(cell => "{cell}")
+      cells.truncate(cells.size - 2)
+      cells.push(if is_at_home { "At home" } else { "In your bag" })
+      if is_at_home and not saved.choices.has(Choice { work: work.id, volume: volume.id }) {
+        cells.retain(cell => cell != "Take this copy")
+      }
+
+      expected[i] = cells.join(" / ")
+    }
+
+    expect rows(tab) == expected
+  }
 }
