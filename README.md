@@ -24,7 +24,7 @@ Your ticks, lists, chosen copies, borrowed volumes, reservations and choice of t
 
 ## Choosing a copy
 
-- Each copy that you could take today has the box. As in the catalog, that goes by your ticks and the shelves, and not by what you hold.
+- Each copy that you could take today has the box. As in the catalog, that goes by your ticks and the shelves. But a copy at home has none, unless it's already your choice.
 - Ticking it makes that copy your choice for that work alone, in place of any other, and adds the work to your list.
 - Unticking it clears the choice, and leaves the work on your list. Nothing else clears it. In a tab that's out of date, unticking a choice that has been replaced does nothing.
 - A choice **counts** while its work is on your list and not at home, and you could take its copy today. Otherwise the pickup list is as if you hadn't chosen, and the copy's row keeps its ticked box.
@@ -66,6 +66,7 @@ A reservation here is only your note, and you must still ask the library. The lo
 - A volume in your bag stays on the list and covers its works, whatever you tick afterward. It leaves the bag only when you untick it or finish the trip. If it has no wanted work, it says that nothing needs it.
 - "Finish this trip" moves the whole bag to "At home". A volume there covers its works, whatever is ticked, until you press "Returned". It makes no stop, and isn't in the summary, the floor plans or the printout. No volume is ever both in the bag and at home.
 - A wanted work is credited to a volume at home first, and then to one in your bag. One button marks both kinds as read, and says where they are.
+- In "Every copy", a copy that you hold says "At home" or "In your bag" under "Where it is", and has no bar and no wait. It keeps its place, however the table is sorted. The catalog, and the offer above the table, still go by the library's fixed picture.
 - Volumes at home are in order of the whole title, including any "The" or "A", without case or accents.
 - A work in a volume that you hold says "At home", or else "In your bag", wanted or not. Failing those, one in a reservation says "Reserved by you". A series' next unread book shows all three. That changes no wait, order or count in the catalog.
 - Marking a work as read takes it off the list, and Undo puts it back. Neither moves a volume. Undo is withdrawn if another tab saves a change.
@@ -149,7 +150,7 @@ Saved text is checked whenever it's loaded. If it has two choices for a work, or
 - That the later of two rival choices is kept, and that the rest of the trip has the usual preferences. That's compared with trying every trip on small generated shelves.
 - That the suggestions have the fewest stops, then the fewest copies, the shortest waits and the thinnest, and that they stay still as you reserve them. They're compared with trying every choice on small generated shelves.
 - That the catalog and the pickup list are drawn the same after you reserve copies and choose a trip, and the catalog, series and suggestions after you choose copies.
-- Which rows have "Take this copy", and that no two boxes in a table have the same name.
+- Which rows say that you hold their copy, which have "Take this copy", and that no two boxes in a table have the same name.
 - The order along one shelf, and that the list keeps its lines as you tick it off, with or without choices. That they keep their places on the screen is measured on random lists, at several widths.
 - Which words match a work, the suggestions, and which copy is offered or hinted when waits are equal.
 - That Undo starts from what was really saved, and that Undo of a mark reverses nothing that another tab has changed since. Undo of a hint unticks its boxes, even if another tab has unticked and ticked them again.

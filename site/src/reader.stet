@@ -20,8 +20,8 @@ pub live ticks = @saved.value.ticks
 pub live wanted = @saved.value.wanted
 pub live finished = @saved.value.finished
 pub live choices = @saved.value.choices
-live bag = @saved.value.bag
-live home = @saved.value.home
+pub live bag = @saved.value.bag
+pub live home = @saved.value.home
 live reserved = @saved.value.reserved
 pub live weeks_to_trip = @saved.value.weeks_to_trip
 

@@ -2,7 +2,7 @@
 import fields
 import extra/data_table
 import ../reader
-import ../rules/catalog { Volume, Work }
+import ../rules/catalog { Volume, VolumeId, Work }
 import ../rules/choices { Choice, can_choose }
 import ../rules/listings { Listing }
 import ../rules/ticks { Ticks }
@@ -19,29 +19,41 @@ data CopyRow {
   days_out: Int,
   reservations: Int,
   wait: Int,
+  is_held: Bool,
   is_acceptable: Bool,
   can_choose: Bool,
 }
 
 CopyRow is fields.Fields
 
-fn row_for(volume: Volume, work: Work, ticks: Ticks) -> CopyRow {
+// A copy that the reader holds keeps the library's wait, unshown, and so its place in the table.
+fn row_for(volume: Volume, work: Work, ticks: Ticks, bag: [VolumeId], home: [VolumeId]) -> CopyRow {
+  (is_in_bag, is_at_home) = (bag.has(volume.id), home.has(volume.id))
   CopyRow {
     id: volume.id,
     edition: "{wording.format(volume.edition)}, {volume.edition.year}",
     other_title: wording.other_title(volume.edition, work),
     branch: volume.branch.label,
-    whereabouts: wording.whereabouts(volume),
+    whereabouts: if is_at_home {
+      "At home"
+    } else if is_in_bag {
+      "In your bag"
+    } else {
+      wording.whereabouts(volume)
+    },
     days_out: days_until_back(volume),
     reservations: volume.reservations,
     wait: wait_days(volume),
+    is_held: is_in_bag or is_at_home,
     is_acceptable: ticks.accepts(volume),
-    can_choose: can_choose(volume, ticks),
+    can_choose: can_choose(volume, ticks) and not is_at_home,
   }
 }
 
 pub view CopiesTable(listing: Listing) {
-  live rows = listing.volumes.map(volume => row_for(volume, listing.work, reader.ticks))
+  live rows = listing.volumes.map(
+    volume => row_for(volume, listing.work, reader.ticks, reader.bag, reader.home)
+  )
   live longest = max(@rows.map(row => row.wait).max() else 0, loan_days)
   live columns = [
     data_table.column("edition", "Edition", cell_class: "wrap"),
@@ -85,12 +97,14 @@ view Cell(row: CopyRow, work: Work, field: Str, longest: Int) {
       "branch" => <span class="branch">{row.branch}</span>
       "whereabouts" => {
         <span class="whereabouts">{row.whereabouts}</span>
-        if row.wait > 0 { <Timeline row={row} longest={longest}/> }
+        if row.wait > 0 and not row.is_held { <Timeline row={row} longest={longest}/> }
       }
       else => {
-        <strong class="days" class.ready={row.wait == 0 and row.is_acceptable}>
-          if row.wait == 0 { "None" } else { {row.wait.with_noun("day", "days")} }
-        </strong>
+        if not row.is_held {
+          <strong class="days" class.ready={row.wait == 0 and row.is_acceptable}>
+            if row.wait == 0 { "None" } else { {row.wait.with_noun("day", "days")} }
+          </strong>
+        }
         if not row.is_acceptable { <small>"Not ticked"</small> }
       }
     }

@@ -282,6 +282,10 @@ test "a collected reservation keeps its place in the table, with no bar and no w
   ]
   expect tab.count(css("tr:nth-child(1) .timeline")) == 0
   expect tab.count(css("tr:nth-child(2) .timeline")) == 1
+
+  // The library's waits are none for the large print, and 5 days for the copy at home.
+  tab.click("Wait")
+  expect rows(tab)[1] == "Hardback, 2009 / Central / At home"
 }
 
 test "clearing the choice of a copy at home takes its box away, and leaves the focus in its row" {
