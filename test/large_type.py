@@ -50,6 +50,24 @@ def ticks_move_no_line(tab):
                     faults.append(f"{address}, at {size} pixels: a tick moves a line")
 
 
+def notice_is_in_sight(tab):
+    box = "document.querySelector('.copies input')"
+    is_seen = f"""[...document.querySelectorAll('.set-aside')].some(it => {{
+      const [notice, box] = [it, {box}].map(it => it.getBoundingClientRect())
+      return notice.top >= 0 && notice.bottom <= innerHeight && (notice.top >= box.bottom || notice.bottom <= box.top)
+    }})"""
+    for size in SIZES:
+        tab.set_type_size(size)
+        for place in ["start", "center", "end"]:
+            tab.evaluate(f"localStorage.profile = JSON.stringify({json.dumps({'wanted': ['low-water']})})")
+            tab.visit("/?work=the-pilots-widow")
+            tab.evaluate(f"{box}.scrollIntoView({{block: '{place}'}})")
+            tab.click(".copies input", then=".set-aside")
+            expect_fit(tab, "a notice", [size])
+            if not tab.evaluate(is_seen):
+                faults.append(f"a box at the window's {place}, at {size} pixels: its notice is out of sight")
+
+
 def every_screen_fits(tab, state, works):
     for address in SCREENS + [f"/?work={work}" for work in works]:
         tab.visit(address)
@@ -107,6 +125,7 @@ with open_tab() as phone:
     phone.call("Emulation.setTouchEmulationEnabled", enabled=True)
     sample_list_fits(phone)
     ticks_move_no_line(phone)
+    notice_is_in_sight(phone)
     every_state_fits(phone)
     what_opens_over_the_page_fits(phone)
 

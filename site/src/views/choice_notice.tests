@@ -1,4 +1,10 @@
-import test_tabs { BrowserTab, css, open_tab }
+import json
+import random
+import test_tabs { BrowserTab, css, open_blank_tab, open_tab }
+import ../collection/collection { library }
+import ../profile { Profile }
+import ../rules/choices { Choice, can_choose }
+import ../rules/ticks { Ticks }
 import ./steps { show_list }
 
 with test_tabs
@@ -38,4 +44,49 @@ test "on a phone, the notice is in the window when its box is ticked, and the bo
   show_list(tab)
   expect tab.texts(css(".pick strong, .supplied"))
     == ["The Tide Office Omnibus", "Low Water", "The Pilot’s Widow"]
+}
+
+// Opens a work of which one free copy is held and chosen, so that choosing another has a notice.
+// That takes the first box away if its copy is at home, and may put the first work on the list.
+fn open_held_work(tab: BrowserTab, edit rng: random.Rng, is_at_home: Bool) {
+  free = library.volumes.filter(volume => can_choose(volume, Ticks.everything()))
+  works = library.works.filter(work => free.count(volume => volume.contains(work.id)) > 1)
+  work = works[rng.below(works.size)].id
+  copies = free.filter(volume => volume.contains(work))
+  held = copies[rng.below(copies.size - 1)].id
+
+  var saved = Profile()
+  saved.ticks = Ticks.everything()
+  saved.choose_copy(Choice { work, volume: held })
+  saved.set_in_bag(held, true)
+  if is_at_home { saved.finish_trip() }
+  saved.set_wanted([work], rng.below(2) == 0)
+  tab.store(:local, "profile", json.encode(saved))
+  tab.visit("/?work={work}")
+}
+
+test "wherever a box is in the window, it stays there, and its notice is seen, and announced once" {
+  set_time_limit(5m)
+  (width, height) = each((320, 568), (390, 800), (800, 390), (1280, 800))
+  var rng = random.new(u64(width))
+  tab = open_blank_tab()
+  if width < 1280 { tab.add_touch_screen() }
+  tab.resize(width, height)
+  for is_at_home in [false, true] {
+    for y in [4, height / 2, height - 28] {
+      open_held_work(tab, edit rng, is_at_home)
+      last = css("tr:has(input):not(:has(~ tr input)) input")
+      box = tab.name_of(last)
+      tab.hover(box)
+      tab.scroll_by(box, 0.0, tab.bounding_box(box).y - F64(y))
+      before = tab.bounding_box(box)
+      tab.click(box)
+      expect tab.bounding_box(box) == before and is_in_sight(tab, box, width, height)
+
+      heard = tab.texts(css(".set-aside:not([aria-hidden] *)"))
+      expect heard.size == 1
+        and heard[0].starts_with(if is_at_home { "You have" } else { "Another volume" })
+      expect tab.count(css("[role=status], [role=alert], [aria-live]", showing: heard[0])) == 1
+    }
+  }
 }
