@@ -59,6 +59,7 @@ A reservation here is only your note, and you must still ask the library. The lo
 
 - At 390 pixels, with the browser's type at up to 32 pixels, no screen scrolls sideways, and text and controls stay inside their cards. Only the strip of subjects scrolls, by itself. From 20 pixels, what was side by side is stacked.
 - At any width from 320 pixels, the pickup list keeps room for its buttons, so ticking or unticking a line moves none. Lines only change when the plan or a work's credit does.
+- If you tick "Take this copy" and the choice is left out, the box stays still, and a screen reader announces the notice once. The notice is under the table. If that's out of sight, it also pops up by the box, until your next press, key or scroll.
 
 ## Where the brief was silent
 
@@ -155,6 +156,7 @@ Saved text is checked whenever it's loaded. If it has two choices for a work, or
 - Which words match a work, the suggestions, and which copy is offered or hinted when waits are equal.
 - That Undo starts from what was really saved, and that Undo of a mark reverses nothing that another tab has changed since. Undo of a hint unticks its boxes, even if another tab has unticked and ticked them again.
 - That every screen fits a phone with large type. test/large_type.py measures each element, at five sizes.
+- That the notice of a choice that's left out is in the window, clear of its box, and in just one live region. No real screen reader has been tried.
 - The notice of lost lists, where a hint leaves the focus, and /index.html.
 - Saving, loading an earlier version's lists, Undo of a hint's ticks, two tabs at once, printing and small screens.
 
@@ -162,9 +164,10 @@ Saved text is checked whenever it's loaded. If it has two choices for a work, or
 
 In site/src, rules/ has the plain functions and their claims, collection/ has the books, and views/ has the screens. profile.stet is what's saved about a reader, and reader.stet is the page's state.
 
-The page uses Stet's look, icons, combobox, dialog, toasts, tooltips and data table. It leaves these parts, which might have fitted:
+The page uses Stet's look, icons, combobox, dialog, toasts, tooltips, floating panel and data table. It leaves these parts, which might have fitted:
 
 - **Tabs,** since the screens are links with addresses of their own.
 - **MultiSelect,** since twelve boxes are easier to read when they're all in sight, with their counts.
 - **The data table for the catalog, the pickup list, "At home" and "Reservations",** since their order is the point, and shouldn't be changed by a click on a heading. It's used for a work's copies.
+- **A toast for a choice that's left out,** since it could cover the box that was ticked, and would be announced a second time.
 - **Shortcuts,** since there are too few commands to need them.

@@ -48,7 +48,7 @@ test "on a phone, the notice is in the window when its box is ticked, and the bo
 
 // Opens a work of which one free copy is held and chosen, so that choosing another has a notice.
 // That takes the first box away if its copy is at home, and may put the first work on the list.
-fn open_held_work(tab: BrowserTab, edit rng: random.Rng, is_at_home: Bool) {
+fn open_held_work(tab: BrowserTab, edit rng: random.Rng, is_at_home: Bool, is_listed: Bool) {
   free = library.volumes.filter(volume => can_choose(volume, Ticks.everything()))
   works = library.works.filter(work => free.count(volume => volume.contains(work.id)) > 1)
   work = works[rng.below(works.size)].id
@@ -60,28 +60,32 @@ fn open_held_work(tab: BrowserTab, edit rng: random.Rng, is_at_home: Bool) {
   saved.choose_copy(Choice { work, volume: held })
   saved.set_in_bag(held, true)
   if is_at_home { saved.finish_trip() }
-  saved.set_wanted([work], rng.below(2) == 0)
+  saved.set_wanted([work], is_listed)
   tab.store(:local, "profile", json.encode(saved))
   tab.visit("/?work={work}")
 }
 
 test "wherever a box is in the window, it stays there, and its notice is seen, and announced once" {
   set_time_limit(5m)
-  (width, height) = each((320, 568), (390, 800), (800, 390), (1280, 800))
+  (width, height) = each((320, 568), (390, 800), (800, 390), (800, 1200), (1280, 800))
   var rng = random.new(u64(width))
   tab = open_blank_tab()
   if width < 1280 { tab.add_touch_screen() }
   tab.resize(width, height)
   for is_at_home in [false, true] {
     for y in [4, height / 2, height - 28] {
-      open_held_work(tab, edit rng, is_at_home)
+      open_held_work(tab, edit rng, is_at_home, y == height / 2)
       last = css("tr:has(input):not(:has(~ tr input)) input")
       box = tab.name_of(last)
       tab.hover(box)
       tab.scroll_by(box, 0.0, tab.bounding_box(box).y - F64(y))
       before = tab.bounding_box(box)
       tab.click(box)
-      expect tab.bounding_box(box) == before and is_in_sight(tab, box, width, height)
+      after = tab.bounding_box(box)
+
+      // A page scrolls by whole pixels.
+      expect after.x == before.x and (after.y - before.y).abs() < 1.0
+      expect is_in_sight(tab, box, width, height)
 
       heard = tab.texts(css(".set-aside:not([aria-hidden] *)"))
       expect heard.size == 1
@@ -89,4 +93,21 @@ test "wherever a box is in the window, it stays there, and its notice is seen, a
       expect tab.count(css("[role=status], [role=alert], [aria-live]", showing: heard[0])) == 1
     }
   }
+}
+
+test "the notice by a box goes at the next press, key or scroll, and the one under the table stays" {
+  set_time_limit(2m)
+  tab = open_widow_on_phone()
+  tab.click(single)
+  expect tab.count(css(".set-aside")) == 2 and tab.is_focused(single)
+  match each("press", "press on it", "key", "scroll") {
+    "press" => tab.click(css("h1"))
+    "press on it" => tab.tap(css(".popup"))
+    "key" => tab.press("escape")
+    else => tab.scroll_by(css("h1"), 0.0, 100.0)
+  }
+
+  expect tab.texts(css(".set-aside")) == ["{left_out}"]
+  tab.click(single)
+  expect tab.count(css(".set-aside")) == 0
 }

@@ -7,7 +7,7 @@ import ../rules/choices { Choice, can_choose }
 import ../rules/listings { Listing }
 import ../rules/ticks { Ticks }
 import ../rules/waits { days_until_back, loan_days, overdue_days, wait_days }
-import ./choice_notice { ChoiceNotice }
+import ./choice_notice { ChoiceStatus }
 import ./wording
 
 data CopyRow {
@@ -72,9 +72,7 @@ pub view CopiesTable(listing: Listing) {
       <Cell row={row} work={listing.work} field={field} longest={@longest}/>
     }
   </data_table.Table>
-  <div role="status">
-    if reader.works_set_aside.has(listing.work.id) { <ChoiceNotice work={listing.work}/> }
-  </div>
+  <ChoiceStatus work={listing.work}/>
   <p class="method muted">
     "A solid bar is the rest of the current loan, and each striped one is {loan_days} days for a reader ahead of you. "
     "A copy that’s due today is expected tomorrow, and an overdue one in {overdue_days} days."
@@ -113,9 +111,20 @@ view Cell(row: CopyRow, work: Work, field: Str, longest: Int) {
 
 // A choice that has stopped counting keeps its box, so that it can be cleared.
 view ChoiceBox(row: CopyRow, choice: Choice) {
+  var was_chosen = false
   live is_chosen = reader.choices.has(choice)
 
-  if not row.can_choose and not @is_chosen { return }
+  task remember {
+    run while @is_chosen
+
+    @was_chosen = true
+  }
+
+  if not row.can_choose and not @is_chosen {
+    // Choosing another copy takes this box away, and that mustn't move the one that was ticked.
+    if @was_chosen { <label class="room"></label> }
+    return
+  }
 
   title = row.other_title.map(other => ", {other}") else ""
 
@@ -124,7 +133,10 @@ view ChoiceBox(row: CopyRow, choice: Choice) {
       type="checkbox"
       aria-label="Take this copy: {row.edition}, at {row.branch}{title}"
       checked={@is_chosen}
-      on.change={reader.set_chosen(choice, checked)}
+      on.change={
+        reader.set_chosen(choice, checked)
+        choice_notice.bring_into_sight(choice.work)
+      }
     />
     "Take this copy"
   </label>
