@@ -4,11 +4,11 @@ A library catalog for people who want a story and don't mind which edition it co
 
 It's a web page with no server, written in Stet. Stet's pages are experimental, and this one has only been tried in Chromium.
 
-    stet run --watch    # serves it at http://127.0.0.1:8080, and needs Node 22.15 or later
-    stet prove          # proves the claims
-    stet test           # runs the tests, a few of which need Chromium
-    stet test --scripts # also tries large type on the built site, and needs Python 3.10 or later
-    stet release        # writes site/dist, to be served as plain files at the top of a site
+    stet run --watch     # serves it at http://127.0.0.1:8080, and needs Node 22.15 or later
+    stet prove           # proves the claims
+    stet test            # runs the tests, a few of which need Chromium
+    stet test --scripts  # also tries large type on the built site, and needs Python 3.10 or later
+    stet release         # writes site/dist, to be served as plain files at the top of a site
 
 ## Using it
 
@@ -61,6 +61,14 @@ A reservation here is only your note, and you must still ask the library. The lo
 - At any width from 320 pixels, the pickup list keeps room for its buttons, so ticking or unticking a line moves none. Lines only change when the plan or a work's credit does.
 - If you tick "Take this copy" and the choice is left out, the box stays still, and a screen reader announces the notice once. The notice is under the table. If that's out of sight, it also pops up by the box, until your next press, key or scroll.
 
+## Limits
+
+- The rule against a second volume outranks a choice. The later of two rival choices wins, even if its copy is in your bag. A choice doesn't count while its work is at home.
+- "Your choice" marks the copy, whichever work it's credited with.
+- Dates count from the day of your visit, so a reservation's date and your next trip's never come nearer.
+- "Returned", "Collected" and "Finish this trip" have no Undo. Undo of a hint just unticks its boxes, even if another tab has unticked and ticked them again.
+- A rollback to an earlier version, or two saves in the same instant, may lose a change.
+
 ## Where the brief was silent
 
 - Two omnibuses can overlap. Both are listed only if each has a wanted work that the other lacks, and the work that they share is credited to one.
@@ -70,7 +78,7 @@ A reservation here is only your note, and you must still ask the library. The lo
 - In "Every copy", a copy that you hold says "At home" or "In your bag" under "Where it is", and has no bar and no wait. It keeps its place, however the table is sorted. The catalog, and the offer above the table, still go by the library's fixed picture.
 - Volumes at home are in order of the whole title, including any "The" or "A", without case or accents.
 - A work in a volume that you hold says "At home", or else "In your bag", wanted or not. Failing those, one in a reservation says "Reserved by you". A series' next unread book shows all three. That changes no wait, order or count in the catalog.
-- Marking a work as read takes it off the list, and Undo puts it back. Neither moves a volume. Undo is withdrawn if another tab saves a change.
+- Marking a work as read takes it off the list, and Undo puts it back. Neither moves a volume. That Undo is withdrawn if another tab saves a change.
 - The pickup list prefers fewer branches, then fewer volumes, and then thinner ones. A chosen copy's branch is a stop already, and so is one that something in your bag came from. So it may choose a different copy from the one that the catalog shows for a work by itself.
 - Each copy has its own queue. Its wait is the days until it's due, and 21 more for each reader ahead. A copy that's due today is expected tomorrow, and an overdue one in 7 days.
 - A hint only suggests another language if the work has no copy at all in a ticked one.
@@ -154,7 +162,7 @@ Saved text is checked whenever it's loaded. If it has two choices for a work, or
 - Which rows say that you hold their copy, which have "Take this copy", and that no two boxes in a table have the same name.
 - The order along one shelf, and that the list keeps its lines as you tick it off, with or without choices. That they keep their places on the screen is measured on random lists, at several widths.
 - Which words match a work, the suggestions, and which copy is offered or hinted when waits are equal.
-- That Undo starts from what was really saved, and that Undo of a mark reverses nothing that another tab has changed since. Undo of a hint unticks its boxes, even if another tab has unticked and ticked them again.
+- That Undo starts from what was really saved, and that Undo of a mark reverses nothing that another tab has changed since.
 - That every screen fits a phone with large type. test/large_type.py measures each element, at five sizes.
 - That the notice of a choice that's left out is in the window, clear of its box, and in just one live region. No real screen reader has been tried.
 - The notice of lost lists, where a hint leaves the focus, and /index.html.
@@ -162,7 +170,7 @@ Saved text is checked whenever it's loaded. If it has two choices for a work, or
 
 ## The code
 
-In site/src, rules/ has the plain functions and their claims, collection/ has the books, and views/ has the screens. profile.stet is what's saved about a reader, and reader.stet is the page's state.
+In site/src, rules/ has the plain functions and their claims, collection/ has the books, and views/ has the screens. profile.stet is what's saved about a reader, and reader.stet is the page's state. A page test can't set the size of the browser's type, so the script in test/ drives Chromium for that.
 
 The page uses Stet's look, icons, combobox, dialog, toasts, tooltips, floating panel and data table. It leaves these parts, which might have fitted:
 
