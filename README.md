@@ -67,6 +67,7 @@ A reservation here is only your note, and you must still ask the library. The lo
 - "Your choice" marks the copy, whichever work it's credited with.
 - Dates count from the day of your visit, so a reservation's date and your next trip's never come nearer.
 - "Returned", "Collected" and "Finish this trip" have no Undo. Undo of a hint just unticks its boxes, even if another tab has unticked and ticked them again.
+- On some tablets, such as one 768 pixels wide, the first work on your list makes the navigation take a second row.
 - A rollback to an earlier version, or two saves in the same instant, may lose a change.
 
 ## Where the brief was silent
