@@ -1,4 +1,3 @@
-import json
 import test_tabs { BrowserTab, css, open_blank_tab, open_tab, wait }
 import text_search
 import ./collection/collection { library }
@@ -6,6 +5,9 @@ import ./profile { Profile }
 import ./rules/catalog { Branch, Format, Language, Volume, WorkId }
 import ./rules/choices { Choice }
 import ./rules/ticks { Ticks }
+import ./testing/saves {
+  open_with, open_with_text, profile_of, save, save_before_home, save_text, saved_text, unread_text,
+}
 
 with test_tabs
 
@@ -38,21 +40,14 @@ test "the screens keep the brief's rules for a reader who wants every work" {
     Ticks { branches: [] },
   )
 
-  tab = open_with(ticks, "/", wanted: library.works.map(work => work.id))
+  tab = open_tab("/")
+  save(tab, profile_of(ticks, wanted: library.works.map(work => work.id)))
   expect tab.texts(css(".work h3")).sorted() == library.works.map(work => work.title).sorted()
   expect tab.texts(css(".group-now h3")).sorted() == titles_on_shelves(ticks)
 
   tab.visit("/?screen=pickup")
   expect tab.texts(css(".supplied")).sorted() == titles_on_shelves(ticks)
   expect tab.count(css(".supplied")) + tab.count(css(".not-today .work")) == 40
-}
-
-fn open_with(ticks: Ticks, address: Str, wanted: [WorkId] = []) -> BrowserTab {
-  var saved = Profile()
-  (saved.ticks, saved.wanted) = (ticks, wanted.list())
-  tab = open_tab(address)
-  tab.store(:local, "profile", json.encode(saved))
-  tab
 }
 
 const choosy_readers = [
@@ -80,7 +75,8 @@ test "the count and each +number agree with the raw collection" {
     if gain > 0 { expected.extend([label, "+{gain}"]) }
   }
 
-  tab = open_with(ticks, "/")
+  tab = open_tab("/")
+  save(tab, profile_of(ticks))
   expect tab.is_visible("{available} of 40 works available now")
   expect tab.texts(css(".tick:has(.gain) > *")) == expected
 }
@@ -103,7 +99,8 @@ fn shortest_raw_wait(title: Str, ticks: Ticks) -> Int? {
 test "the cards are drawn in order of wait, each with its shortest, whatever the search" {
   ticks = choosy_readers[each(0..4)]
   (address, found) = each(("/", 40), ("/?query=mystery", 12))
-  tab = open_with(ticks, address)
+  tab = open_tab(address)
+  save(tab, profile_of(ticks))
   waits = tab.texts(css(".work h3")).map(title => shortest_raw_wait(title, ticks))
   expect waits.size == found and waits.is_sorted_by(days => days else Int.max_value())
   expect tab.texts(css(".work .wait")) == waits.map(wait => match wait {
@@ -117,7 +114,8 @@ test "the cards are drawn in order of wait, each with its shortest, whatever the
 test "reserving every suggestion moves no line, and changes neither today's trip nor the catalog" {
   set_time_limit(5m)
   ticks = each(Ticks {}, Ticks.everything(), choosy_readers[3])
-  tab = open_with(ticks, "/", wanted: library.works.map(work => work.id))
+  tab = open_tab("/")
+  save(tab, profile_of(ticks, wanted: library.works.map(work => work.id)))
   before = todays_figures(tab)
 
   tab.click("Reservations")
@@ -149,7 +147,8 @@ fn todays_figures(tab: BrowserTab) -> List<Text> {
 test "every work's table has a box for each free copy, under a name of its own, and fits a phone" {
   set_time_limit(5m)
   ticks = Ticks.everything()
-  tab = open_with(ticks, "/")
+  tab = open_tab("/")
+  save(tab, profile_of(ticks))
   tab.resize(320, 800)
   for work in library.works {
     tab.visit("/?work={work.id}")
@@ -168,9 +167,8 @@ test "every work's table has a box for each free copy, under a name of its own, 
 test "a choice for every work loses none, and changes neither the catalog nor the suggestions" {
   set_time_limit(5m)
   (ticks, is_reversed) = (each(Ticks {}, Ticks.everything()), each(false, true))
-  var saved = Profile()
-  (saved.ticks, saved.wanted) = (ticks, library.works.map(work => work.id))
-  tab = open_on(json.encode(saved), "/")
+  var saved = profile_of(ticks, wanted: library.works.map(work => work.id))
+  tab = open_with(saved, "/")
   before = other_screens(tab)
 
   volumes = free_copies(Ticks.everything())
@@ -178,7 +176,7 @@ test "a choice for every work loses none, and changes neither the catalog nor th
     for work in volume.edition.works { saved.choose_copy(Choice { work, volume: volume.id }) }
   }
 
-  tab.store(:local, "profile", json.encode(saved))
+  save(tab, saved)
   expect other_screens(tab) == before
   tab.visit("/?screen=pickup")
   expect tab.texts(css(".supplied")).sorted() == titles_on_shelves(ticks)
@@ -199,7 +197,7 @@ test "a reader can reserve the whole collection, and that and the navigation fit
   saved.ticks.branches = []
   for volume in library.volumes { saved.set_reserved(volume.id, true) }
 
-  tab = open_on(json.encode(saved), "/?screen=reservations")
+  tab = open_with(saved, "/?screen=reservations")
   tab.resize(320, 800)
   expect tab.count(css(".request")) == library.volumes.size
   expect tab.texts(css(".supplied")).sorted() == library.works.map(work => work.title).sorted()
@@ -230,7 +228,7 @@ test "a reader can hold the whole collection, and that fits a phone" {
     if i == library.volumes.size / 2 { saved.finish_trip() }
   }
 
-  tab = open_on(json.encode(saved), "/?screen=pickup")
+  tab = open_with(saved, "/?screen=pickup")
   tab.resize(320, 800)
   expect tab.is_visible("I’ve read the 40 works in my bag and at home")
   expect not tab.overflows_horizontally(css("main"))
@@ -275,20 +273,8 @@ test "minutes after the reader's midnight, each screen says what a reload would"
   expect left_open == tab.screen()
 }
 
-// This is what the page saved before it knew of volumes at home.
-const earlier_profile = `{"ticks":{"formats":["hardback","paperback"],"languages":["english"],`
-  + `"branches":["central","saltgate","millbrook"]},"wanted":["low-water"],"finished":[],`
-  + `"bag":["the-tide-office-omnibus/paperback/2008/1"]}`
-
-fn open_on(saved: Str, address: Str) -> BrowserTab {
-  tab = open_blank_tab()
-  tab.store(:local, "profile", saved)
-  tab.visit(address)
-  tab
-}
-
 test "an earlier version's lists load as they were, with nothing at home" {
-  tab = open_on(earlier_profile, "/?screen=pickup")
+  tab = open_with_text(save_before_home, "/?screen=pickup")
   expect tab.texts(css("main h2, .taken strong, .supplied"))
     == ["Central", "The Tide Office Omnibus", "Low Water"]
 }
@@ -296,7 +282,7 @@ test "an earlier version's lists load as they were, with nothing at home" {
 const notice = "Your saved lists couldn’t be read, so you’re starting afresh."
 
 test "a saved profile that can't be read gives a fresh start, and says so" {
-  tab = open_on("nonsense", "/")
+  tab = open_with_text("nonsense", "/")
   expect tab.is_visible("20 of 40 works available now") and tab.count(css(".count")) == 0
   wait(1h)
   expect tab.is_visible(notice)
@@ -307,8 +293,8 @@ test "a saved profile that can't be read gives a fresh start, and says so" {
 const unreadable_texts: List<Text> = [
   "nonsense",
   "",
-  earlier_profile.first_bytes(150),
-  earlier_profile.replace("hardback", "scroll"),
+  save_before_home.first_bytes(150),
+  save_before_home.replace("hardback", "scroll"),
   `{"bag":["1"],"home":["1"]}`,
   `{"reserved":["1"],"home":["1"]}`,
   `{"weeks_to_trip":4}`,
@@ -320,20 +306,20 @@ test "whichever screen is opened has the notice if the lists were lost, and only
   address = each("/?query=water", "/?screen=series", "/?screen=pickup", "/?work=turnover", "/lost")
   tab = open_tab(address)
   expect not tab.is_visible(notice)
-  for text in unreadable_texts + [earlier_profile] {
-    tab.store(:local, "profile", text, is_heard: false)
+  for text in unreadable_texts + [save_before_home] {
+    save_text(tab, text, is_heard: false)
     tab.reload()
-    expect tab.is_visible(notice) == (text != earlier_profile)
-    if text == earlier_profile { continue }
+    expect tab.is_visible(notice) == (text != save_before_home)
+    if text == save_before_home { continue }
 
     tab.click("Dismiss")
     tab.reload()
-    expect not tab.is_visible(notice) and tab.stored(:local, "profile") == text
+    expect not tab.is_visible(notice) and saved_text(tab) == text
   }
 }
 
 test "the notice outlasts saves and reloads, until it's dismissed in any tab" {
-  tab = open_on("nonsense", "/?screen=pickup")
+  tab = open_with_text("nonsense", "/?screen=pickup")
   for step in ["French", "Series"] {
     tab.click(step)
     expect tab.is_visible(notice)
@@ -344,16 +330,16 @@ test "the notice outlasts saves and reloads, until it's dismissed in any tab" {
   expect tab.is_visible(notice) and other.is_visible(notice)
   tab.click(each("Dismiss", "OK"))
   expect not tab.is_visible(notice) and not other.is_visible(notice)
-  expect tab.is_checked("French") and tab.stored(:local, "profile.unread") == "nonsense"
+  expect tab.is_checked("French") and unread_text(tab) == "nonsense"
 
-  tab.store(:local, "profile", "nonsense")
+  save_text(tab, "nonsense")
   tab.reload()
   expect tab.is_visible(notice)
 }
 
 test "an open tab keeps its lists if the saved text goes bad, so it has no notice" {
-  tab = open_on(earlier_profile, "/?screen=pickup")
-  tab.store(:local, "profile", "nonsense", is_heard: each(true, false))
+  tab = open_with_text(save_before_home, "/?screen=pickup")
+  save_text(tab, "nonsense", is_heard: each(true, false))
   tab.click("French")
   tab.reload()
   expect tab.texts(css(".supplied")) == ["Low Water"] and not tab.is_visible(notice)
@@ -361,11 +347,11 @@ test "an open tab keeps its lists if the saved text goes bad, so it has no notic
 
 test "the notice works when nothing can be saved" {
   tab = open_blank_tab()
-  tab.store(:local, "profile", "nonsense")
+  save_text(tab, "nonsense")
   tab.set_storage_full(true)
   tab.visit("/?screen=pickup")
   tab.click("Dismiss")
-  expect not tab.is_visible(notice) and tab.stored(:local, "profile") == "nonsense"
+  expect not tab.is_visible(notice) and saved_text(tab) == "nonsense"
 }
 
 test "/index.html shows the catalog, or the screen that its query names" {

@@ -1,7 +1,8 @@
 // Uses the page in any order, and compares what it saves with a plain model of README.md's rules.
-import json
 import random
 import test_tabs { BrowserTab, css, in_row, open_tab, wait }
+import ./testing/saves { save, saved_in }
+import ./testing/steps { show }
 
 with test_tabs
 
@@ -52,8 +53,6 @@ const mix: List<Step> = [
   :want, :want, :want, :tick_off, :tick_off, :tick_off, :mark, :mark, :undo, :undo, :mark_bagful,
   :finish_trip, :give_back, :let_undo_lapse,
 ]
-
-fn show(tab: BrowserTab, screen: Str) { tab.click(css("nav a[href='/?screen={screen}']")) }
 
 fn take_step(tab: BrowserTab, edit model: Model, edit rng: random.Rng) {
   book = Book.all[rng.below(Book.all.size)]
@@ -139,10 +138,6 @@ fn take_step(tab: BrowserTab, edit model: Model, edit rng: random.Rng) {
 
 fn ids_of(books: [Book]) -> List<Text> { Set.of(books.map(book => "{book.id}")).keys().sorted() }
 
-fn saved_in(tab: BrowserTab) -> Profile {
-  json.decode<Profile>(tab.stored(:local, "profile") else "\{}")
-}
-
 // Each step redraws a screen, so this takes a few long walks, and not hundreds of generated ones.
 test "the list, the marks, the bag and home agree with a model after every step" {
   set_time_limit(5m)
@@ -169,11 +164,11 @@ test "two tabs that miss each other's saves move a volume only as the reader say
   var places: List<Place> = [:shelf, :bag]
   latest.wanted = ids_of(Book.all)
   latest.set_in_bag(Holding.single.id, true)
-  for tab in tabs { tab.store(:local, "profile", json.encode(latest)) }
+  for tab in tabs { save(tab, latest) }
 
   for _ in 0..60 {
     tab = tabs[rng.below(2)]
-    tab.store(:local, "profile", json.encode(latest), is_heard: rng.below(4) == 0)
+    save(tab, latest, is_heard: rng.below(4) == 0)
     held = Holding.all[rng.below(2)]
     (box, returned) = ("In my bag: {held.title}", "Returned: {held.title}")
     if tab.is_visible("Finish this trip") and rng.below(2) == 0 {
@@ -214,12 +209,12 @@ test "two tabs that miss each other's saves move a reservation only as the reade
   var latest = Profile(), rng = random.new(each(1, 2, 3)), weeks = 3
   var stages: List<Stage> = [:suggested, :suggested]
   latest.wanted = ["a-bonded-death", "soup-mostly"]
-  for tab in tabs { tab.store(:local, "profile", json.encode(latest)) }
+  for tab in tabs { save(tab, latest) }
 
   for _ in 0..80 {
     (tab, held) = (tabs[rng.below(2)], Loaned.all[rng.below(2)])
     show(tab, if rng.below(4) == 0 { "pickup" } else { "reservations" })
-    tab.store(:local, "profile", json.encode(latest), is_heard: rng.below(4) == 0)
+    save(tab, latest, is_heard: rng.below(4) == 0)
     box = css(".controls input[aria-label*='{held.title}']")
     collected = css(".controls button[aria-label*='{held.title}']")
     edit stage = stages[Int(held)]
@@ -262,7 +257,7 @@ test "two tabs that miss each other's saves change a choice only as the reader s
   var chosen: Ferry? = none
   for _ in 0..40 {
     (tab, row) = (tabs[rng.below(2)], Ferry.all[rng.below(2)])
-    tab.store(:local, "profile", json.encode(latest), is_heard: rng.below(4) == 0)
+    save(tab, latest, is_heard: rng.below(4) == 0)
     if not tab.is_checked(row.box) { chosen = row } else if chosen == row { chosen = none }
     tab.click(row.box)
 
@@ -279,7 +274,7 @@ test "Undo of a mark or a hint leaves the reservations and the choice of trip as
   var before = Profile()
   before.wanted = ["a-bonded-death", "soup-mostly", "what-the-furnace-kept"]
   before.set_reserved(Loaned.bonded.id, true)
-  tab.store(:local, "profile", json.encode(before))
+  save(tab, before)
 
   tab.click(each("I’ve read it: What the Furnace Kept", "tick Spanish"))
   for held in Loaned.all { tab.click(in_row(held.title, css("input"))) }
@@ -315,7 +310,7 @@ fn reverse_elsewhere(tab: BrowserTab, choices: [Decision], is_heard: Bool) {
     }
   }
 
-  tab.store(:local, "profile", json.encode(profile), is_heard: is_heard)
+  save(tab, profile, is_heard: is_heard)
 }
 
 const every_choice = Book.all.flat_map(book => [Decision.wanted(book), :finished(book)])
@@ -333,7 +328,7 @@ fn mid_trip() -> Profile {
 
 fn open_mid_trip() -> BrowserTab {
   tab = open_tab("/?query=widow")
-  tab.store(:local, "profile", json.encode(mid_trip()))
+  save(tab, mid_trip())
   tab
 }
 
@@ -355,7 +350,7 @@ test "Undo never reverses a choice that another tab has made since" {
       expect choice.is_made(saved_in(tab)) == choice.is_made(theirs)
     }
 
-    tab.store(:local, "profile", json.encode(mid_trip()))
+    save(tab, mid_trip())
   }
 }
 
@@ -397,7 +392,7 @@ test "Undo gives back just what was saved before its step, whatever this tab had
 
   tab = open_tab("/?query=tide+omnibus")
   for missed in every_choice {
-    tab.store(:local, "profile", json.encode(mid_trip()))
+    save(tab, mid_trip())
     reverse_elsewhere(tab, [missed], false)
     before = saved_in(tab)
     tab.click(step)

@@ -1,5 +1,5 @@
 import test_tabs { css, open_tab }
-import ./steps { show_list, take_home, want }
+import ../testing/steps { show, take_home, want }
 
 with test_tabs
 
@@ -41,7 +41,7 @@ test "a volume stays at home when its work is marked as read, and when that's un
   take_home(tab, ["Too Many Zucchini"])
   tab.click("Catalog")
   tab.click("I’ve read it: Too Many Zucchini")
-  show_list(tab)
+  show(tab, "pickup")
   expect tab.texts(css(".at-home h2, .loan strong, .supplied")) == ["At home", "Too Many Zucchini"]
   tab.click("Undo")
   expect tab.texts(css(".at-home h2, .loan strong, .supplied"))

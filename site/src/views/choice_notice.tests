@@ -1,11 +1,11 @@
-import json
 import random
 import test_tabs { BrowserTab, css, open_blank_tab, open_tab }
 import ../collection/collection { library }
 import ../profile { Profile }
 import ../rules/choices { Choice, can_choose }
 import ../rules/ticks { Ticks }
-import ./steps { show_list }
+import ../testing/saves { save }
+import ../testing/steps { show }
 
 with test_tabs
 
@@ -41,7 +41,7 @@ test "on a phone, the notice is in the window when its box is ticked, and the bo
   expect tab.bounding_box(single) == before and is_in_sight(tab, single, 390, 800)
   expect tab.texts(css(".set-aside")).all(words => words == left_out)
 
-  show_list(tab)
+  show(tab, "pickup")
   expect tab.texts(css(".pick strong, .supplied"))
     == ["The Tide Office Omnibus", "Low Water", "The Pilot’s Widow"]
 }
@@ -61,7 +61,7 @@ fn open_held_work(tab: BrowserTab, edit rng: random.Rng, is_at_home: Bool, is_li
   saved.set_in_bag(held, true)
   if is_at_home { saved.finish_trip() }
   saved.set_wanted([work], is_listed)
-  tab.store(:local, "profile", json.encode(saved))
+  save(tab, saved)
   tab.visit("/?work={work}")
 }
 

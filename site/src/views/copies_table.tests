@@ -1,9 +1,9 @@
-import json
 import random
 import test_tabs { BrowserTab, css, open_blank_tab, open_tab }
 import ../collection/collection { library }
 import ../profile { Profile }
-import ./steps { reserve, show_list, take_home, wait_for, want }
+import ../testing/saves { open_with_text, save, save_before_choices }
+import ../testing/steps { reserve, show, take_home, wait_for, want }
 
 with test_tabs
 
@@ -24,7 +24,7 @@ fn toggle(tab: BrowserTab, title: Str, box: Str) {
 
 // Gives the summary, and then each stop with its editions, their marks and the works they supply.
 fn trip(tab: BrowserTab) -> Text {
-  show_list(tab)
+  show(tab, "pickup")
   tab.texts(css("hgroup p, .stop h2, .pick .edition, .chosen, .pick .supplied")).join(" | ")
 }
 
@@ -121,16 +121,8 @@ test "a choice outlasts a mark, and counts again after Undo" {
   expect trip(tab) == "{one_volume} | Central | Paperback, 2017 | Your choice | {ferry}"
 }
 
-// This is what the page saved before it knew of choices.
-const earlier_profile = `{"ticks":{"formats":["hardback","paperback"],"languages":["english"],`
-  + `"branches":["central","saltgate","millbrook"]},`
-  + `"wanted":["the-last-ferry-is-at-four","a-bonded-death"],"finished":[],"bag":[],"home":[],`
-  + `"reserved":["a-bonded-death/hardback/2009/1"],"weeks_to_trip":1}`
-
 test "an earlier version's lists load with nothing lost, and no choices" {
-  tab = open_blank_tab()
-  tab.store(:local, "profile", earlier_profile)
-  tab.visit("/?screen=reservations")
+  tab = open_with_text(save_before_choices, "/?screen=reservations")
   expect not tab.is_visible("Your saved lists couldn’t be read, so you’re starting afresh.")
   expect tab.value("My next trip is in") == "1"
   expect tab.is_checked("I’ve reserved it: A Bonded Death, Hardback, 2009, at Central")
@@ -178,7 +170,7 @@ test "a choice is set aside, and says so, while another work can only come in an
 test "a choice is set aside while its work is in the bag in another volume" {
   tab = open_tab("/")
   toggle(tab, widow, single)
-  show_list(tab)
+  show(tab, "pickup")
   tab.click("In my bag: {widow}")
   toggle(tab, widow, omnibus)
   expect trip(tab) == "{one_volume} | Millbrook | Paperback, 2004 | {widow}"
@@ -197,14 +189,14 @@ fn at_home_notice(title: Str) -> Text {
 fn notices(tab: BrowserTab, title: Str) -> List<Text> {
   open_work(tab, title)
   on_work = tab.texts(css(".set-aside"))
-  show_list(tab)
+  show(tab, "pickup")
   on_work + tab.texts(css(".set-aside"))
 }
 
 test "a choice is left out, and says so, while another copy of its work is at home" {
   tab = open_tab("/")
   toggle(tab, ferry, paperback)
-  show_list(tab)
+  show(tab, "pickup")
   take_home(tab, [ferry])
   expect notices(tab, ferry).is_empty()
   open_work(tab, ferry)
@@ -261,7 +253,7 @@ test "a copy's row says when it's in the bag or at home, and the catalog goes by
     ("Finish this trip", "Hardback, 2015 / Millbrook / At home"),
     ("Returned: {zucchini}", "Hardback, 2015 / Take this copy / Millbrook / On the shelf / None"),
   ] {
-    show_list(tab)
+    show(tab, "pickup")
     tab.click(step)
     open_work(tab, zucchini)
     expect rows(tab) == [row, elsewhere]
@@ -291,7 +283,7 @@ test "a collected reservation keeps its place in the table, with no bar and no w
 test "clearing the choice of a copy at home takes its box away, and leaves the focus in its row" {
   tab = open_tab("/")
   toggle(tab, ferry, paperback)
-  show_list(tab)
+  show(tab, "pickup")
   take_home(tab, [ferry])
   toggle(tab, ferry, paperback)
   expect not tab.is_visible(paperback) and tab.texts(css(".cell:focus")) == ["Paperback, 2017"]
@@ -328,8 +320,8 @@ test "whatever is held, its rows say where, and the rest is what a reader who ho
   for choice in saved.choices { empty_handed.choose_copy(choice) }
 
   (tab, other) = (open_tab("/"), open_tab("/", browser: "other"))
-  tab.store(:local, "profile", json.encode(saved))
-  other.store(:local, "profile", json.encode(empty_handed))
+  save(tab, saved)
+  save(other, empty_handed)
   for work in library.works {
     for it in [tab, other] { it.visit("/?work={work.id}") }
     expect tab.texts(css(".verdict")) == other.texts(css(".verdict"))

@@ -1,5 +1,6 @@
 import test_tabs { css, open_tab }
-import ./steps { reserve, take_home, wait_for, want }
+import ../testing/saves { save_text }
+import ../testing/steps { reserve, take_home, wait_for, want }
 
 with test_tabs
 
@@ -64,6 +65,6 @@ test "home and the bag come before a reservation" {
   saved = `{"reserved":["the-salt-ledger/hardback/1998/1"],`
     + `"PLACE":["the-tide-office-omnibus/paperback/2008/1"]}`
   tab = open_tab("/?work=the-salt-ledger")
-  tab.store(:local, "profile", saved.replace("PLACE", place))
+  save_text(tab, saved.replace("PLACE", place))
   expect tab.texts(css(".held")) == [words, words]
 }

@@ -1,9 +1,8 @@
-import json
 import random
 import test_tabs { BrowserTab, css, open_blank_tab, open_tab }
 import ../collection/collection { library }
-import ../profile { Profile }
-import ./steps { take_home, want }
+import ../testing/saves { save, save_text, saved_in }
+import ../testing/steps { take_home, want }
 
 with test_tabs
 
@@ -101,7 +100,7 @@ test "a volume stays in the bag once its work is read, and covers one that's add
 
 test "saved ids that the catalog doesn't have are ignored" {
   tab = open_tab("/?screen=pickup")
-  tab.store(:local, "profile", `{"wanted":["gone","turnover","turnover"],"bag":["lost"]}`)
+  save_text(tab, `{"wanted":["gone","turnover","turnover"],"bag":["lost"]}`)
   expect tab.is_visible("1 work in 1 volume, from 1 branch.") and tab.texts(css(".count")) == ["1"]
 }
 
@@ -218,14 +217,10 @@ test "the bag's branch is a stop until the trip is finished" {
   expect tab.texts(css(".pick .edition"))[1].starts_with("Hardback")
 }
 
-fn saved_in(tab: BrowserTab) -> Profile {
-  json.decode<Profile>(tab.stored(:local, "profile") else "\{}")
-}
-
 fn replace_list(tab: BrowserTab, works: [WorkId]) {
   var saved = saved_in(tab)
   saved.wanted = works.list()
-  tab.store(:local, "profile", json.encode(saved))
+  save(tab, saved)
 }
 
 fn draw_list(edit rng: random.Rng) -> List<WorkId> {

@@ -1,5 +1,6 @@
 import test_tabs { BrowserTab, css, open_blank_tab, open_tab }
-import ./steps { reserve, show_list, wait_for }
+import ../testing/saves { save_text }
+import ../testing/steps { reserve, show, wait_for }
 
 with test_tabs
 
@@ -41,7 +42,7 @@ test "a reservation counts whatever is ticked, and goes home when it's collected
   expect not tab.is_visible("Collected: {atlas}")
   reserve(tab, "The Complete Atlas")
   expect credits(tab) == [guild[0], guild[2]]
-  show_list(tab)
+  show(tab, "pickup")
   expect tab.texts(css(".stop h2, .pick strong, .pick .edition"))
     == ["Central", "The Folded Coast", "Paperback, 2016"]
   expect tab.is_visible("20 of 40 works available now")
@@ -56,7 +57,7 @@ test "a reservation counts whatever is ticked, and goes home when it's collected
 
   for step in ["Central", "Collected: {atlas}"] { tab.click(step) }
   expect tab.is_visible("There’s nothing to reserve.")
-  show_list(tab)
+  show(tab, "pickup")
   expect tab.is_visible("There’s nothing to collect today.")
   expect tab.texts(css(".loan .supplied")) == guild
 
@@ -81,7 +82,7 @@ test "reservations stay when a new tick finds sooner copies, and say that they c
   expect credits(tab) == [can_cancel, "Weather Permitting", can_cancel]
   expect tab.texts(css(".later .days")) == ["31 days", "119 days"]
   expect tab.texts(css(".request:has(:checked) .days")) == ["5 days", "119 days"]
-  show_list(tab)
+  show(tab, "pickup")
   expect tab.texts(css(".stop h2, .pick strong, .pick .edition"))
     == ["Millbrook", "A Bonded Death", "Large print, 2010"]
 }
@@ -104,9 +105,8 @@ test "ticking a box moves no line by a pixel, on a phone or a wide screen" {
 
 test "a double click collects or cancels one reservation, and not the next one too" {
   tab = open_tab("/?screen=reservations")
-  tab.store(
-    :local,
-    "profile",
+  save_text(
+    tab,
     `{"reserved":["a-bonded-death/hardback/2009/1","the-complete-atlas/hardback/2022/1"]}`,
   )
 

@@ -1,6 +1,7 @@
 import clock { FakeClock }
 import test_tabs { BrowserTab, css, open_blank_tab, open_tab }
-import ./steps { reserve, wait_for, want }
+import ../testing/saves { open_with_text, save_before_reservations, save_text }
+import ../testing/steps { reserve, wait_for, want }
 
 with test_tabs
 
@@ -75,15 +76,8 @@ test "a slower copy saves a stop, and the other works come later or have no acce
   ]
 }
 
-// This is what the page saved before it knew of reservations.
-const earlier_profile = `{"ticks":{"formats":["hardback","paperback"],"languages":["english"],`
-  + `"branches":["central","saltgate","millbrook"]},"wanted":["low-water","a-bonded-death"],`
-  + `"finished":[],"bag":[],"home":["the-tide-office-omnibus/paperback/2008/1"]}`
-
 test "an earlier version's lists load as they were, with 3 weeks and no reservations" {
-  tab = open_blank_tab()
-  tab.store(:local, "profile", earlier_profile)
-  tab.visit("/?screen=pickup")
+  tab = open_with_text(save_before_reservations, "/?screen=pickup")
   expect tab.texts(css(".loan strong, .toast")) == ["The Tide Office Omnibus"]
   tab.click("Reservations")
   expect tab.value(trip_choice) == "3"
@@ -94,7 +88,7 @@ test "an earlier version's lists load as they were, with 3 weeks and no reservat
 
 test "there's nothing to reserve until a work is not for today, and the pickup list links here" {
   tab = open_tab("/?screen=reservations")
-  tab.store(:local, "profile", each("\{}", `{"wanted":["gone","turnover"],"reserved":["lost"]}`))
+  save_text(tab, each("\{}", `{"wanted":["gone","turnover"],"reserved":["lost"]}`))
   expect shown(tab) == ["There’s nothing to reserve."]
 
   want(tab, ["What the Furnace Kept"])

@@ -1,5 +1,5 @@
 import test_tabs { BrowserTab, css, in_row, open_tab }
-import ./steps { wait_for, want }
+import ../testing/steps { wait_for, want }
 
 with test_tabs
 

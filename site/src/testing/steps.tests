@@ -1,12 +1,12 @@
 // Steps that several screens' tests take.
 import test_tabs { BrowserTab, css, in_row }
 
-pub fn show_list(tab: BrowserTab) { tab.click(css("nav a[href='/?screen=pickup']")) }
+pub fn show(tab: BrowserTab, screen: Str) { tab.click(css("nav a[href='/?screen={screen}']")) }
 
 pub fn want(tab: BrowserTab, titles: [Text]) {
   tab.click("Catalog")
   for title in titles { tab.click("Add to list: {title}") }
-  show_list(tab)
+  show(tab, "pickup")
 }
 
 pub fn take_home(tab: BrowserTab, titles: [Text]) {
