@@ -8,6 +8,8 @@ import ./rules/ticks { Ticks }
 import ./testing/saves {
   open_with, open_with_text, profile_of, save, save_before_home, save_text, saved_text, unread_text,
 }
+import ./testing/steps { open_sample }
+import ./testing/words { loss_notice }
 
 with test_tabs
 
@@ -279,15 +281,13 @@ test "an earlier version's lists load as they were, with nothing at home" {
     == ["Central", "The Tide Office Omnibus", "Low Water"]
 }
 
-const notice = "Your saved lists couldn’t be read, so you’re starting afresh."
-
 test "a saved profile that can't be read gives a fresh start, and says so" {
   tab = open_with_text("nonsense", "/")
   expect tab.is_visible("20 of 40 works available now") and tab.count(css(".count")) == 0
   wait(1h)
-  expect tab.is_visible(notice)
+  expect tab.is_visible(loss_notice)
   tab.click("Dismiss")
-  expect not tab.is_visible(notice)
+  expect not tab.is_visible(loss_notice)
 }
 
 const unreadable_texts: List<Text> = [
@@ -305,16 +305,16 @@ test "whichever screen is opened has the notice if the lists were lost, and only
   set_time_limit(2m)
   address = each("/?query=water", "/?screen=series", "/?screen=pickup", "/?work=turnover", "/lost")
   tab = open_tab(address)
-  expect not tab.is_visible(notice)
+  expect not tab.is_visible(loss_notice)
   for text in unreadable_texts + [save_before_home] {
     save_text(tab, text, is_heard: false)
     tab.reload()
-    expect tab.is_visible(notice) == (text != save_before_home)
+    expect tab.is_visible(loss_notice) == (text != save_before_home)
     if text == save_before_home { continue }
 
     tab.click("Dismiss")
     tab.reload()
-    expect not tab.is_visible(notice) and saved_text(tab) == text
+    expect not tab.is_visible(loss_notice) and saved_text(tab) == text
   }
 }
 
@@ -322,19 +322,19 @@ test "the notice outlasts saves and reloads, until it's dismissed in any tab" {
   tab = open_with_text("nonsense", "/?screen=pickup")
   for step in ["French", "Series"] {
     tab.click(step)
-    expect tab.is_visible(notice)
+    expect tab.is_visible(loss_notice)
   }
 
   tab.reload()
   other = open_tab("/?screen=pickup")
-  expect tab.is_visible(notice) and other.is_visible(notice)
+  expect tab.is_visible(loss_notice) and other.is_visible(loss_notice)
   tab.click(each("Dismiss", "OK"))
-  expect not tab.is_visible(notice) and not other.is_visible(notice)
+  expect not tab.is_visible(loss_notice) and not other.is_visible(loss_notice)
   expect tab.is_checked("French") and unread_text(tab) == "nonsense"
 
   save_text(tab, "nonsense")
   tab.reload()
-  expect tab.is_visible(notice)
+  expect tab.is_visible(loss_notice)
 }
 
 test "an open tab keeps its lists if the saved text goes bad, so it has no notice" {
@@ -342,7 +342,7 @@ test "an open tab keeps its lists if the saved text goes bad, so it has no notic
   save_text(tab, "nonsense", is_heard: each(true, false))
   tab.click("French")
   tab.reload()
-  expect tab.texts(css(".supplied")) == ["Low Water"] and not tab.is_visible(notice)
+  expect tab.texts(css(".supplied")) == ["Low Water"] and not tab.is_visible(loss_notice)
 }
 
 test "the notice works when nothing can be saved" {
@@ -351,7 +351,7 @@ test "the notice works when nothing can be saved" {
   tab.set_storage_full(true)
   tab.visit("/?screen=pickup")
   tab.click("Dismiss")
-  expect not tab.is_visible(notice) and saved_text(tab) == "nonsense"
+  expect not tab.is_visible(loss_notice) and saved_text(tab) == "nonsense"
 }
 
 test "/index.html shows the catalog, or the screen that its query names" {
@@ -388,7 +388,6 @@ test "/index.html shows what / does, whatever the query, and after a search and 
 
 test "random use doesn't break the page" {
   set_time_limit(5m)
-  tab = open_tab("/?screen=pickup")
-  tab.click("Try a sample list")
+  tab = open_sample()
   tab.run_random_steps(120)
 }

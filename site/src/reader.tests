@@ -3,6 +3,7 @@ import random
 import test_tabs { BrowserTab, css, in_row, open_tab, wait }
 import ./testing/saves { save, saved_in }
 import ./testing/steps { show }
+import ./testing/words { ferry_hardback, ferry_paperback }
 
 with test_tabs
 
@@ -245,8 +246,8 @@ test "two tabs that miss each other's saves move a reservation only as the reade
 }
 
 table Ferry | id: Str                                      | box: Str {
-  hardback  | "the-last-ferry-is-at-four/hardback/2016/1"  | "Take this copy: Hardback, 2016, at Saltgate"
-  paperback | "the-last-ferry-is-at-four/paperback/2017/1" | "Take this copy: Paperback, 2017, at Central"
+  hardback  | "the-last-ferry-is-at-four/hardback/2016/1"  | ferry_hardback
+  paperback | "the-last-ferry-is-at-four/paperback/2017/1" | ferry_paperback
 }
 
 test "two tabs that miss each other's saves change a choice only as the reader says" {

@@ -1,5 +1,5 @@
 import test_tabs { css, open_tab }
-import ../testing/steps { show, take_home, want }
+import ../testing/steps { open_sample, show, take_home, want }
 
 with test_tabs
 
@@ -94,8 +94,7 @@ test "the wanted works at home are marked as read with the bag's, and the button
 }
 
 test "a printout leaves out what's at home" {
-  tab = open_tab("/?screen=pickup")
-  tab.click("Try a sample list")
+  tab = open_sample()
   take_home(tab, ["The Tide Office Omnibus"])
   expect tab.is_visible("At home") and tab.is_visible("The Tide Office Omnibus")
   tab.set_printing(true)

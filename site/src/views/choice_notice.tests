@@ -5,9 +5,93 @@ import ../profile { Profile }
 import ../rules/choices { Choice, can_choose }
 import ../rules/ticks { Ticks }
 import ../testing/saves { save }
-import ../testing/steps { show }
+import ../testing/steps { open_work, show, take_home, toggle_choice, trip, want }
+import ../testing/words {
+  at_home_notice, ferry, ferry_hardback, ferry_paperback, omnibus, one_volume, spare_notice, widow,
+  widow_paperback,
+}
 
 with test_tabs
+
+test "a choice is set aside, and says so, while another work can only come in an omnibus with it" {
+  tab = open_tab("/")
+  want(tab, ["Low Water"])
+  toggle_choice(tab, widow, widow_paperback)
+  expect tab.is_checked(widow_paperback) and tab.texts(css(".set-aside")) == [spare_notice(widow)]
+  expect trip(tab)
+    == "2 works in 1 volume, from 1 branch. | Central | Paperback, 2008 | Low Water | {widow}"
+  expect tab.texts(css(".set-aside")) == [spare_notice(widow)]
+
+  tab.click("Audiobook")
+  expect trip(tab)
+    == "2 works in 2 volumes, from 2 branches. | Central | Audiobook, 2015"
+      + " | Low Water | Millbrook | Paperback, 2004 | Your choice | {widow}"
+  expect not tab.is_visible(spare_notice(widow))
+}
+
+test "a choice is set aside while its work is in the bag in another volume" {
+  tab = open_tab("/")
+  toggle_choice(tab, widow, widow_paperback)
+  show(tab, "pickup")
+  tab.click("In my bag: {widow}")
+  toggle_choice(tab, widow, omnibus)
+  expect trip(tab) == "{one_volume} | Millbrook | Paperback, 2004 | {widow}"
+  expect tab.is_visible(spare_notice(widow))
+
+  tab.click("In my bag: {widow}")
+  expect trip(tab) == "{one_volume} | Central | Paperback, 2008 | Your choice | {widow}"
+  expect not tab.is_visible(spare_notice(widow))
+}
+
+// Gives the notices on the work's screen, and then those on the pickup list.
+fn notices(tab: BrowserTab, title: Str) -> List<Text> {
+  open_work(tab, title)
+  on_work = tab.texts(css(".set-aside"))
+  show(tab, "pickup")
+  on_work + tab.texts(css(".set-aside"))
+}
+
+test "a choice is left out, and says so, while another copy of its work is at home" {
+  tab = open_tab("/")
+  toggle_choice(tab, ferry, ferry_paperback)
+  show(tab, "pickup")
+  take_home(tab, [ferry])
+  expect notices(tab, ferry).is_empty()
+  open_work(tab, ferry)
+  expect tab.texts(css("tr:has(:checked) .whereabouts")) == ["At home"]
+    and tab.is_checked(ferry_paperback)
+
+  tab.click(ferry_hardback)
+  expect not tab.is_visible(ferry_paperback)
+  expect notices(tab, ferry) == [at_home_notice(ferry), at_home_notice(ferry)]
+  expect trip(tab) == "There’s nothing to collect today."
+
+  tab.click("Returned: {ferry}")
+  expect notices(tab, ferry).is_empty()
+  expect trip(tab) == "{one_volume} | Saltgate | Hardback, 2016 | Your choice | {ferry}"
+}
+
+test "there's no notice once the chosen copy is on the pickup list for another work" {
+  tab = open_tab("/")
+  want(tab, [widow])
+  take_home(tab, [widow])
+  toggle_choice(tab, widow, omnibus)
+  expect notices(tab, widow) == [at_home_notice(widow), at_home_notice(widow)]
+
+  want(tab, ["Low Water"])
+  expect trip(tab) == "{one_volume} | Central | Paperback, 2008 | Low Water"
+  expect notices(tab, widow).is_empty()
+}
+
+test "there's no notice for a work at home that's off the list, or a copy that couldn't be taken" {
+  tab = open_tab("/")
+  want(tab, [widow])
+  take_home(tab, [widow])
+  toggle_choice(tab, widow, omnibus)
+  expect tab.is_visible(at_home_notice(widow))
+  tab.click(each("On my list: {widow}", "Central"))
+  expect notices(tab, widow).is_empty()
+}
 
 // Whether some notice is wholly in a window of this size, and clear of the box.
 fn is_in_sight(tab: BrowserTab, box: Str, width: Int, height: Int) -> Bool {
@@ -20,11 +104,6 @@ fn is_in_sight(tab: BrowserTab, box: Str, width: Int, height: Int) -> Bool {
   })
 }
 
-const single = "Take this copy: Paperback, 2004, at Millbrook"
-
-const left_out = "Another volume on your pickup list covers The Pilot’s Widow, "
-  + "so the copy that you chose is left out."
-
 fn open_widow_on_phone() -> BrowserTab {
   tab = open_tab("/")
   tab.resize(390, 800)
@@ -35,11 +114,11 @@ fn open_widow_on_phone() -> BrowserTab {
 
 test "on a phone, the notice is in the window when its box is ticked, and the box stays still" {
   tab = open_widow_on_phone()
-  before = tab.bounding_box(single)
+  before = tab.bounding_box(widow_paperback)
   expect before.y + before.height < 800.0
-  tab.click(single)
-  expect tab.bounding_box(single) == before and is_in_sight(tab, single, 390, 800)
-  expect tab.texts(css(".set-aside")).all(words => words == left_out)
+  tab.click(widow_paperback)
+  expect tab.bounding_box(widow_paperback) == before and is_in_sight(tab, widow_paperback, 390, 800)
+  expect tab.texts(css(".set-aside")).all(words => words == spare_notice(widow))
 
   show(tab, "pickup")
   expect tab.texts(css(".pick strong, .supplied"))
@@ -98,8 +177,8 @@ test "wherever a box is in the window, it stays there, and its notice is seen, a
 test "the notice by a box goes at the next press, key or scroll, and the one under the table stays" {
   set_time_limit(2m)
   tab = open_widow_on_phone()
-  tab.click(single)
-  expect tab.count(css(".set-aside")) == 2 and tab.is_focused(single)
+  tab.click(widow_paperback)
+  expect tab.count(css(".set-aside")) == 2 and tab.is_focused(widow_paperback)
   match each("press", "press on it", "key", "scroll") {
     "press" => tab.click(css("h1"))
     "press on it" => tab.tap(css(".popup"))
@@ -107,7 +186,7 @@ test "the notice by a box goes at the next press, key or scroll, and the one und
     else => tab.scroll_by(css("h1"), 0.0, 100.0)
   }
 
-  expect tab.texts(css(".set-aside")) == ["{left_out}"]
-  tab.click(single)
+  expect tab.texts(css(".set-aside")) == [spare_notice(widow)]
+  tab.click(widow_paperback)
   expect tab.count(css(".set-aside")) == 0
 }

@@ -3,32 +3,13 @@ import test_tabs { BrowserTab, css, open_blank_tab, open_tab }
 import ../collection/collection { library }
 import ../profile { Profile }
 import ../testing/saves { open_with_text, save, save_before_choices }
-import ../testing/steps { reserve, show, take_home, wait_for, want }
+import ../testing/steps { open_work, reserve, show, take_home, toggle_choice, trip, wait_for, want }
+import ../testing/words {
+  at_home_notice, ferry, ferry_hardback, ferry_paperback, loss_notice, omnibus, one_volume,
+  spare_notice, widow, widow_paperback,
+}
 
 with test_tabs
-
-const ferry = "The Last Ferry Is at Four"
-const hardback = "Take this copy: Hardback, 2016, at Saltgate"
-const paperback = "Take this copy: Paperback, 2017, at Central"
-const omnibus = "Take this copy: Paperback, 2008, at Central, Inside The Tide Office Omnibus"
-
-fn open_work(tab: BrowserTab, title: Str) {
-  tab.click("Catalog")
-  tab.click(css("h3 a", text: title))
-}
-
-fn toggle(tab: BrowserTab, title: Str, box: Str) {
-  open_work(tab, title)
-  tab.click(box)
-}
-
-// Gives the summary, and then each stop with its editions, their marks and the works they supply.
-fn trip(tab: BrowserTab) -> Text {
-  show(tab, "pickup")
-  tab.texts(css("hgroup p, .stop h2, .pick .edition, .chosen, .pick .supplied")).join(" | ")
-}
-
-const one_volume = "1 work in 1 volume, from 1 branch."
 
 test "the copies that could be taken today have a box, and one choice replaces another" {
   tab = open_tab("/")
@@ -38,12 +19,12 @@ test "the copies that could be taken today have a box, and one choice replaces a
     == ["Hardback, 2016", "Saltgate", "Paperback, 2017", "Central"]
   expect tab.texts(css(".choice")) == ["Take this copy", "Take this copy"]
 
-  tab.click(paperback)
+  tab.click(ferry_paperback)
   expect tab.is_visible("On my list: {ferry}")
   expect trip(tab) == "{one_volume} | Central | Paperback, 2017 | Your choice | {ferry}"
 
-  toggle(tab, ferry, hardback)
-  expect tab.is_checked(hardback) and not tab.is_checked(paperback)
+  toggle_choice(tab, ferry, ferry_hardback)
+  expect tab.is_checked(ferry_hardback) and not tab.is_checked(ferry_paperback)
   expect trip(tab) == "{one_volume} | Saltgate | Hardback, 2016 | Your choice | {ferry}"
 }
 
@@ -53,14 +34,14 @@ test "a choice may add a stop, is saved and shared, and leaves its work listed w
   before = trip(tab)
   expect before.starts_with("2 works in 2 volumes, from 1 branch. | Central |")
 
-  toggle(tab, ferry, hardback)
+  toggle_choice(tab, ferry, ferry_hardback)
   chosen = trip(tab)
   expect tab.is_visible("2 works in 2 volumes, from 2 branches.")
   expect tab.texts(css(".pick:has(.chosen) strong")) == ["{ferry}"]
   tab.reload()
   expect trip(tab) == chosen and trip(other) == chosen
 
-  toggle(tab, ferry, hardback)
+  toggle_choice(tab, ferry, ferry_hardback)
   expect trip(tab) == before and trip(other) == before and not tab.is_visible("Your choice")
 }
 
@@ -69,7 +50,7 @@ test "the rest of the trip follows a chosen copy to its branch" {
   want(tab, [ferry, "The Vicar Regrets"])
   expect tab.texts(css(".stop h2")) == ["Saltgate"]
 
-  toggle(tab, ferry, paperback)
+  toggle_choice(tab, ferry, ferry_paperback)
   expect trip(tab)
     == "2 works in 2 volumes, from 1 branch. | Central"
       + " | Hardback, 1979 | The Vicar Regrets | Paperback, 2017 | Your choice | {ferry}"
@@ -83,7 +64,7 @@ test "an omnibus is chosen for one work alone, and the catalog offers what it di
   want(tab, ["The Pilot’s Widow"])
   expect trip(tab) == "{one_volume} | Millbrook | Paperback, 2004 | The Pilot’s Widow"
 
-  toggle(tab, "The Pilot’s Widow", omnibus)
+  toggle_choice(tab, "The Pilot’s Widow", omnibus)
   expect tab.is_visible("Paperback at Millbrook") and tab.is_visible("20 of 40 works available now")
   expect trip(tab) == "{one_volume} | Central | Paperback, 2008 | Your choice | The Pilot’s Widow"
   tab.click("Catalog")
@@ -94,9 +75,9 @@ test "an omnibus is chosen for one work alone, and the catalog offers what it di
 
 test "a choice doesn't count while its copy isn't acceptable, but keeps its box" {
   tab = open_tab("/")
-  toggle(tab, ferry, hardback)
+  toggle_choice(tab, ferry, ferry_hardback)
   tab.click("Saltgate")
-  expect tab.is_checked(hardback)
+  expect tab.is_checked(ferry_hardback)
   expect trip(tab) == "{one_volume} | Central | Paperback, 2017 | {ferry}"
   expect tab.count(css(".set-aside")) == 0
   tab.click("Saltgate")
@@ -105,25 +86,25 @@ test "a choice doesn't count while its copy isn't acceptable, but keeps its box"
 
 test "clearing a choice that doesn't count takes its box away, and leaves the focus in its row" {
   tab = open_tab("/")
-  toggle(tab, ferry, hardback)
+  toggle_choice(tab, ferry, ferry_hardback)
   tab.click("Saltgate")
-  tab.click(hardback)
-  expect not tab.is_visible(hardback) and tab.is_visible("On my list: {ferry}")
+  tab.click(ferry_hardback)
+  expect not tab.is_visible(ferry_hardback) and tab.is_visible("On my list: {ferry}")
   expect tab.texts(css(".cell:focus")) == ["Hardback, 2016"]
 }
 
 test "a choice outlasts a mark, and counts again after Undo" {
   tab = open_tab("/")
-  toggle(tab, ferry, paperback)
+  toggle_choice(tab, ferry, ferry_paperback)
   tab.click("I’ve read it: {ferry}")
-  expect tab.is_checked(paperback) and trip(tab) == "There’s nothing to collect today."
+  expect tab.is_checked(ferry_paperback) and trip(tab) == "There’s nothing to collect today."
   tab.click("Undo")
   expect trip(tab) == "{one_volume} | Central | Paperback, 2017 | Your choice | {ferry}"
 }
 
 test "an earlier version's lists load with nothing lost, and no choices" {
   tab = open_with_text(save_before_choices, "/?screen=reservations")
-  expect not tab.is_visible("Your saved lists couldn’t be read, so you’re starting afresh.")
+  expect not tab.is_visible(loss_notice)
   expect tab.value("My next trip is in") == "1"
   expect tab.is_checked("I’ve reserved it: A Bonded Death, Hardback, 2009, at Central")
   expect trip(tab) == "{one_volume} | Saltgate | Hardback, 2016 | {ferry}"
@@ -131,7 +112,7 @@ test "an earlier version's lists load with nothing lost, and no choices" {
 
 test "a chosen copy is printed as such, goes in the bag and home, and is still chosen after that" {
   tab = open_tab("/")
-  toggle(tab, ferry, paperback)
+  toggle_choice(tab, ferry, ferry_paperback)
   before = trip(tab)
   tab.set_printing(true)
   expect tab.is_visible("Your choice")
@@ -143,96 +124,6 @@ test "a chosen copy is printed as such, goes in the bag and home, and is still c
   expect trip(tab) == "There’s nothing to collect today."
   tab.click("Returned: {ferry}")
   expect trip(tab) == before
-}
-
-const widow = "The Pilot’s Widow"
-const single = "Take this copy: Paperback, 2004, at Millbrook"
-
-const set_aside = "Another volume on your pickup list covers The Pilot’s Widow, "
-  + "so the copy that you chose is left out."
-
-test "a choice is set aside, and says so, while another work can only come in an omnibus with it" {
-  tab = open_tab("/")
-  want(tab, ["Low Water"])
-  toggle(tab, widow, single)
-  expect tab.is_checked(single) and tab.texts(css(".set-aside")) == ["{set_aside}"]
-  expect trip(tab)
-    == "2 works in 1 volume, from 1 branch. | Central | Paperback, 2008 | Low Water | {widow}"
-  expect tab.texts(css(".set-aside")) == ["{set_aside}"]
-
-  tab.click("Audiobook")
-  expect trip(tab)
-    == "2 works in 2 volumes, from 2 branches. | Central | Audiobook, 2015"
-      + " | Low Water | Millbrook | Paperback, 2004 | Your choice | {widow}"
-  expect not tab.is_visible(set_aside)
-}
-
-test "a choice is set aside while its work is in the bag in another volume" {
-  tab = open_tab("/")
-  toggle(tab, widow, single)
-  show(tab, "pickup")
-  tab.click("In my bag: {widow}")
-  toggle(tab, widow, omnibus)
-  expect trip(tab) == "{one_volume} | Millbrook | Paperback, 2004 | {widow}"
-  expect tab.is_visible(set_aside)
-
-  tab.click("In my bag: {widow}")
-  expect trip(tab) == "{one_volume} | Central | Paperback, 2008 | Your choice | {widow}"
-  expect not tab.is_visible(set_aside)
-}
-
-fn at_home_notice(title: Str) -> Text {
-  "You have {title} at home, so the copy that you chose is left out."
-}
-
-// Gives the notices on the work's screen, and then those on the pickup list.
-fn notices(tab: BrowserTab, title: Str) -> List<Text> {
-  open_work(tab, title)
-  on_work = tab.texts(css(".set-aside"))
-  show(tab, "pickup")
-  on_work + tab.texts(css(".set-aside"))
-}
-
-test "a choice is left out, and says so, while another copy of its work is at home" {
-  tab = open_tab("/")
-  toggle(tab, ferry, paperback)
-  show(tab, "pickup")
-  take_home(tab, [ferry])
-  expect notices(tab, ferry).is_empty()
-  open_work(tab, ferry)
-  expect tab.texts(css("tr:has(:checked) .whereabouts")) == ["At home"]
-    and tab.is_checked(paperback)
-
-  tab.click(hardback)
-  expect not tab.is_visible(paperback)
-  expect notices(tab, ferry) == [at_home_notice(ferry), at_home_notice(ferry)]
-  expect trip(tab) == "There’s nothing to collect today."
-
-  tab.click("Returned: {ferry}")
-  expect notices(tab, ferry).is_empty()
-  expect trip(tab) == "{one_volume} | Saltgate | Hardback, 2016 | Your choice | {ferry}"
-}
-
-test "there's no notice once the chosen copy is on the pickup list for another work" {
-  tab = open_tab("/")
-  want(tab, [widow])
-  take_home(tab, [widow])
-  toggle(tab, widow, omnibus)
-  expect notices(tab, widow) == [at_home_notice(widow), at_home_notice(widow)]
-
-  want(tab, ["Low Water"])
-  expect trip(tab) == "{one_volume} | Central | Paperback, 2008 | Low Water"
-  expect notices(tab, widow).is_empty()
-}
-
-test "there's no notice for a work at home that's off the list, or a copy that couldn't be taken" {
-  tab = open_tab("/")
-  want(tab, [widow])
-  take_home(tab, [widow])
-  toggle(tab, widow, omnibus)
-  expect tab.is_visible(at_home_notice(widow))
-  tab.click(each("On my list: {widow}", "Central"))
-  expect notices(tab, widow).is_empty()
 }
 
 // Gives each row's words, with a slash between its cells.
@@ -282,11 +173,12 @@ test "a collected reservation keeps its place in the table, with no bar and no w
 
 test "clearing the choice of a copy at home takes its box away, and leaves the focus in its row" {
   tab = open_tab("/")
-  toggle(tab, ferry, paperback)
+  toggle_choice(tab, ferry, ferry_paperback)
   show(tab, "pickup")
   take_home(tab, [ferry])
-  toggle(tab, ferry, paperback)
-  expect not tab.is_visible(paperback) and tab.texts(css(".cell:focus")) == ["Paperback, 2017"]
+  toggle_choice(tab, ferry, ferry_paperback)
+  expect not tab.is_visible(ferry_paperback)
+    and tab.texts(css(".cell:focus")) == ["Paperback, 2017"]
 }
 
 // About a quarter of the copies are at home, a quarter in the bag, and a quarter reserved.

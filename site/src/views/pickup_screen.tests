@@ -2,15 +2,9 @@ import random
 import test_tabs { BrowserTab, css, open_blank_tab, open_tab }
 import ../collection/collection { library }
 import ../testing/saves { save, save_text, saved_in }
-import ../testing/steps { take_home, want }
+import ../testing/steps { open_sample, take_home, want }
 
 with test_tabs
-
-fn open_sample() -> BrowserTab {
-  tab = open_tab("/?screen=pickup")
-  tab.click("Try a sample list")
-  tab
-}
 
 test "an empty list has nothing to collect" {
   tab = open_tab("/?screen=pickup")
