@@ -42,3 +42,8 @@ pub fn trip(tab: BrowserTab) -> Text {
   show(tab, "pickup")
   tab.texts(css("hgroup p, .stop h2, .pick .edition, .chosen, .pick .supplied")).join(" | ")
 }
+
+// Gives the headings and the lines of the reservations screen.
+pub fn reservations(tab: BrowserTab) -> List<Text> {
+  tab.texts(css("main h2, .summary, .request :is(strong, .edition, .days, .supplied, .late)"))
+}

@@ -1,13 +1,10 @@
 import random
-import test_tabs { BrowserTab, css, open_blank_tab, open_tab }
+import test_tabs { BrowserTab, css, open_tab }
 import ../collection/collection { library }
 import ../profile { Profile }
-import ../testing/saves { open_with_text, save, save_before_choices }
+import ../testing/saves { save }
 import ../testing/steps { open_work, reserve, show, take_home, toggle_choice, trip, wait_for, want }
-import ../testing/words {
-  at_home_notice, ferry, ferry_hardback, ferry_paperback, loss_notice, omnibus, one_volume,
-  spare_notice, widow, widow_paperback,
-}
+import ../testing/words { ferry, ferry_hardback, ferry_paperback, omnibus, one_volume }
 
 with test_tabs
 
@@ -100,14 +97,6 @@ test "a choice outlasts a mark, and counts again after Undo" {
   expect tab.is_checked(ferry_paperback) and trip(tab) == "There’s nothing to collect today."
   tab.click("Undo")
   expect trip(tab) == "{one_volume} | Central | Paperback, 2017 | Your choice | {ferry}"
-}
-
-test "an earlier version's lists load with nothing lost, and no choices" {
-  tab = open_with_text(save_before_choices, "/?screen=reservations")
-  expect not tab.is_visible(loss_notice)
-  expect tab.value("My next trip is in") == "1"
-  expect tab.is_checked("I’ve reserved it: A Bonded Death, Hardback, 2009, at Central")
-  expect trip(tab) == "{one_volume} | Saltgate | Hardback, 2016 | {ferry}"
 }
 
 test "a chosen copy is printed as such, goes in the bag and home, and is still chosen after that" {

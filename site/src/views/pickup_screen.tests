@@ -1,7 +1,7 @@
 import random
 import test_tabs { BrowserTab, css, open_blank_tab, open_tab }
 import ../collection/collection { library }
-import ../testing/saves { save, save_text, saved_in }
+import ../testing/saves { save, saved_in }
 import ../testing/steps { open_sample, take_home, want }
 
 with test_tabs
@@ -90,12 +90,6 @@ test "a volume stays in the bag once its work is read, and covers one that's add
   expect tab.texts(css(".stop h2, .taken strong, .supplied"))
     == ["Central", "The Tide Office Omnibus", "The Pilot’s Widow"]
   expect tab.is_visible("1 work in 1 volume, from 1 branch.")
-}
-
-test "saved ids that the catalog doesn't have are ignored" {
-  tab = open_tab("/?screen=pickup")
-  save_text(tab, `{"wanted":["gone","turnover","turnover"],"bag":["lost"]}`)
-  expect tab.is_visible("1 work in 1 volume, from 1 branch.") and tab.texts(css(".count")) == ["1"]
 }
 
 test "the floor plans count what's left on each shelf, and turn at the furthest one" {

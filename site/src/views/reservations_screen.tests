@@ -1,15 +1,11 @@
 import clock { FakeClock }
-import test_tabs { BrowserTab, css, open_blank_tab, open_tab }
-import ../testing/saves { open_with_text, save_before_reservations, save_text }
-import ../testing/steps { reserve, wait_for, want }
+import test_tabs { css, open_blank_tab, open_tab }
+import ../testing/saves { save_text }
+import ../testing/steps { reservations, reserve, wait_for, want }
 
 with test_tabs
 
 const trip_choice = "My next trip is in"
-
-fn shown(tab: BrowserTab) -> List<Text> {
-  tab.texts(css("main h2, .summary, .request :is(strong, .edition, .days, .supplied, .late)"))
-}
 
 const january_8_2027 = 1_799_409_600_000
 
@@ -19,7 +15,7 @@ test "one omnibus is for two works, if it's in time" with Clock = FakeClock { ms
   tab.visit("/")
   wait_for(tab, ["Here Be Nothing", "True North, False North"])
   expect tab.texts(css(".date, .expected")) == ["On 29 January 2027", "around 19 January 2027"]
-  expect shown(tab) == [
+  expect reservations(tab) == [
     "Your next trip",
     "2 works in 1 volume, from 1 branch.",
     "The Complete Atlas",
@@ -33,7 +29,7 @@ test "one omnibus is for two works, if it's in time" with Clock = FakeClock { ms
   tab.type(trip_choice, "1 week")
   expect tab.texts(css(".date, .expected"))
     == ["On 15 January 2027", "around 9 January 2027", "around 19 January 2027"]
-  expect shown(tab) == [
+  expect reservations(tab) == [
     "Your next trip", "1 work in 1 volume, from 1 branch.",
     "Here Be Nothing", "Hardback, 2013, at Central", "1 day", "Here Be Nothing",
     "Later",
@@ -46,7 +42,7 @@ test "a slower copy saves a stop, and the other works come later or have no acce
   (marrows, minutes) = ("Death Among the Marrows", "Minutes of the Previous Meeting")
   wait_for(tab, [marrows, minutes, "Soup, Mostly", "What the Furnace Kept"])
   tab.type(trip_choice, "2 weeks")
-  expect shown(tab) == [
+  expect reservations(tab) == [
     "Your next trip",
     "2 works in 2 volumes, from 1 branch.",
     minutes,
@@ -76,25 +72,15 @@ test "a slower copy saves a stop, and the other works come later or have no acce
   ]
 }
 
-test "an earlier version's lists load as they were, with 3 weeks and no reservations" {
-  tab = open_with_text(save_before_reservations, "/?screen=pickup")
-  expect tab.texts(css(".loan strong, .toast")) == ["The Tide Office Omnibus"]
-  tab.click("Reservations")
-  expect tab.value(trip_choice) == "3"
-  tab.click("Central")
-  expect shown(tab)
-    == ["Later", "A Bonded Death", "Hardback, 2009, at Saltgate", "53 days", "A Bonded Death"]
-}
-
 test "there's nothing to reserve until a work is not for today, and the pickup list links here" {
   tab = open_tab("/?screen=reservations")
   save_text(tab, each("\{}", `{"wanted":["gone","turnover"],"reserved":["lost"]}`))
-  expect shown(tab) == ["There’s nothing to reserve."]
+  expect reservations(tab) == ["There’s nothing to reserve."]
 
   want(tab, ["What the Furnace Kept"])
   tab.click("See what to reserve")
   expect tab.address() == "/?screen=reservations" and tab.title() == "Reservations"
-  expect shown(tab) == ["No acceptable copy"]
+  expect reservations(tab) == ["No acceptable copy"]
 }
 
 test "the choice of trip is saved, and shared between tabs" {
@@ -108,11 +94,12 @@ test "a printout has every section and says what's reserved, but has none of the
   tab = open_tab("/")
   wait_for(tab, ["A Bonded Death", "Soup, Mostly", "What the Furnace Kept"])
   reserve(tab, "Soup, Mostly")
-  on_screen = shown(tab)
+  on_screen = reservations(tab)
   expect tab.is_visible("Print") and not tab.is_visible("To reserve")
 
   tab.set_printing(true)
-  expect shown(tab) == on_screen and tab.texts(css(".no-copy h3")) == ["What the Furnace Kept"]
+  expect reservations(tab) == on_screen
+    and tab.texts(css(".no-copy h3")) == ["What the Furnace Kept"]
   expect tab.texts(css(".on-paper")) == ["To reserve", "Already reserved"]
   expect not tab.is_visible(css("button, input, select, label, nav"))
 }

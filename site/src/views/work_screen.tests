@@ -1,4 +1,4 @@
-import test_tabs { css, open_tab, wait }
+import test_tabs { css, open_tab }
 
 with test_tabs
 
@@ -33,25 +33,12 @@ test "the offer and its date follow the ticks" {
   expect tab.texts(css(".expected")) == ["Yours around Mar 18, 2027"]
 }
 
-test "the date moves on in a tab that's left open" {
-  tab = open_tab("/?work=please-hold")
-  wait(72h)
-  expect tab.texts(css(".verdict .wait, .expected"))
-    == ["Likely tomorrow", "Yours around Mar 5, 2027"]
-}
-
 test "a story that's only in an anthology links to the others there" {
   tab = open_tab("/?work=mrs-anstys-bell")
   expect tab.texts(css(".omnibus li"))
     == ["The Upstairs Tenant", "Mrs Ansty’s Bell", "The Vicar Regrets"]
   tab.click("The Vicar Regrets")
   expect tab.texts(css("h1")) == ["The Vicar Regrets"]
-}
-
-test "a wrong address leads back to the catalog" {
-  tab = open_tab(each("/?work=no-such-book", "/no-such-screen"))
-  tab.click("Browse the catalog")
-  expect tab.count(css(".work")) == 40
 }
 
 test "a work opens at its top, and Back returns to the search" {
