@@ -407,3 +407,15 @@ test "Undo gives back just what was saved before its step, whatever this tab had
       == every_choice.filter(it => it.is_made(before))
   }
 }
+
+test "Undo of a hint unticks its box, even if another tab has unticked and ticked it again" {
+  (tab, other) = (open_tab("/?work=a-bonded-death"), open_tab("/"))
+  tab.click(css(".verdict .sooner button", text: "tick Large print"))
+  expect tab.texts(css(".verdict .offer > *")) == ["Available now", "Large print at Millbrook"]
+
+  for _ in 0..2 { other.click("Large print") }
+  expect tab.is_checked("Large print")
+  tab.click("Undo")
+  expect not tab.is_checked("Large print") and not other.is_checked("Large print")
+  expect tab.texts(css(".verdict .wait")) == ["About 5 days"]
+}

@@ -93,6 +93,80 @@ test "there's no notice for a work at home that's off the list, or a copy that c
   expect notices(tab, widow).is_empty()
 }
 
+test "notices are listed and printed in the order of their choices, and a work has only its own" {
+  tab = open_tab("/")
+  want(tab, ["Low Water"])
+  toggle_choice(tab, ferry, ferry_paperback)
+  show(tab, "pickup")
+  take_home(tab, [ferry])
+  toggle_choice(tab, ferry, ferry_hardback)
+  toggle_choice(tab, widow, widow_paperback)
+  expect tab.texts(css(".set-aside:not([aria-hidden] *)")) == [spare_notice(widow)]
+
+  show(tab, "pickup")
+  for is_printing in [true, false] {
+    tab.set_printing(is_printing)
+    expect tab.texts(css(".set-aside, .pick strong"))
+      == [at_home_notice(ferry), spare_notice(widow), "The Tide Office Omnibus"]
+  }
+
+  for _ in 0..2 { toggle_choice(tab, ferry, ferry_hardback) }
+  show(tab, "pickup")
+  expect tab.texts(css(".set-aside")) == [spare_notice(widow), at_home_notice(ferry)]
+}
+
+test "the later of two rival choices wins, even if its copy is in the bag" {
+  tab = open_tab("/")
+  tab.click("Audiobook")
+  want(tab, [widow])
+  tab.click("In my bag: {widow}")
+  (two_stops, bagged) =
+    ("2 works in 2 volumes, from 2 branches. | Central", "Millbrook | Paperback, 2004")
+  chosen_omnibus = "Paperback, 2008 | Your choice | Low Water"
+
+  toggle_choice(tab, "Low Water", omnibus)
+  expect trip(tab) == "{two_stops} | {chosen_omnibus} | {bagged} | {widow}"
+
+  toggle_choice(tab, widow, widow_paperback)
+  expect trip(tab) == "{two_stops} | Audiobook, 2015 | Low Water | {bagged} | Your choice | {widow}"
+  expect tab.texts(css(".set-aside")) == [spare_notice("Low Water")]
+
+  for _ in 0..2 { toggle_choice(tab, "Low Water", omnibus) }
+  expect trip(tab) == "{two_stops} | {chosen_omnibus} | {bagged} | Your choice | {widow}"
+  expect tab.count(css(".set-aside")) == 0
+}
+
+test "a chosen copy that's credited with another work alone is still marked, and has no notice" {
+  (tab, heron) = (open_tab("/"), "The Heron’s Hours")
+  for box in ["Audiobook", "Orchard Hill"] { tab.click(box) }
+  want(tab, [heron])
+  expect tab.texts(css(".pick .edition"))[0].starts_with("Audiobook")
+  tab.click("In my bag: {heron}")
+  want(tab, ["A Year of Mud"])
+  toggle_choice(tab, heron, css("input[aria-label$='Inside The Estuary Notebooks']"))
+
+  show(tab, "pickup")
+  expect tab.is_visible("2 works in 2 volumes, from 2 branches.")
+  expect tab.texts(css(".pick:has(.chosen) :is(strong, .chosen, .supplied)"))
+    == ["The Estuary Notebooks", "Your choice", "A Year of Mud"]
+  expect tab.count(css(".set-aside")) == 0
+}
+
+test "a notice goes when the works at home are marked as read, and comes back with Undo" {
+  tab = open_tab("/")
+  want(tab, ["Low Water"])
+  take_home(tab, ["The Tide Office Omnibus"])
+  toggle_choice(tab, widow, widow_paperback)
+  show(tab, "pickup")
+  expect tab.texts(css(".set-aside")) == [at_home_notice(widow)]
+
+  tab.click("I’ve read the 2 works at home")
+  expect tab.texts(css(".set-aside, .loan .supplies")) == ["Nothing on your list needs this."]
+  tab.click("Undo")
+  expect tab.texts(css(".set-aside, .loan .supplied"))
+    == [at_home_notice(widow), "Low Water", "{widow}"]
+}
+
 // Whether some notice is wholly in a window of this size, and clear of the box.
 fn is_in_sight(tab: BrowserTab, box: Str, width: Int, height: Int) -> Bool {
   tab.bounding_boxes(css(".set-aside")).any(notice => {

@@ -4,7 +4,7 @@ import ../collection/collection { library }
 import ../profile { Profile }
 import ../testing/saves { save }
 import ../testing/steps { open_work, reserve, show, take_home, toggle_choice, trip, wait_for, want }
-import ../testing/words { ferry, ferry_hardback, ferry_paperback, omnibus, one_volume }
+import ../testing/words { ferry, ferry_hardback, ferry_paperback, omnibus, one_volume, widow }
 
 with test_tabs
 
@@ -140,6 +140,24 @@ test "a copy's row says when it's in the bag or at home, and the catalog goes by
     expect tab.is_visible("Hardback at Millbrook")
       and tab.is_visible("20 of 40 works available now")
   }
+}
+
+test "one work's copies can be at home and in the bag, and one at home can be not ticked" {
+  tab = open_tab("/")
+  want(tab, [widow])
+  take_home(tab, [widow])
+  want(tab, ["Low Water"])
+  tab.click("In my bag: The Tide Office Omnibus")
+  open_work(tab, widow)
+  expect tab.texts(css("header .held")) == ["At home"]
+  expect rows(tab)[..2] == [
+    "Paperback, 2004 / Millbrook / At home",
+    "Paperback, 2008 / Take this copy / Central / In your bag",
+  ]
+
+  tab.click("Millbrook")
+  expect rows(tab)[2] == "Paperback, 2004 / Millbrook / At home"
+  expect tab.texts(css("tbody tr:nth-child(3) small")) == ["Not ticked"]
 }
 
 test "a collected reservation keeps its place in the table, with no bar and no wait" {

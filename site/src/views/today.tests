@@ -1,4 +1,5 @@
 import test_tabs { css, open_blank_tab, open_tab, wait }
+import ../testing/steps { reserve, wait_for }
 
 with test_tabs
 
@@ -7,6 +8,21 @@ test "the date moves on in a tab that's left open" {
   wait(72h)
   expect tab.texts(css(".verdict .wait, .expected"))
     == ["Likely tomorrow", "Yours around Mar 5, 2027"]
+}
+
+test "a reservation and the next trip come no nearer in a tab that's left open" {
+  set_time_limit(2m)
+  tab = open_tab("/")
+  wait_for(tab, ["A Bonded Death"])
+  reserve(tab, "A Bonded Death")
+  dates = css(".date, .request:has(:checked) :is(.days, .expected)")
+  expect tab.texts(dates) == ["On March 22, 2027", "5 days", "around March 6, 2027"]
+
+  wait(24h * 21)
+  expect tab.texts(dates) == ["On April 12, 2027", "5 days", "around March 27, 2027"]
+  left_open = tab.screen()
+  tab.reload()
+  expect tab.screen() == left_open
 }
 
 test "minutes after the reader's midnight, each screen says what a reload would" {
