@@ -1,10 +1,8 @@
 // What the page knows about its reader, and what follows from that.
 import json { Json }
-import locale
 import storage
 import widgets/toasts
 import ./collection/collection { library }
-import ./focus
 import ./profile { Profile, Weeks }
 import ./rules/borrowing
 import ./rules/catalog { VolumeId, WorkId }
@@ -12,9 +10,9 @@ import ./rules/choices { Choice }
 import ./rules/listings { list_works }
 import ./rules/reserving { Wishes }
 import ./rules/ticks { Tick, Ticks }
+import ./undo
 
-// Undo of a mark only knows of this tab's steps, so it's withdrawn when another tab saves.
-live saved = storage.slot("profile", Profile(), on.outside_change: offer_undo.stop())
+live saved = storage.slot("profile", Profile(), on.outside_change: undo.withdraw_for_marks())
 
 pub live ticks = @saved.value.ticks
 pub live wanted = @saved.value.wanted
@@ -52,58 +50,8 @@ pub fn set_ticks(changed: [Tick], is_on: Bool) {
 
 pub fn tick_everything() { @saved.change(it => it.ticks = Ticks.everything()) }
 
-// Returns the profile that was changed, which may be newer than the one that this tab has drawn.
-fn change_undoably(make_change: pure fn(edit Profile)) -> Profile {
-  @saved.change(it => {
-    before = copy it
-    make_change(edit it)
-    before
-  })
-}
-
-// New ticks reorder the catalog under the reader's eyes, so they're offered a way back, and the
-// focus follows the work that's drawn at `place`.
-pub action settle_for(missing: List<Tick>, place: Text) {
-  overlap if running
-
-  before = change_undoably(it => it.ticks.set_all(missing, true))
-  focus.move_to(place)
-  added = missing.filter(tick => not before.ticks.has(tick))
-  if added.is_empty() { return }
-
-  names = locale.list(added.map(tick => "{tick.label()}"))
-  if await toasts.show_with_button("Ticked {names}.", "Undo") {
-    await next_draw()  // The toast gives the focus back as it goes.
-    if focus.is_with(place) { focus.move_to(place) }
-    set_ticks(added, false)
-  }
-}
-
 pub fn set_wanted(works: [WorkId], is_wanted: Bool) {
   @saved.change(it => it.set_wanted(works, is_wanted))
-}
-
-pub fn set_finished(works: [WorkId], is_finished: Bool) {
-  before = change_undoably(it => it.set_finished(works, is_finished))
-  if is_finished and works.any(work => before.wanted.has(work)) { offer_undo(works, before) }
-}
-
-action offer_undo(works: List<WorkId>, before: Profile) {
-  overlap if running
-
-  if await toasts.show_with_button("Marked as read, and taken off your list.", "Undo") {
-    // A tab that was frozen may not have heard of another's save.
-    known = copy @saved.value
-    is_undone = @saved.change(it => {
-      if it != known { return false }
-      it.restore(works, before)
-      true
-    })
-
-    if not is_undone {
-      toasts.show("That can’t be undone, since another tab has saved a change.")
-    }
-  }
 }
 
 pub fn set_chosen(choice: Choice, is_chosen: Bool) {
@@ -151,4 +99,24 @@ task show_loss_notice {
   message = "Your saved lists couldn’t be read, so you’re starting afresh."
   _ = await toasts.show_with_button(message, "OK", kind: :warning, duration: 0s)
   @loss_notice.change(it => it.is_showing = false)
+}
+
+// Returns the profile that was changed, which may be newer than the one that this tab has drawn.
+pub fn change_undoably(make_change: pure fn(edit Profile)) -> Profile {
+  @saved.change(it => {
+    before = copy it
+    make_change(edit it)
+    before
+  })
+}
+
+// Puts these works back as they were `before`. A tab that was frozen may not have heard of
+// another's save, and then this changes nothing, and returns false.
+pub fn restore(works: [WorkId], before: Profile) -> Bool {
+  known = copy @saved.value
+  @saved.change(it => {
+    if it != known { return false }
+    it.restore(works, before)
+    true
+  })
 }

@@ -1,25 +1,12 @@
 // Uses the page in any order, and compares what it saves with a plain model of README.md's rules.
 import random
-import test_tabs { BrowserTab, css, in_row, open_tab, wait }
+import test_tabs { BrowserTab, css, open_tab, wait }
+import ./testing/books { Book, Holding, Loaned, ids_of }
 import ./testing/saves { save, saved_in }
 import ./testing/steps { show }
 import ./testing/words { ferry_hardback, ferry_paperback }
 
 with test_tabs
-
-// These share an omnibus, and the last is on a shelf by itself too.
-table Book | id: Str            | title: Str {
-  ledger   | "the-salt-ledger"  | "The Salt Ledger"
-  water    | "low-water"        | "Low Water"
-  widow    | "the-pilots-widow" | "The Pilot’s Widow"
-}
-
-table Holding | id: Str                                    | title: Str {
-  omnibus     | "the-tide-office-omnibus/paperback/2008/1" | "The Tide Office Omnibus"
-  single      | "the-pilots-widow/paperback/2004/2"        | "The Pilot’s Widow"
-}
-
-fn Holding.has(self, book: Book) -> Bool { self == :omnibus or book == :widow }
 
 // What one press of Undo would give back.
 data Mark { books: List<Book>, were_read: List<Book> }
@@ -137,8 +124,6 @@ fn take_step(tab: BrowserTab, edit model: Model, edit rng: random.Rng) {
   }
 }
 
-fn ids_of(books: [Book]) -> List<Text> { Set.of(books.map(book => "{book.id}")).keys().sorted() }
-
 // Each step redraws a screen, so this takes a few long walks, and not hundreds of generated ones.
 test "the list, the marks, the bag and home agree with a model after every step" {
   set_time_limit(5m)
@@ -197,12 +182,6 @@ test "two tabs that miss each other's saves move a volume only as the reader say
 }
 
 type Stage = suggested | reserved | collected
-
-// Each of these is the only copy that's ever suggested for its work.
-table Loaned | id: Str                          | title: Str {
-  bonded     | "a-bonded-death/hardback/2009/1" | "A Bonded Death"
-  soup       | "soup-mostly/hardback/2023/1"    | "Soup, Mostly"
-}
 
 test "two tabs that miss each other's saves move a reservation only as the reader says" {
   set_time_limit(5m)
@@ -268,154 +247,4 @@ test "two tabs that miss each other's saves change a choice only as the reader s
     expect latest.wanted == ["{work}"]
       and Ferry.all.filter(it => tab.is_checked(it.box)) == expected
   }
-}
-
-test "Undo of a mark or a hint leaves the reservations and the choice of trip as they are now" {
-  tab = open_tab("/?screen=reservations")
-  var before = Profile()
-  before.wanted = ["a-bonded-death", "soup-mostly", "what-the-furnace-kept"]
-  before.set_reserved(Loaned.bonded.id, true)
-  save(tab, before)
-
-  tab.click(each("I’ve read it: What the Furnace Kept", "tick Spanish"))
-  for held in Loaned.all { tab.click(in_row(held.title, css("input"))) }
-  tab.type("My next trip is in", "1 week")
-  tab.click("Undo")
-  after = saved_in(tab)
-  expect after.wanted == before.wanted and after.ticks == before.ticks
-  expect after.reserved == ["{Loaned.soup.id}"] and after.weeks_to_trip == 1
-}
-
-// One thing that a reader can say yes or no to.
-type Decision = wanted(Book) | finished(Book) | in_bag(Holding) | paperback
-
-fn Decision.is_made(self, profile: Profile) -> Bool {
-  match self {
-    :wanted(book) => profile.wanted.has(book.id)
-    :finished(book) => profile.finished.has(book.id)
-    :in_bag(held) => profile.bag.has(held.id)
-    :paperback => profile.ticks.formats.has(:paperback)
-  }
-}
-
-// Saves what another tab would on reversing these choices. A frozen tab doesn't hear of it.
-fn reverse_elsewhere(tab: BrowserTab, choices: [Decision], is_heard: Bool) {
-  var profile = saved_in(tab)
-  for choice in choices {
-    is_on = not choice.is_made(profile)
-    match choice {
-      :wanted(book) => profile.set_wanted(["{book.id}"], is_on)
-      :finished(book) => profile.set_finished(["{book.id}"], is_on)
-      :in_bag(held) => profile.set_in_bag(held.id, is_on)
-      :paperback => profile.ticks.set(:format(:paperback), is_on)
-    }
-  }
-
-  save(tab, profile, is_heard: is_heard)
-}
-
-const every_choice = Book.all.flat_map(book => [Decision.wanted(book), :finished(book)])
-  + Holding.all.map(held => Decision.in_bag(held))
-  + [Decision.paperback]
-
-// The Pilot’s Widow is in the bag twice over, and its card has a hint to tick Paperback.
-fn mid_trip() -> Profile {
-  var profile = Profile()
-  profile.ticks.formats = [:hardback]
-  profile.wanted = ids_of([:water, :widow])
-  for held in Holding.all { profile.set_in_bag(held.id, true) }
-  profile
-}
-
-fn open_mid_trip() -> BrowserTab {
-  tab = open_tab("/?query=widow")
-  save(tab, mid_trip())
-  tab
-}
-
-test "Undo never reverses a choice that another tab has made since" {
-  set_time_limit(2m)
-  step = each("I’ve read it: The Pilot’s Widow", "tick Paperback")
-  (is_heard, saves_meanwhile) = (each(true, false), each(true, false))
-  tab = open_mid_trip()
-  for choices in every_choice.map(choice => [choice].list()) + [every_choice] {
-    tab.click(step)
-    expect tab.is_visible("Undo")
-
-    ours = saved_in(tab)
-    reverse_elsewhere(tab, choices, is_heard)
-    theirs = saved_in(tab)
-    if saves_meanwhile { tab.click("French") }
-    if tab.is_visible("Undo") { tab.click("Undo") }
-    for choice in every_choice.filter(it => it.is_made(theirs) != it.is_made(ours)) {
-      expect choice.is_made(saved_in(tab)) == choice.is_made(theirs)
-    }
-
-    save(tab, mid_trip())
-  }
-}
-
-test "Undo of a mark goes when another tab saves, or says why it's too late" {
-  is_heard = each(true, false)
-  tab = open_mid_trip()
-  tab.click("I’ve read it: The Pilot’s Widow")
-  reverse_elsewhere(tab, [:paperback], is_heard)
-  expect tab.is_visible("Undo") == not is_heard
-  if is_heard { return }
-
-  tab.click("Undo")
-  expect tab.is_visible("That can’t be undone, since another tab has saved a change.")
-}
-
-test "Undo works when nothing can be saved" {
-  tab = open_mid_trip()
-  tab.set_storage_full(true)
-  tab.click("I’ve read it: The Pilot’s Widow")
-  tab.click("Undo")
-  expect tab.is_visible("On my list: The Pilot’s Widow")
-}
-
-test "Undo doesn't tick a volume that was put back while this tab was frozen" {
-  tab = open_mid_trip()
-  reverse_elsewhere(tab, [:in_bag(:omnibus)], false)
-  tab.click("I’ve read it: The Pilot’s Widow")
-  tab.click("Undo")
-  expect saved_in(tab).bag == ["{Holding.single.id}"]
-}
-
-test "Undo gives back just what was saved before its step, whatever this tab had missed" {
-  set_time_limit(2m)
-  (step, needs_undo) = each(
-    ("I’ve read it: The Pilot’s Widow", Decision.wanted(:widow)),
-    ("I’ve read it: The Salt Ledger", Decision.wanted(:ledger)),
-    (in_row("The Salt Ledger", "tick Paperback"), Decision.paperback),
-  )
-
-  tab = open_tab("/?query=tide+omnibus")
-  for missed in every_choice {
-    save(tab, mid_trip())
-    reverse_elsewhere(tab, [missed], false)
-    before = saved_in(tab)
-    tab.click(step)
-    expect tab.is_visible("Undo")
-      == (needs_undo.is_made(saved_in(tab)) != needs_undo.is_made(before))
-    if not tab.is_visible("Undo") { continue }
-
-    tab.click("Undo")
-    after = saved_in(tab)
-    expect every_choice.filter(it => it.is_made(after))
-      == every_choice.filter(it => it.is_made(before))
-  }
-}
-
-test "Undo of a hint unticks its box, even if another tab has unticked and ticked it again" {
-  (tab, other) = (open_tab("/?work=a-bonded-death"), open_tab("/"))
-  tab.click(css(".verdict .sooner button", text: "tick Large print"))
-  expect tab.texts(css(".verdict .offer > *")) == ["Available now", "Large print at Millbrook"]
-
-  for _ in 0..2 { other.click("Large print") }
-  expect tab.is_checked("Large print")
-  tab.click("Undo")
-  expect not tab.is_checked("Large print") and not other.is_checked("Large print")
-  expect tab.texts(css(".verdict .wait")) == ["About 5 days"]
 }

@@ -3,11 +3,12 @@ import ../collection/collection { works_with_ids }
 import ../reader
 import ../rules/catalog { Branch, WorkId }
 import ../rules/pickup { Pick }
+import ../undo
 import ./at_home { AtHome }
-import ./pickup_stop { Stop }
 import ./choice_notice { ChoiceNotice }
-import ./work_card { WorkCard }
+import ./pickup_stop { Stop }
 import ./wording
+import ./work_card { WorkCard }
 
 const sample_list: List<WorkId> = [
   "the-salt-ledger", "low-water", "the-pilots-widow", "mrs-anstys-bell", "the-vicar-regrets",
@@ -60,7 +61,7 @@ view Toolbar() {
   <div class="toolbar">
     <div class="row">
       if not @held.is_empty() {
-        <button on.click={reader.set_finished(@held, true)}>
+        <button on.click={undo.set_finished(@held, true)}>
           {wording.have_read(@in_bag.size, reader.wanted_at_home.size)}
         </button>
       }

@@ -107,73 +107,6 @@ test "the floor plans count what's left on each shelf, and turn at the furthest 
   expect tab.attribute(css(".route"), "d") == "M130 196V114H170V196"
 }
 
-test "only the works in the bag are marked as read, and Undo lists them again" {
-  tab = open_sample()
-  tab.click("In my bag: Three for a Winter Night")
-  tab.click("I’ve read the 2 works in my bag")
-  expect tab.is_visible("7 works in 5 volumes, from 2 branches.")
-
-  // The anthology's third story wasn't on the list.
-  tab.click("Catalog")
-  expect tab.is_checked("I’ve read it: Mrs Ansty’s Bell")
-    and not tab.is_checked("I’ve read it: The Upstairs Tenant")
-
-  tab.click("Undo")
-  tab.back()
-  expect tab.is_checked("In my bag: Three for a Winter Night")
-  expect tab.is_visible("9 works in 5 volumes, from 2 branches.")
-}
-
-test "Undo doesn't tick a volume that's been put back since" {
-  tab = open_tab("/")
-  want(tab, ["The Salt Ledger", "Low Water"])
-  tab.click("In my bag: The Tide Office Omnibus")
-  tab.click("Catalog")
-  tab.click("I’ve read it: Low Water")
-  tab.back()
-  tab.click("In my bag: The Tide Office Omnibus")
-
-  tab.click("Undo")
-  expect tab.texts(css(".supplied")) == ["The Salt Ledger", "Low Water"]
-  expect not tab.is_checked("In my bag: The Tide Office Omnibus")
-}
-
-test "Undo doesn't tick a volume that's been put back in another tab" {
-  tab = open_tab("/")
-  want(tab, ["The Salt Ledger", "Low Water"])
-  tab.click("In my bag: The Tide Office Omnibus")
-  tab.click("Catalog")
-  tab.click("I’ve read it: Low Water")
-  expect tab.is_visible("Undo")
-
-  other = open_tab("/?screen=pickup")
-  other.click("In my bag: The Tide Office Omnibus")
-  if tab.is_visible("Undo") { tab.click("Undo") }
-  expect not other.is_checked("In my bag: The Tide Office Omnibus")
-}
-
-test "Undo leaves a volume ticked that was put back earlier, and then taken again" {
-  tab = open_sample()
-  for _ in 0..3 { tab.click("In my bag: Three for a Winter Night") }
-  tab.click("I’ve read the 2 works in my bag")
-  tab.click("Undo")
-  expect tab.is_checked("In my bag: Three for a Winter Night")
-}
-
-test "Undo doesn't bring back a mark that's been cleared since" {
-  tab = open_tab("/")
-  tab.click("I’ve read it: Low Water")
-  want(tab, ["Low Water"])
-  tab.click("In my bag: The Tide Office Omnibus")
-  tab.click("I’ve read the 1 work in my bag")
-  tab.click("Catalog")
-  tab.click("I’ve read it: Low Water")
-
-  tab.click("Undo")
-  expect tab.is_visible("On my list: Low Water")
-  expect not tab.is_checked("I’ve read it: Low Water")
-}
-
 test "a printout has the list, and none of the controls" {
   tab = open_sample()
   expect tab.is_visible("Print") and tab.is_visible("Tick everything")

@@ -3,6 +3,7 @@ import locale
 import ../reader
 import ../rules/listings { Listing }
 import ../rules/waits { wait_days }
+import ../undo
 import ./wording
 
 // `place` is the id of the element that the focus goes to once the hint is taken.
@@ -16,7 +17,7 @@ pub view SoonerHint(listing: Listing, place: Str) {
 
   <p class="sooner">
     "{promise} if you "
-    <button class="link" on.click={reader.settle_for(missing, place)}>
+    <button class="link" on.click={undo.take_hint(missing, place)}>
       "tick {locale.list(missing.map(tick => "{tick.label()}"))}"
     </button>
   </p>

@@ -33,15 +33,6 @@ test "with no language ticked, nothing is acceptable, and the page says why" {
   expect not tab.is_visible("Tick at least one.")
 }
 
-test "a hint ticks the box that it names, and that can be undone" {
-  tab = open_tab("/")
-  expect tab.texts(css(".group-unsuitable .sooner")) == ["No wait if you tick Spanish"]
-  tab.click("tick Spanish")
-  expect tab.texts(css(".group-now h3")).has("What the Furnace Kept")
-  tab.click("Undo")
-  expect not tab.is_checked("Spanish")
-}
-
 test "ticks outlast a reload, and two tabs keep each other's" {
   (first, second) = (open_tab("/"), open_tab("/"))
   first.click("Polish")

@@ -1,6 +1,7 @@
 import icons { Icon }
 import ../reader
 import ../rules/catalog { Work }
+import ../undo
 
 pub view WantButton(work: Work) {
   live is_wanted = reader.wanted.has(work.id)
@@ -23,7 +24,7 @@ pub view ReadBox(work: Work) {
       type="checkbox"
       aria-label="I’ve read it: {work.title}"
       checked={reader.finished.has(work.id)}
-      on.change={reader.set_finished([work.id], checked)}
+      on.change={undo.set_finished([work.id], checked)}
     />
     "I’ve read it"
   </label>

@@ -10,15 +10,6 @@ test "a work goes on the list, stays after a reload, and comes off again" {
   expect tab.is_visible("Add to list: Turnover")
 }
 
-test "reading a work takes it off the list, and Undo puts it back" {
-  tab = open_tab("/")
-  tab.click("Add to list: Turnover")
-  tab.click("I’ve read it: Turnover")
-  expect tab.is_visible("Add to list: Turnover")
-  tab.click("Undo")
-  expect tab.is_visible("On my list: Turnover") and not tab.is_checked("I’ve read it: Turnover")
-}
-
 test "a work that's been read can be wanted again" {
   tab = open_tab("/")
   tab.click("I’ve read it: Turnover")
