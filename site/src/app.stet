@@ -4,6 +4,7 @@ import icons { Icon }
 import router
 import widgets/toasts
 import widgets/tooltips
+import ./lost_lists  // Its tasks start with the page.
 import ./reader
 import ./rules/search { Scope }
 import ./views/catalog_screen { CatalogScreen }

@@ -1,7 +1,5 @@
 // What the page knows about its reader, and what follows from that.
-import json { Json }
 import storage
-import widgets/toasts
 import ./collection/collection { library }
 import ./profile { Profile, Weeks }
 import ./rules/borrowing
@@ -12,7 +10,12 @@ import ./rules/reserving { Wishes }
 import ./rules/ticks { Tick, Ticks }
 import ./undo
 
-live saved = storage.slot("profile", Profile(), on.outside_change: undo.withdraw_for_marks())
+const storage_key = "profile"
+
+live saved = storage.slot(storage_key, Profile(), on.outside_change: undo.withdraw_for_marks())
+
+// A tab that was already open keeps the lists that it had found, and so has lost nothing.
+pub live is_lost = @saved.is_unreadable and @saved.found is none
 
 pub live ticks = @saved.value.ticks
 pub live wanted = @saved.value.wanted
@@ -44,6 +47,8 @@ pub live outlook = reserving.outlook(library, Wishes {
   days_to_trip: @days_to_trip,
 })
 
+pub fn saved_text() -> Text? { Storage.get(:local, storage_key) }
+
 pub fn set_ticks(changed: [Tick], is_on: Bool) {
   @saved.change(it => it.ticks.set_all(changed, is_on))
 }
@@ -73,33 +78,6 @@ pub fn set_reserved(volume: VolumeId, is_reserved: Bool) {
 }
 
 pub fn collect(volume: VolumeId) { @saved.change(it => it.collect(volume)) }
-
-// This is saved too, so the notice outlasts a reload, and doesn't come back for the same text.
-data LossNotice { is_showing: Bool = false, unreadable_text: Text? = none }
-LossNotice is Json
-
-live loss_notice = storage.slot("loss_notice", LossNotice {}, shows_notice: false)
-
-// A tab that was already open keeps the lists that it had found, and so has lost nothing.
-live is_lost = @saved.is_unreadable and @saved.found is none
-
-task notice_loss {
-  restart on @is_lost
-
-  text = if @is_lost { Storage.get(:local, "profile") } else { none }
-  @loss_notice.change(it => {
-    if text is not none and text != it.unreadable_text { it.is_showing = true }
-    it.unreadable_text = copy text
-  })
-}
-
-task show_loss_notice {
-  run while @loss_notice.value.is_showing
-
-  message = "Your saved lists couldn’t be read, so you’re starting afresh."
-  _ = await toasts.show_with_button(message, "OK", kind: :warning, duration: 0s)
-  @loss_notice.change(it => it.is_showing = false)
-}
 
 // Returns the profile that was changed, which may be newer than the one that this tab has drawn.
 pub fn change_undoably(make_change: pure fn(edit Profile)) -> Profile {
