@@ -1,8 +1,7 @@
 // The copies that a reader has asked for in particular.
 import ./catalog { Catalog, Volume, VolumeId, WorkId }
-import ./listings { can_take_now }
+import ./listings { can_take_now, is_takeable }
 import ./ticks { Ticks }
-import ./waits { wait_days }
 
 // An omnibus that's chosen for one of its works isn't chosen for the others.
 pub data Choice { work: WorkId, volume: VolumeId }
@@ -27,12 +26,6 @@ pub spec fn is_chosen(
   }
 }
 
-pub fn can_choose(volume: Volume, ticks: Ticks) -> Bool {
-  claim result == can_take_now(volume, ticks)
-
-  ticks.accepts(volume) and wait_days(volume) == 0
-}
-
 // Returns the choices that count. The pickup list goes by these alone.
 pub fn counted(
   catalog: Catalog,
@@ -44,7 +37,7 @@ pub fn counted(
 
   choices.filter(choice => {
     wanted.has(choice.work) and catalog.volumes.any(volume => {
-      volume.id == choice.volume and volume.contains(choice.work) and can_choose(volume, ticks)
+      volume.id == choice.volume and volume.contains(choice.work) and is_takeable(volume, ticks)
     })
   })
 }

@@ -56,6 +56,35 @@ pub spec fn can_take_now(volume: Volume, ticks: Ticks) -> Bool {
   is_acceptable(volume, ticks) and volume.whereabouts == :on_shelf and volume.reservations == 0
 }
 
+// The catalog's count, the pickup list and the choices all go by this.
+pub fn is_takeable(volume: Volume, ticks: Ticks) -> Bool {
+  claim result == can_take_now(volume, ticks)
+
+  ticks.accepts(volume) and wait_days(volume) == 0
+}
+
+pub spec fn is_acceptable_copy(volume: Volume, work: Str, ticks: Ticks) -> Bool {
+  volume.edition.works.has(work) and is_acceptable(volume, ticks)
+}
+
+// Returns the acceptable copy of the work with the shortest wait, among these volumes.
+pub fn soonest_copy(work: Str, volumes: [Volume], ticks: Ticks) -> Volume? {
+  claim if result is some(soonest) {
+    volumes.has(soonest) and is_acceptable_copy(soonest, work, ticks)
+  }
+
+  claim every volume in volumes {
+    if is_acceptable_copy(volume, work, ticks) {
+      result is some(soonest) and wait_days(soonest) <= wait_days(volume)
+    }
+  }
+
+  acceptable = volumes.filter(volume => volume.contains(work) and ticks.accepts(volume))
+
+  // Between equal waits, the thinner volume is less to carry.
+  acceptable.min_by(volume => (wait_days(volume), volume.edition.works.size))
+}
+
 // A work is available now if, and only if, some volume that contains it can be taken now.
 spec fn is_available_now(work: Work, catalog: Catalog, ticks: Ticks) -> Bool {
   any volume in catalog.volumes {
@@ -95,10 +124,7 @@ pub fn list_work(catalog: Catalog, ticks: Ticks, work: Work) -> Listing {
   claim is_marked_truly(result, catalog, ticks) and offers_soonest(result, catalog, ticks)
 
   volumes = catalog.volumes.filter(volume => volume.contains(work.id))
-  acceptable = volumes.filter(volume => ticks.accepts(volume))
-
-  // Between equal waits, the thinner volume is less to carry.
-  best = copy acceptable.min_by(volume => (wait_days(volume), volume.edition.works.size))
+  best = soonest_copy(work.id, volumes, ticks)
   Listing { work, volumes, best }
 }
 
@@ -218,7 +244,7 @@ pub fn count_available(catalog: Catalog, ticks: Ticks) -> Int {
       }
     }
 
-    if ticks.accepts(volume) and wait_days(volume) == 0 { available.extend(volume.edition.works) }
+    if is_takeable(volume, ticks) { available.extend(volume.edition.works) }
   }
 
   // The set and the available works have the same ids, and neither repeats one.

@@ -1,13 +1,12 @@
 // The pickup list, which says what to take from which shelf.
 import ./catalog { Catalog, Volume, VolumeId, WorkId }
 import ./choices { Choice, chosen_copies, counted, counts, is_chosen }
-import ./listings { can_take_now }
+import ./listings { can_take_now, is_takeable }
 import ./narrowing {
   is_allowed, is_complete, is_covered, keeps_more, keeps_the_most, loses_no_work, ways_to_keep,
 }
 import ./planner { Need }
 import ./ticks { Ticks }
-import ./waits { wait_days }
 
 // Whether the volume at this position has a wanted work that none of the others has.
 spec fn is_essential(volumes: [Volume], position: Int, wanted: [WorkId]) -> Bool {
@@ -69,10 +68,7 @@ pub fn pickup_list(
     }
   }
 
-  at_hand = catalog.volumes.filter(volume => {
-    bag.has(volume.id) or (ticks.accepts(volume) and wait_days(volume) == 0)
-  })
-
+  at_hand = catalog.volumes.filter(volume => bag.has(volume.id) or is_takeable(volume, ticks))
   prove at_hand == within_reach
   best_trip(chosen_copies(catalog, ticks, wanted, choices), at_hand, wanted, bag)
 }

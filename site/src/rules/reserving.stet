@@ -3,7 +3,7 @@ import text_search { fold }
 import ./borrowing
 import ./catalog { Branch, Catalog, Volume, VolumeId, WorkId }
 import ./choices { Choice }
-import ./listings { can_take_now, is_acceptable }
+import ./listings { can_take_now, is_acceptable, is_acceptable_copy, soonest_copy }
 import ./planner { Need }
 import ./ticks { Ticks }
 import ./waits { wait_days }
@@ -16,10 +16,6 @@ pub data Request { volume: Volume, supplies: List<WorkId>, is_reserved: Bool, is
 
 // `unsuitable` has the waiting works that are credited to no request.
 pub data Outlook { requests: List<Request>, unsuitable: List<WorkId> }
-
-spec fn is_acceptable_copy(volume: Volume, work: Str, ticks: Ticks) -> Bool {
-  volume.edition.works.has(work) and is_acceptable(volume, ticks)
-}
 
 // A copy is in time if it's ready for the next trip, or if no acceptable one would come sooner.
 spec fn is_in_time(volume: Volume, work: Str, catalog: Catalog, wishes: Wishes) -> Bool {
@@ -156,7 +152,7 @@ pub fn days_late(volume: Volume, work: Str, catalog: Catalog, ticks: Ticks) -> I
     }
   }
 
-  days = wait_days(volume) - wait_days(try soonest_copy(work, catalog, ticks))
+  days = wait_days(volume) - wait_days(try soonest_copy(work, catalog.volumes, ticks))
   if days > 0 { days } else { none }
 }
 
@@ -202,7 +198,7 @@ fn copies(catalog: Catalog, wishes: Wishes) -> List<Volume> {
   prove every work in wishes.waiting {
     every volume in catalog.volumes {
       if is_acceptable_copy(volume, work, wishes.ticks) {
-        soonest_copy(work, catalog, wishes.ticks) is some(soonest)
+        soonest_copy(work, catalog.volumes, wishes.ticks) is some(soonest)
           and offered.has(soonest)
           and is_in_time(soonest, work, catalog, wishes)
       }
@@ -247,28 +243,13 @@ fn in_listing_order(volumes: [Volume], days_to_trip: Int) -> List<Volume> {
   })
 }
 
-fn soonest_copy(work: Str, catalog: Catalog, ticks: Ticks) -> Volume? {
-  claim if result is some(soonest) {
-    catalog.volumes.has(soonest) and is_acceptable_copy(soonest, work, ticks)
-  }
-
-  claim every volume in catalog.volumes {
-    if is_acceptable_copy(volume, work, ticks) {
-      result is some(soonest) and wait_days(soonest) <= wait_days(volume)
-    }
-  }
-
-  acceptable = catalog.volumes.filter(volume => volume.contains(work) and ticks.accepts(volume))
-  acceptable.min_by(wait_days)
-}
-
 fn need_for(work: Str, catalog: Catalog, wishes: Wishes) -> Need {
   claim every volume: Volume {
     result.is_met_by(volume) == is_in_time(volume, work, catalog, wishes)
   }
 
   // With no acceptable copy to beat it, a reservation is in time however long it takes.
-  shortest = soonest_copy(work, catalog, wishes.ticks).map(wait_days) else Int.max_value()
+  shortest = soonest_copy(work, catalog.volumes, wishes.ticks).map(wait_days) else Int.max_value()
   Need { work, days: max(wishes.days_to_trip, shortest) }
 }
 

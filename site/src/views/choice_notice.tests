@@ -2,7 +2,8 @@ import random
 import test_tabs { BrowserTab, css, open_blank_tab, open_tab }
 import ../collection/collection { library }
 import ../profile { Profile }
-import ../rules/choices { Choice, can_choose }
+import ../rules/choices { Choice }
+import ../rules/listings { is_takeable }
 import ../rules/ticks { Ticks }
 import ../testing/saves { save }
 import ../testing/steps { open_work, show, take_home, toggle_choice, trip, want }
@@ -202,7 +203,7 @@ test "on a phone, the notice is in the window when its box is ticked, and the bo
 // Opens a work of which one free copy is held and chosen, so that choosing another has a notice.
 // That takes the first box away if its copy is at home, and may put the first work on the list.
 fn open_held_work(tab: BrowserTab, edit rng: random.Rng, is_at_home: Bool, is_listed: Bool) {
-  free = library.volumes.filter(volume => can_choose(volume, Ticks.everything()))
+  free = library.volumes.filter(volume => is_takeable(volume, Ticks.everything()))
   works = library.works.filter(work => free.count(volume => volume.contains(work.id)) > 1)
   work = works[rng.below(works.size)].id
   copies = free.filter(volume => volume.contains(work))

@@ -3,8 +3,8 @@ import fields
 import extra/data_table
 import ../reader
 import ../rules/catalog { Volume, VolumeId, Work }
-import ../rules/choices { Choice, can_choose }
-import ../rules/listings { Listing }
+import ../rules/choices { Choice }
+import ../rules/listings { Listing, is_takeable }
 import ../rules/ticks { Ticks }
 import ../rules/waits { days_until_back, loan_days, overdue_days, wait_days }
 import ./choice_notice { ChoiceStatus }
@@ -21,6 +21,7 @@ data CopyRow {
   wait: Int,
   is_held: Bool,
   is_acceptable: Bool,
+  // A copy at home can't be chosen, even if the library's shelves still have it.
   can_choose: Bool,
 }
 
@@ -46,7 +47,7 @@ fn row_for(volume: Volume, work: Work, ticks: Ticks, bag: [VolumeId], home: [Vol
     wait: wait_days(volume),
     is_held: is_in_bag or is_at_home,
     is_acceptable: ticks.accepts(volume),
-    can_choose: can_choose(volume, ticks) and not is_at_home,
+    can_choose: is_takeable(volume, ticks) and not is_at_home,
   }
 }
 
