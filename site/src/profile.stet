@@ -30,7 +30,7 @@ pub type Profile {
   claim every method except [set_in_bag, finish_trip] { @bag == old @bag }
   claim every method except [finish_trip, collect, return_volume] { @home == old @home }
   claim every method except [set_reserved, collect] { @reserved == old @reserved }
-  claim every method except [choose_trip] { @weeks_to_trip == old @weeks_to_trip }
+  claim every method except [set_weeks_to_trip] { @weeks_to_trip == old @weeks_to_trip }
   // A work has one choice at most, and only its boxes change that.
   // allow(slow-guard): so there are no more choices than works.
   claim every later in 0..@choices.size {
@@ -112,7 +112,7 @@ pub fn Profile.return_volume(edit self, id: VolumeId) {
   set_member(edit @home, id, false)
 }
 
-pub fn Profile.choose_trip(edit self, weeks: Weeks) {
+pub fn Profile.set_weeks_to_trip(edit self, weeks: Weeks) {
   claim identical(self, Profile { ..old self, weeks_to_trip: weeks })
 
   @weeks_to_trip = weeks

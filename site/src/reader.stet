@@ -71,7 +71,7 @@ pub fn finish_trip() { @saved.change(it => it.finish_trip()) }
 
 pub fn return_volume(volume: VolumeId) { @saved.change(it => it.return_volume(volume)) }
 
-pub fn choose_trip(weeks: Weeks) { @saved.change(it => it.choose_trip(weeks)) }
+pub fn set_weeks_to_trip(weeks: Weeks) { @saved.change(it => it.set_weeks_to_trip(weeks)) }
 
 pub fn set_reserved(volume: VolumeId, is_reserved: Bool) {
   @saved.change(it => it.set_reserved(volume, is_reserved))

@@ -76,7 +76,7 @@ test "a hint ticks the box that it names, and that can be undone" {
   expect not tab.is_checked("Spanish")
 }
 
-test "Undo of a mark or a hint leaves the reservations and the choice of trip as they are now" {
+test "Undo of a mark or a hint leaves the reservations and the next trip as they are now" {
   tab = open_tab("/?screen=reservations")
   var before = Profile()
   before.wanted = ["a-bonded-death", "soup-mostly", "what-the-furnace-kept"]

@@ -1,6 +1,6 @@
 import sim
 import ./samples {
-  Letter, catalog_of, draw_shelves, effort, every_choice, ids_of, is_in_any, volume,
+  Letter, catalog_of, draw_shelves, effort, every_subset, ids_of, is_in_any, volume,
 }
 
 // Gives the trip and then the volumes at home, each as its id and the works that it supplies.
@@ -45,7 +45,7 @@ test "no trip beats the one that's planned, whatever is at home" (unwanted: List
   (bag, home) = (volumes[..bag_size].list(), volumes[bag_size..held])
   free = volumes[held..].filter(it => it.reservations == 0 and it.branch != :orchard)
   needed = wanted.filter(work => is_in_any(free, work) and not is_in_any(home, work))
-  trips = every_choice(free).map(choice => bag + choice)
+  trips = every_subset(free).map(subset => bag + subset)
   complete = trips.filter(trip => needed.all(work => is_in_any(trip, work)))
 
   library = catalog_of("a b c d e", volumes)

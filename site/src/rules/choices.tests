@@ -2,7 +2,7 @@ import sim
 import ./borrowing
 import ./pickup { pickup_list }
 import ./samples {
-  Letter, catalog_of, draw_shelves, effort, every_choice, ids_of, is_in_any, volume,
+  Letter, catalog_of, draw_shelves, effort, every_subset, ids_of, is_in_any, volume,
 }
 
 // Each word is a work and then the id of its chosen copy, as in "a1".
@@ -125,7 +125,7 @@ test "no trip without a spare keeps the choices better, or keeps the same ones w
   free = volumes.filter(it => it.reservations == 0 and it.branch != :orchard)
   obtainable = wanted.filter(work => is_in_any(free, work))
 
-  var trips = every_choice(free.filter(it => not taken.has(it)))
+  var trips = every_subset(free.filter(it => not taken.has(it)))
     .filter(rest => rest.all(it => is_needed(it.id, taken + rest, wanted)))
     .map(rest => taken + rest)
     .filter(trip => obtainable.all(work => is_in_any(trip, work)))

@@ -1,6 +1,6 @@
 import sim
 import ./samples {
-  Letter, Sketch, catalog_of, draw_shelves, effort, every_choice, ids_of, is_in_any, volume,
+  Letter, Sketch, catalog_of, draw_shelves, effort, every_subset, ids_of, is_in_any, volume,
   volumes_from,
 }
 
@@ -86,7 +86,7 @@ test "no trip beats the pickup list, whatever is in the bag" (unwanted: List<Let
     taken = volumes[..bag_size].list()
     free = volumes[bag_size..].filter(it => it.reservations == 0 and it.branch != :orchard)
     obtainable = wanted.filter(work => is_in_any(free, work))
-    trips = every_choice(free).map(choice => taken + choice)
+    trips = every_subset(free).map(subset => taken + subset)
     complete = trips.filter(trip => obtainable.all(work => is_in_any(trip, work)))
 
     listed = pickup_list(catalog_of("a b c d e", volumes), Ticks {}, wanted, taken.map(it => it.id))

@@ -1,4 +1,4 @@
-import ./samples { Letter, Sketch, effort, every_choice, ids_of, is_in_any, volume, volumes_from }
+import ./samples { Letter, Sketch, effort, every_subset, ids_of, is_in_any, volume, volumes_from }
 
 fn proposed(shelved: [Volume], needed: [WorkId], visited: [Branch] = []) -> Text {
   propose(shelved, needed.map(work => Need { work }), visited).map(it => it.id).sorted().join(" ")
@@ -51,18 +51,18 @@ test "nothing is proposed when nothing is needed, or when the shelves can't supp
   expect proposed([volume("1", "a")], []) == "" and proposed([volume("1", "a")], ["a", "b"]) == ""
 }
 
-test "no choice of volumes beats the proposal" (
+test "no set of volumes beats the proposal" (
   sketches: List<Sketch>,
   letters: List<Letter>,
   branches: List<Branch>,
 ) {
   shelved = volumes_from(sketches.first_items(8))
   needed = ids_of(letters).filter(work => is_in_any(shelved, work))
-  choices = every_choice(shelved).filter(choice => needed.all(work => is_in_any(choice, work)))
+  subsets = every_subset(shelved).filter(subset => needed.all(work => is_in_any(subset, work)))
   for visited in [branches.first_items(0), branches.first_items(1), branches[..]] {
     plan = propose(shelved, needed.map(work => Need { work }), visited)
     expect needed.all(work => is_in_any(plan, work)) and plan.all(it => shelved.has(it))
     expect effort(plan, visited: visited)
-      == choices.map(choice => effort(choice, visited: visited)).min()
+      == subsets.map(subset => effort(subset, visited: visited)).min()
   }
 }

@@ -192,7 +192,7 @@ fn copies(catalog: Catalog, wishes: Wishes) -> List<Volume> {
   offered =
     catalog.volumes.filter(volume => wishes.reserved.has(volume.id) or wishes.ticks.accepts(volume))
   needs = needs_met_by(offered, catalog, wishes)
-  chosen = without_spares(shortlist(offered, needs, wishes), needs, wishes.reserved)
+  kept = without_spares(shortlist(offered, needs, wishes), needs, wishes.reserved)
 
   // The soonest acceptable copy of a work is always in time for it.
   prove every work in wishes.waiting {
@@ -205,8 +205,8 @@ fn copies(catalog: Catalog, wishes: Wishes) -> List<Volume> {
     }
   }
 
-  ordered = in_listing_order(chosen, wishes.days_to_trip)
-  prove every volume in ordered { chosen.has(volume) }
+  ordered = in_listing_order(kept, wishes.days_to_trip)
+  prove every volume in ordered { kept.has(volume) }
   prove every volume in ordered {
     wishes.reserved.has(volume.id) or is_essential(volume, ordered, needs)
   }

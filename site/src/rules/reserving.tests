@@ -1,6 +1,6 @@
 import sim
 import ./catalog { Branch }
-import ./samples { Letter, catalog_of, draw_shelves, every_choice, ids_of, volume }
+import ./samples { Letter, catalog_of, draw_shelves, every_subset, ids_of, volume }
 
 fn waiting_for(works: [WorkId], reserved: [VolumeId] = []) -> Wishes {
   Wishes { ticks: Ticks {}, waiting: works.list(), reserved: reserved.list(), days_to_trip: 7 }
@@ -75,7 +75,7 @@ fn draw_wishes() -> Wishes {
   }
 }
 
-// The model is written from the ticket's words, and shares no code with the plan.
+// This is a model of README.md's rules under "Reservations". It shares no code with the plan.
 fn acceptable_waits(work: Str, library: Catalog) -> List<Int> {
   library.volumes.filter(it => it.edition.works.has(work) and it.branch != :orchard).map(wait_days)
 }
@@ -86,26 +86,26 @@ fn comes_in_time(it: Volume, work: Str, library: Catalog, days: Int) -> Bool {
       or not acceptable_waits(work, library).any(wait => wait < wait_days(it)))
 }
 
-fn cost(choice: [Volume], days: Int) -> (Int, Int, Int, Int) {
+fn cost(subset: [Volume], days: Int) -> (Int, Int, Int, Int) {
   stops =
-    Branch.all.count(branch => choice.any(it => it.branch == branch and wait_days(it) <= days))
-  (stops, choice.size, choice.sum(wait_days), choice.flat_map(it => it.edition.works).size)
+    Branch.all.count(branch => subset.any(it => it.branch == branch and wait_days(it) <= days))
+  (stops, subset.size, subset.sum(wait_days), subset.flat_map(it => it.edition.works).size)
 }
 
-test "no choice of copies beats the one that's suggested" (_run: u8) {
+test "no set of copies beats the one that's suggested" (_run: u8) {
   set_time_limit(2m)
   (library, wishes) = (draw_library(), draw_wishes())
   days = wishes.days_to_trip
   reserved = library.volumes.filter(it => wishes.reserved.has(it.id))
   free = library.volumes.filter(it => it.branch != :orchard and not reserved.has(it))
   needed = wishes.waiting.filter(work => not acceptable_waits(work, library).is_empty())
-  complete = every_choice(free).map(choice => reserved + choice).filter(choice => {
-    needed.all(work => choice.any(it => comes_in_time(it, work, library, days)))
+  complete = every_subset(free).map(subset => reserved + subset).filter(subset => {
+    needed.all(work => subset.any(it => comes_in_time(it, work, library, days)))
   })
 
   planned = copies(library, wishes)
-  expect complete.any(choice => choice.sorted_by(it => it.id) == planned.sorted_by(it => it.id))
-  expect cost(planned, days) == complete.map(choice => cost(choice, days)).min()
+  expect complete.any(subset => subset.sorted_by(it => it.id) == planned.sorted_by(it => it.id))
+  expect cost(planned, days) == complete.map(subset => cost(subset, days)).min()
 }
 
 test "the list stays still, in whatever order its suggestions are reserved" (_run: u8) {

@@ -54,7 +54,7 @@ pub fn volumes_from(sketches: [Sketch]) -> List<Volume> {
   })
 }
 
-// Generated lists are mostly short, so this draws shelves that always leave a real choice.
+// Generated lists are mostly short, so this draws shelves that leave the planner many options.
 pub fn draw_shelves() -> List<Volume> {
   List.filled_by(9, i => {
     letters = List.filled_by(1 + Sim.below(3), _ => Letter.all[Sim.below(5)])
@@ -75,8 +75,8 @@ pub fn effort(trip: [Volume], visited: [Branch] = []) -> (Int, Int, Int) {
 
 pub fn is_in_any(volumes: [Volume], id: Str) -> Bool { volumes.any(it => it.edition.works.has(id)) }
 
-pub fn every_choice(volumes: [Volume]) -> List<List<Volume>> {
-  var choices: List<List<Volume>> = [[]]
-  for next in volumes { choices += choices.map(choice => choice + [next]) }
-  choices
+pub fn every_subset(volumes: [Volume]) -> List<List<Volume>> {
+  var subsets: List<List<Volume>> = [[]]
+  for next in volumes { subsets += subsets.map(subset => subset + [next]) }
+  subsets
 }

@@ -21,7 +21,7 @@ pub view ReservationsScreen() {
     <p>"A reservation here is only your note. You must still ask the library."</p>
   </hgroup>
   <div class="row toolbar">
-    <TripChoice/>
+    <WeeksToTrip/>
     if not @is_empty {
       <button on.click={Window.print()}><Icon name={icons.printer}/>"Print"</button>
     }
@@ -44,10 +44,10 @@ pub view ReservationsScreen() {
   }
 }
 
-view TripChoice() {
+view WeeksToTrip() {
   <label>
     "My next trip is in"
-    <select value={reader.weeks_to_trip} on.change={reader.choose_trip(value)}>
+    <select value={reader.weeks_to_trip} on.change={reader.set_weeks_to_trip(value)}>
       for weeks in 1..=3 {
         <option value="{weeks}">{weeks.with_noun("week", "weeks")}</option>
       }

@@ -5,7 +5,7 @@ import ../testing/steps { reservations, reserve, wait_for, want }
 
 with test_tabs
 
-const trip_choice = "My next trip is in"
+const weeks_to_trip = "My next trip is in"
 
 const january_8_2027 = 1_799_409_600_000
 
@@ -26,7 +26,7 @@ test "one omnibus is for two works, if it's in time" with Clock = FakeClock { ms
     "Here Be Nothing comes 10 days later than it could.",
   ]
 
-  tab.type(trip_choice, "1 week")
+  tab.type(weeks_to_trip, "1 week")
   expect tab.texts(css(".date, .expected"))
     == ["On 15 January 2027", "around 9 January 2027", "around 19 January 2027"]
   expect reservations(tab) == [
@@ -41,7 +41,7 @@ test "a slower copy saves a stop, and the other works come later or have no acce
   tab = open_tab("/")
   (marrows, minutes) = ("Death Among the Marrows", "Minutes of the Previous Meeting")
   wait_for(tab, [marrows, minutes, "Soup, Mostly", "What the Furnace Kept"])
-  tab.type(trip_choice, "2 weeks")
+  tab.type(weeks_to_trip, "2 weeks")
   expect reservations(tab) == [
     "Your next trip",
     "2 works in 2 volumes, from 1 branch.",
@@ -64,7 +64,7 @@ test "a slower copy saves a stop, and the other works come later or have no acce
   expect tab.texts(css(".no-copy h3, .sooner"))
     == ["What the Furnace Kept", "No wait if you tick Spanish"]
 
-  tab.type(trip_choice, "1 week")
+  tab.type(weeks_to_trip, "1 week")
   expect tab.texts(css(".next-trip :is(.summary, h3, strong, .edition)")) == [
     "2 works in 2 volumes, from 2 branches.",
     "Central", marrows, "Hardback, 1957, at Central",
@@ -83,11 +83,11 @@ test "there's nothing to reserve until a work is not for today, and the pickup l
   expect reservations(tab) == ["No acceptable copy"]
 }
 
-test "the choice of trip is saved, and shared between tabs" {
+test "the weeks to the next trip are saved, and shared between tabs" {
   (tab, other) = (open_tab("/?screen=reservations"), open_tab("/?screen=reservations"))
-  tab.type(trip_choice, "2 weeks")
+  tab.type(weeks_to_trip, "2 weeks")
   tab.reload()
-  expect tab.value(trip_choice) == "2" and other.value(trip_choice) == "2"
+  expect tab.value(weeks_to_trip) == "2" and other.value(weeks_to_trip) == "2"
 }
 
 test "a printout has every section and says what's reserved, but has none of the controls" {

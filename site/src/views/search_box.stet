@@ -20,7 +20,7 @@ pub view SearchBox(edit query: Text, edit scope: Scope) {
       }
     </combobox.Combobox>
     <select aria-label="Search by" value={edit @scope}>
-      for choice in Scope.all { <option value={choice.name}>{choice.label}</option> }
+      for option in Scope.all { <option value={option.name}>{option.label}</option> }
     </select>
   </div>
 }

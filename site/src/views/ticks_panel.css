@@ -8,7 +8,7 @@ aside {
   padding: 1rem;
 }
 
-.choices { display: grid; gap: 0.85rem }
+.ticks { display: grid; gap: 0.85rem }
 h2 { font-size: 1.2rem }
 fieldset { display: grid; gap: 0.15rem; margin: 0; padding: 0; border: 0 }
 legend { margin: 0 0 0.3rem; padding: 0 }

@@ -15,23 +15,23 @@ const branches = Branch.all.map(branch => Tick.branch(branch))
 pub view TicksPanel() {
   var is_open = false
 
-  <aside class="sheet" aria-label="What you’d accept"><Choices/></aside>
+  <aside class="sheet" aria-label="What you’d accept"><TicksForm/></aside>
   <button class="opener" on.click={@is_open = true}>
     <Icon name={icons.sliders_horizontal}/>"Formats, languages and branches"
   </button>
   if @is_open {
     <dialog.Sheet side={:bottom} aria-label="What you’d accept" on.close={@is_open = false}>
-      <Choices/>
+      <TicksForm/>
       <button class="primary done" on.click={@is_open = false}>"Done"</button>
     </dialog.Sheet>
   }
 }
 
-view Choices() {
+view TicksForm() {
   live available = count_available(library, reader.ticks)
   live is_all_ticked = (formats + languages + branches).all(tick => reader.ticks.has(tick))
 
-  <div class="choices">
+  <div class="ticks">
     <h2>"I’d be happy with…"</h2>
     <Boxes legend="Formats" offered={formats}/>
     <Boxes legend="Languages" offered={languages}/>
