@@ -1,7 +1,7 @@
 // What the reader has at home, and the trip that's left to make.
 import text_search { fold }
 import ./catalog { Catalog, Volume, VolumeId, WorkId }
-import ./choices { Choice, counted, counts }
+import ./choices { Choice, can_take_copy_of }
 import ./listings { can_take_now }
 import ./pickup { Pick, supplier }
 import ./ticks { Ticks }
@@ -32,7 +32,7 @@ pub fn plan(
 ) -> Plan {
   // The trip is planned as if the works at home weren't wanted, so their branches are no stops.
   claim result.picks
-    == pickup.picks(catalog, ticks, not_at_home(catalog, wanted, home), bag, choices: choices)
+    == pickup.picks(catalog, ticks, sought_works(catalog, wanted, home), bag, choices: choices)
   claim result.loans == loans(catalog, wanted, home)
 
   // Nobody is sent for a volume that they hold.
@@ -80,7 +80,7 @@ pub fn plan(
   // A reader who chose a copy that they could take, for a wanted work, has it on the list or at
   // home, or is told why not.
   claim every choice in choices {
-    if counts(choice, catalog, ticks, wanted) {
+    if wanted.has(choice.work) and can_take_copy_of(choice, catalog, ticks) {
       result.set_aside.has(choice)
         or home.has(choice.volume)
         or any pick in result.picks { pick.volume.id == choice.volume }
@@ -91,7 +91,8 @@ pub fn plan(
   claim every choice: Choice {
     result.set_aside.has(choice)
       == (choices.has(choice)
-        and counts(choice, catalog, ticks, wanted)
+        and wanted.has(choice.work)
+        and can_take_copy_of(choice, catalog, ticks)
         and not home.has(choice.volume)
         and every pick in result.picks { pick.volume.id != choice.volume })
   }
@@ -102,17 +103,21 @@ pub fn plan(
       or any pick in result.picks { pick.supplies.has(choice.work) }
   }
 
-  sought = not_at_home(catalog, wanted, home)
+  sought = sought_works(catalog, wanted, home)
   picks = pickup.picks(catalog, ticks, sought, bag, choices: choices)
   waiting = sought.filter(work => not picks.any(pick => pick.volume.contains(work)))
-  set_aside = counted(catalog, ticks, wanted, choices).filter(choice => {
-    not home.has(choice.volume) and not picks.any(pick => pick.volume.id == choice.volume)
+  set_aside = choices.filter(choice => {
+    wanted.has(choice.work)
+      and choice.is_takeable(catalog, ticks)
+      and not home.has(choice.volume)
+      and not picks.any(pick => pick.volume.id == choice.volume)
   })
 
   Plan { picks, loans: loans(catalog, wanted, home), waiting, set_aside }
 }
 
-fn not_at_home(catalog: Catalog, wanted: [WorkId], home: [VolumeId]) -> List<WorkId> {
+// A work is sought if it's wanted, and isn't at home. Today's trip only knows of these.
+fn sought_works(catalog: Catalog, wanted: [WorkId], home: [VolumeId]) -> List<WorkId> {
   claim every work: WorkId {
     result.has(work) == (wanted.has(work) and not is_inside(catalog, home, work))
   }

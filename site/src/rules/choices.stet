@@ -6,23 +6,37 @@ import ./ticks { Ticks }
 // An omnibus that's chosen for one of its works isn't chosen for the others.
 pub data Choice { work: WorkId, volume: VolumeId }
 
-pub spec fn counts(choice: Choice, catalog: Catalog, ticks: Ticks, wanted: [WorkId]) -> Bool {
-  wanted.has(choice.work) and any volume in catalog.volumes {
+pub spec fn can_take_copy_of(choice: Choice, catalog: Catalog, ticks: Ticks) -> Bool {
+  any volume in catalog.volumes {
     volume.id == choice.volume
       and volume.edition.works.has(choice.work)
       and can_take_now(volume, ticks)
   }
 }
 
+pub fn Choice.is_takeable(self, catalog: Catalog, ticks: Ticks) -> Bool {
+  claim result == can_take_copy_of(self, catalog, ticks)
+
+  catalog.volumes.any(volume => {
+    volume.id == @volume and volume.contains(@work) and is_takeable(volume, ticks)
+  })
+}
+
+// A choice counts while its copy could be taken today, and its work is sought, which means that
+// it's wanted and isn't at home.
+pub spec fn counts(choice: Choice, catalog: Catalog, ticks: Ticks, sought: [WorkId]) -> Bool {
+  sought.has(choice.work) and can_take_copy_of(choice, catalog, ticks)
+}
+
 pub spec fn is_chosen(
   volume: Volume,
   catalog: Catalog,
   ticks: Ticks,
-  wanted: [WorkId],
+  sought: [WorkId],
   choices: [Choice],
 ) -> Bool {
   any choice in choices {
-    choice.volume == volume.id and counts(choice, catalog, ticks, wanted)
+    choice.volume == volume.id and counts(choice, catalog, ticks, sought)
   }
 }
 
@@ -30,30 +44,26 @@ pub spec fn is_chosen(
 pub fn counted(
   catalog: Catalog,
   ticks: Ticks,
-  wanted: [WorkId],
+  sought: [WorkId],
   choices: [Choice],
 ) -> List<Choice> {
-  claim result == choices.filter(choice => counts(choice, catalog, ticks, wanted))
+  claim result == choices.filter(choice => counts(choice, catalog, ticks, sought))
 
-  choices.filter(choice => {
-    wanted.has(choice.work) and catalog.volumes.any(volume => {
-      volume.id == choice.volume and volume.contains(choice.work) and is_takeable(volume, ticks)
-    })
-  })
+  choices.filter(choice => sought.has(choice.work) and choice.is_takeable(catalog, ticks))
 }
 
 // Returns the copies of the choices that count, in the order that they were chosen.
 pub fn chosen_copies(
   catalog: Catalog,
   ticks: Ticks,
-  wanted: [WorkId],
+  sought: [WorkId],
   choices: [Choice],
 ) -> List<Volume> {
   claim every volume: Volume {
     result.has(volume)
-      == (catalog.volumes.has(volume) and is_chosen(volume, catalog, ticks, wanted, choices))
+      == (catalog.volumes.has(volume) and is_chosen(volume, catalog, ticks, sought, choices))
   }
 
-  counted(catalog, ticks, wanted, choices)
+  counted(catalog, ticks, sought, choices)
     .flat_map(choice => catalog.volumes.filter(volume => volume.id == choice.volume))
 }

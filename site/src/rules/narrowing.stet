@@ -5,25 +5,25 @@ pub spec fn is_covered(volumes: [Volume], work: WorkId) -> Bool {
   any volume in volumes { volume.edition.works.has(work) }
 }
 
-// Whether this volume is among them, and is the only one with some wanted work.
-spec fn needs(volumes: [Volume], volume: Volume, wanted: [WorkId]) -> Bool {
-  volumes.has(volume) and any work in wanted {
+// Whether this volume is among them, and is the only one with some sought work.
+spec fn needs(volumes: [Volume], volume: Volume, sought: [WorkId]) -> Bool {
+  volumes.has(volume) and any work in sought {
     every other in volumes { other.edition.works.has(work) == (other == volume) }
   }
 }
 
-// Whether this is some of what's at hand, with the whole bag and every wanted work.
+// Whether this is some of what's at hand, with the whole bag and every sought work.
 pub spec fn is_complete(
   part: [Volume],
   at_hand: [Volume],
-  wanted: [WorkId],
+  sought: [WorkId],
   bag: [VolumeId],
 ) -> Bool {
   (every volume in part { at_hand.has(volume) })
     and (every volume in at_hand {
       if bag.has(volume.id) { part.has(volume) }
     })
-    and every work in wanted {
+    and every work in sought {
       if is_covered(at_hand, work) { is_covered(part, work) }
     }
 }
@@ -32,11 +32,11 @@ pub spec fn is_complete(
 pub spec fn is_allowed(
   trip: [Volume],
   at_hand: [Volume],
-  wanted: [WorkId],
+  sought: [WorkId],
   bag: [VolumeId],
 ) -> Bool {
-  is_complete(trip, at_hand, wanted, bag)
-    and every volume in trip { bag.has(volume.id) or needs(trip, volume, wanted) }
+  is_complete(trip, at_hand, sought, bag)
+    and every volume in trip { bag.has(volume.id) or needs(trip, volume, sought) }
 }
 
 // Whether the other trip needs each chosen copy that this one does, and another too.
@@ -44,18 +44,18 @@ pub spec fn keeps_more(
   other: [Volume],
   trip: [Volume],
   chosen: [Volume],
-  wanted: [WorkId],
+  sought: [WorkId],
 ) -> Bool {
   (every volume in chosen {
-    if needs(trip, volume, wanted) { needs(other, volume, wanted) }
+    if needs(trip, volume, sought) { needs(other, volume, sought) }
   })
     and any volume in chosen {
-      needs(other, volume, wanted) and not needs(trip, volume, wanted)
+      needs(other, volume, sought) and not needs(trip, volume, sought)
     }
 }
 
-spec fn is_kept(volume: Volume, ways: [List<Volume>], wanted: [WorkId]) -> Bool {
-  every way in ways { needs(way, volume, wanted) }
+spec fn is_kept(volume: Volume, ways: [List<Volume>], sought: [WorkId]) -> Bool {
+  every way in ways { needs(way, volume, sought) }
 }
 
 spec fn is_only_copy(chosen: Volume, work: Str, volumes: [Volume]) -> Bool {
@@ -72,51 +72,51 @@ spec fn is_fair_to(
   trip: [Volume],
   chosen: [Volume],
   ways: [List<Volume>],
-  wanted: [WorkId],
+  sought: [WorkId],
 ) -> Bool {
   if every volume in chosen {
-    if is_kept(volume, ways, wanted) { needs(trip, volume, wanted) }
+    if is_kept(volume, ways, sought) { needs(trip, volume, sought) }
   } {
     (any way in ways { is_within(trip, way) }) and every volume in chosen {
-      if needs(trip, volume, wanted) { is_kept(volume, ways, wanted) }
+      if needs(trip, volume, sought) { is_kept(volume, ways, sought) }
     }
   } else {
     true
   }
 }
 
-// A chosen copy is spare unless it's the only source of some wanted work. So this returns the ways
+// A chosen copy is spare unless it's the only source of some sought work. So this returns the ways
 // to narrow what's at hand until each one is, and any trip that's planned from those needs them
 // all. If there's no way to keep a copy along with the later ones, it's set aside.
 pub fn ways_to_keep(
   chosen: [Volume],
   at_hand: [Volume],
-  wanted: [WorkId],
+  sought: [WorkId],
   bag: [VolumeId],
 ) -> List<List<Volume>> {
   claim not result.is_empty()
-  claim every way in result { is_complete(way, at_hand, wanted, bag) }
+  claim every way in result { is_complete(way, at_hand, sought, bag) }
   claim if at_hand.all_distinct(volume => volume.id) {
     every way in result { way.all_distinct(volume => volume.id) }
   }
 
   claim every trip: List<Volume> {
-    if is_allowed(trip, at_hand, wanted, bag) { is_fair_to(trip, chosen, result, wanted) }
+    if is_allowed(trip, at_hand, sought, bag) { is_fair_to(trip, chosen, result, sought) }
   }
 
   var ways: List<List<Volume>> = [at_hand.list()]
   for at, volume in reverse chosen {
-    invariant not ways.is_empty() and every way in ways { is_complete(way, at_hand, wanted, bag) }
+    invariant not ways.is_empty() and every way in ways { is_complete(way, at_hand, sought, bag) }
 
     invariant every trip: List<Volume> {
-      if is_allowed(trip, at_hand, wanted, bag) { is_fair_to(trip, chosen[at..], ways, wanted) }
+      if is_allowed(trip, at_hand, sought, bag) { is_fair_to(trip, chosen[at..], ways, sought) }
     }
 
-    narrowed = ways_to_need(volume, ways, wanted, bag)
+    narrowed = ways_to_need(volume, ways, sought, bag)
     spec before = ways
     if not narrowed.is_empty() { ways = narrowed }
     prove every earlier in chosen {
-      if is_kept(earlier, before, wanted) { is_kept(earlier, ways, wanted) }
+      if is_kept(earlier, before, sought) { is_kept(earlier, ways, sought) }
     }
   }
 
@@ -127,47 +127,47 @@ pub fn ways_to_keep(
 fn ways_to_need(
   chosen: Volume,
   ways: [List<Volume>],
-  wanted: [WorkId],
+  sought: [WorkId],
   bag: [VolumeId],
 ) -> List<List<Volume>> {
-  claim is_kept(chosen, result, wanted)
+  claim is_kept(chosen, result, sought)
   claim every kept in result {
     any way in ways {
-      is_complete(kept, way, wanted, bag)
+      is_complete(kept, way, sought, bag)
         and if way.all_distinct(it => it.id) { kept.all_distinct(it => it.id) }
     }
   }
 
   claim every trip: List<Volume> {
     every way in ways {
-      if is_allowed(trip, way, wanted, bag) and needs(trip, chosen, wanted) {
+      if is_allowed(trip, way, sought, bag) and needs(trip, chosen, sought) {
         any kept in result { is_within(trip, kept) }
       }
     }
   }
 
   // The ways only differ where omnibuses overlap, so there are few without the repeats.
-  narrowed = ways.flat_map(way => ways_within(way, chosen, wanted, bag))
+  narrowed = ways.flat_map(way => ways_within(way, chosen, sought, bag))
   distinct = Set.of(narrowed).keys()
   prove every kept in narrowed { distinct.has(kept) }
   distinct
 }
 
-// Returns a way for each wanted work that could be left to the chosen copy alone.
+// Returns a way for each sought work that could be left to the chosen copy alone.
 fn ways_within(
   way: [Volume],
   chosen: Volume,
-  wanted: [WorkId],
+  sought: [WorkId],
   bag: [VolumeId],
 ) -> List<List<Volume>> {
   claim every kept in result {
-    needs(kept, chosen, wanted)
-      and is_complete(kept, way, wanted, bag)
+    needs(kept, chosen, sought)
+      and is_complete(kept, way, sought, bag)
       and if way.all_distinct(it => it.id) { kept.all_distinct(it => it.id) }
   }
 
   claim every trip: List<Volume> {
-    if is_allowed(trip, way, wanted, bag) and needs(trip, chosen, wanted) {
+    if is_allowed(trip, way, sought, bag) and needs(trip, chosen, sought) {
       any kept in result { is_within(trip, kept) }
     }
   }
@@ -176,15 +176,15 @@ fn ways_within(
   for at, work in chosen.edition.works {
     invariant every trip: List<Volume> {
       every seen in chosen.edition.works[..at] {
-        if wanted.has(seen)
-            and is_allowed(trip, way, wanted, bag)
+        if sought.has(seen)
+            and is_allowed(trip, way, sought, bag)
             and is_only_copy(chosen, seen, trip) {
           any kept in found { is_within(trip, kept) }
         }
       }
     }
 
-    if wanted.has(work) and leave_to(chosen, work, way, wanted, bag) is some(kept) {
+    if sought.has(work) and leave_to(chosen, work, way, sought, bag) is some(kept) {
       found.push(kept)
     }
   }
@@ -198,40 +198,40 @@ fn leave_to(
   chosen: Volume,
   work: Str,
   way: [Volume],
-  wanted: [WorkId],
+  sought: [WorkId],
   bag: [VolumeId],
 ) -> List<Volume>? {
   claim if result is some(kept) {
-    is_complete(kept, way, wanted, bag)
+    is_complete(kept, way, sought, bag)
       and is_only_copy(chosen, work, kept)
       and if way.all_distinct(it => it.id) { kept.all_distinct(it => it.id) }
   }
 
   claim every trip: List<Volume> {
-    if is_allowed(trip, way, wanted, bag) and is_only_copy(chosen, work, trip) {
+    if is_allowed(trip, way, sought, bag) and is_only_copy(chosen, work, trip) {
       result is some(kept) and is_within(trip, kept)
     }
   }
 
   kept = way.filter(volume => {
     volume == chosen
-      or (not volume.contains(work) and (bag.has(volume.id) or adds_to(volume, chosen, wanted)))
+      or (not volume.contains(work) and (bag.has(volume.id) or adds_to(volume, chosen, sought)))
   })
 
   has_whole_bag = way.all(volume => not bag.has(volume.id) or kept.has(volume))
-  if kept.has(chosen) and has_whole_bag and loses_no_work(kept, way, wanted) { kept } else { none }
+  if kept.has(chosen) and has_whole_bag and loses_no_work(kept, way, sought) { kept } else { none }
 }
 
-fn adds_to(volume: Volume, chosen: Volume, wanted: [WorkId]) -> Bool {
-  volume.edition.works.any(work => wanted.has(work) and not chosen.contains(work))
+fn adds_to(volume: Volume, chosen: Volume, sought: [WorkId]) -> Bool {
+  volume.edition.works.any(work => sought.has(work) and not chosen.contains(work))
 }
 
-pub fn loses_no_work(kept: [Volume], at_hand: [Volume], wanted: [WorkId]) -> Bool {
-  claim result == every work in wanted {
+pub fn loses_no_work(kept: [Volume], at_hand: [Volume], sought: [WorkId]) -> Bool {
+  claim result == every work in sought {
     if is_covered(at_hand, work) { is_covered(kept, work) }
   }
 
-  obtainable = wanted.filter(work => at_hand.any(volume => volume.contains(work)))
+  obtainable = sought.filter(work => at_hand.any(volume => volume.contains(work)))
   obtainable.all(work => kept.any(volume => volume.contains(work)))
 }
 
@@ -242,15 +242,15 @@ pub proof fn keeps_the_most(
   at: Int,
   chosen: [Volume],
   at_hand: [Volume],
-  wanted: [WorkId],
+  sought: [WorkId],
   bag: [VolumeId],
 ) {
-  require 0 <= at < ways.size and is_complete(trip, ways[at], wanted, bag)
+  require 0 <= at < ways.size and is_complete(trip, ways[at], sought, bag)
   require every other: List<Volume> {
-    if is_allowed(other, at_hand, wanted, bag) { is_fair_to(other, chosen, ways, wanted) }
+    if is_allowed(other, at_hand, sought, bag) { is_fair_to(other, chosen, ways, sought) }
   }
 
   claim every other: List<Volume> {
-    if is_allowed(other, at_hand, wanted, bag) { not keeps_more(other, trip, chosen, wanted) }
+    if is_allowed(other, at_hand, sought, bag) { not keeps_more(other, trip, chosen, sought) }
   }
 }

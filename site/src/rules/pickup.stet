@@ -1,4 +1,5 @@
-// The pickup list, which says what to take from which shelf.
+// The pickup list, which says what to take from which shelf. It's for the works that are `sought`,
+// which are the wanted ones that aren't at home.
 import ./catalog { Catalog, Volume, VolumeId, WorkId }
 import ./choices { Choice, chosen_copies, counted, counts, is_chosen }
 import ./listings { can_take_now, is_takeable }
@@ -8,9 +9,9 @@ import ./narrowing {
 import ./planner { Need }
 import ./ticks { Ticks }
 
-// Whether the volume at this position has a wanted work that none of the others has.
-spec fn is_essential(volumes: [Volume], position: Int, wanted: [WorkId]) -> Bool {
-  any work in wanted {
+// Whether the volume at this position has a sought work that none of the others has.
+spec fn is_essential(volumes: [Volume], position: Int, sought: [WorkId]) -> Bool {
+  any work in sought {
     every i, volume in volumes { volume.edition.works.has(work) == (i == position) }
   }
 }
@@ -28,12 +29,12 @@ spec fn place_of(volume: Volume) -> (Int, Int) { (Int(volume.branch), Int(volume
 pub fn pickup_list(
   catalog: Catalog,
   ticks: Ticks,
-  wanted: [WorkId],
+  sought: [WorkId],
   bag: [VolumeId],
   choices: [Choice] = [],
 ) -> List<Volume> {
   // It never asks for a second volume to supply a work that's already covered.
-  claim every i, volume in result { bag.has(volume.id) or is_essential(result, i, wanted) }
+  claim every i, volume in result { bag.has(volume.id) or is_essential(result, i, sought) }
 
   // No volume is listed twice, even if it's in the bag.
   claim result.all_distinct(volume => volume.id)
@@ -46,8 +47,8 @@ pub fn pickup_list(
     catalog.volumes.has(volume) and (bag.has(volume.id) or can_take_now(volume, ticks))
   }
 
-  // Nobody goes home without a wanted work that they could have had.
-  claim every work in wanted {
+  // Nobody goes home without a sought work that they could have had.
+  claim every work in sought {
     every volume in catalog.volumes {
       if volume.edition.works.has(work) and can_take_now(volume, ticks) { is_covered(result, work) }
     }
@@ -61,53 +62,53 @@ pub fn pickup_list(
   // A chosen copy is only left out if it has to be.
   spec within_reach =
     catalog.volumes.filter(volume => bag.has(volume.id) or can_take_now(volume, ticks))
-  spec asked_for = chosen_copies(catalog, ticks, wanted, choices)
+  spec asked_for = chosen_copies(catalog, ticks, sought, choices)
   claim every other: List<Volume> {
-    if is_allowed(other, within_reach, wanted, bag) {
-      not keeps_more(other, result, asked_for, wanted)
+    if is_allowed(other, within_reach, sought, bag) {
+      not keeps_more(other, result, asked_for, sought)
     }
   }
 
   at_hand = catalog.volumes.filter(volume => bag.has(volume.id) or is_takeable(volume, ticks))
   prove at_hand == within_reach
-  best_trip(chosen_copies(catalog, ticks, wanted, choices), at_hand, wanted, bag)
+  best_trip(chosen_copies(catalog, ticks, sought, choices), at_hand, sought, bag)
 }
 
 fn best_trip(
   chosen: [Volume],
   at_hand: [Volume],
-  wanted: [WorkId],
+  sought: [WorkId],
   bag: [VolumeId],
 ) -> List<Volume> {
-  claim every i, volume in result { bag.has(volume.id) or is_essential(result, i, wanted) }
+  claim every i, volume in result { bag.has(volume.id) or is_essential(result, i, sought) }
   claim if at_hand.all_distinct(volume => volume.id) { result.all_distinct(volume => volume.id) }
-  claim never_doubles_back(result) and is_complete(result, at_hand, wanted, bag)
+  claim never_doubles_back(result) and is_complete(result, at_hand, sought, bag)
   claim every other: List<Volume> {
-    if is_allowed(other, at_hand, wanted, bag) { not keeps_more(other, result, chosen, wanted) }
+    if is_allowed(other, at_hand, sought, bag) { not keeps_more(other, result, chosen, sought) }
   }
 
-  ways = ways_to_keep(chosen, at_hand, wanted, bag)
-  trips = ways.map(way => trip_from(way, wanted, bag))
+  ways = ways_to_keep(chosen, at_hand, sought, bag)
+  trips = ways.map(way => trip_from(way, sought, bag))
   best = trips.find_min_by(trip => planner.cost(trip)) else panic("there's always a way")
-  proof keeps_the_most(trips[best], ways, best, chosen, at_hand, wanted, bag)
+  proof keeps_the_most(trips[best], ways, best, chosen, at_hand, sought, bag)
   trips[best]
 }
 
-fn trip_from(way: [Volume], wanted: [WorkId], bag: [VolumeId]) -> List<Volume> {
-  claim every i, volume in result { bag.has(volume.id) or is_essential(result, i, wanted) }
+fn trip_from(way: [Volume], sought: [WorkId], bag: [VolumeId]) -> List<Volume> {
+  claim every i, volume in result { bag.has(volume.id) or is_essential(result, i, sought) }
   claim if way.all_distinct(volume => volume.id) { result.all_distinct(volume => volume.id) }
-  claim never_doubles_back(result) and is_complete(result, way, wanted, bag)
+  claim never_doubles_back(result) and is_complete(result, way, sought, bag)
 
-  without_spares(shortlist(way, wanted, bag).sorted_by(walking_order), wanted, bag)
+  without_spares(shortlist(way, sought, bag).sorted_by(walking_order), sought, bag)
 }
 
 fn walking_order(volume: Volume) -> (Int, Int, Text, Text) {
   (Int(volume.branch), Int(volume.edition.shelf), volume.edition.shelf_mark, volume.edition.title)
 }
 
-// Keeps what's in the bag and what the planner proposes, as long as no wanted work is lost by that.
-fn shortlist(at_hand: [Volume], wanted: [WorkId], bag: [VolumeId]) -> List<Volume> {
-  claim every work in wanted {
+// Keeps what's in the bag and what the planner proposes, as long as no sought work is lost by that.
+fn shortlist(at_hand: [Volume], sought: [WorkId], bag: [VolumeId]) -> List<Volume> {
+  claim every work in sought {
     if is_covered(at_hand, work) { is_covered(result, work) }
   }
 
@@ -117,23 +118,23 @@ fn shortlist(at_hand: [Volume], wanted: [WorkId], bag: [VolumeId]) -> List<Volum
     if bag.has(volume.id) { result.has(volume) }
   }
 
-  proposal = plan_around_bag(at_hand, wanted, bag)
+  proposal = plan_around_bag(at_hand, sought, bag)
   kept = at_hand.filter(volume => bag.has(volume.id) or proposal.has(volume))
-  if loses_no_work(kept, at_hand, wanted) { kept } else { at_hand.list() }
+  if loses_no_work(kept, at_hand, sought) { kept } else { at_hand.list() }
 }
 
-fn plan_around_bag(at_hand: [Volume], wanted: [WorkId], bag: [VolumeId]) -> List<Volume> {
+fn plan_around_bag(at_hand: [Volume], sought: [WorkId], bag: [VolumeId]) -> List<Volume> {
   taken = at_hand.filter(volume => bag.has(volume.id))
 
   // The catalog's order keeps the books of a series together, which the planner needs to be quick.
   works = Set.of(at_hand.flat_map(volume => volume.edition.works)).keys()
-  needed = works.filter(work => wanted.has(work) and not taken.any(volume => volume.contains(work)))
+  needed = works.filter(work => sought.has(work) and not taken.any(volume => volume.contains(work)))
   planner.propose(at_hand, needed.map(work => Need { work }), taken.map(volume => volume.branch))
 }
 
-fn without_spares(volumes: [Volume], wanted: [WorkId], bag: [VolumeId]) -> List<Volume> {
-  claim every i, volume in result { bag.has(volume.id) or is_essential(result, i, wanted) }
-  claim every work in wanted {
+fn without_spares(volumes: [Volume], sought: [WorkId], bag: [VolumeId]) -> List<Volume> {
+  claim every i, volume in result { bag.has(volume.id) or is_essential(result, i, sought) }
+  claim every work in sought {
     if is_covered(volumes, work) { is_covered(result, work) }
   }
 
@@ -147,9 +148,9 @@ fn without_spares(volumes: [Volume], wanted: [WorkId], bag: [VolumeId]) -> List<
   var kept = volumes.list(), position = 0
   while position < kept.size {
     // One pass is enough, since dropping a volume can't make an essential one spare.
-    invariant every i in 0..position { bag.has(kept[i].id) or is_essential(kept, i, wanted) }
+    invariant every i in 0..position { bag.has(kept[i].id) or is_essential(kept, i, sought) }
 
-    if bag.has(kept[position].id) or is_only_source(kept, position, wanted) {
+    if bag.has(kept[position].id) or is_only_source(kept, position, sought) {
       position += 1
     } else {
       kept.remove(position)
@@ -159,31 +160,31 @@ fn without_spares(volumes: [Volume], wanted: [WorkId], bag: [VolumeId]) -> List<
   kept
 }
 
-fn is_only_source(volumes: [Volume], position: Int, wanted: [WorkId]) -> Bool {
+fn is_only_source(volumes: [Volume], position: Int, sought: [WorkId]) -> Bool {
   require 0 <= position < volumes.size
-  claim result == is_essential(volumes, position, wanted)
+  claim result == is_essential(volumes, position, sought)
 
-  wanted.any(work => {
+  sought.any(work => {
     volumes.find_where(volume => volume.contains(work)) == position
       and volumes.find_last_where(volume => volume.contains(work)) == position
   })
 }
 
-// One line of the list, with the wanted works that its volume is there to supply.
+// One line of the list, with the sought works that its volume is there to supply.
 pub data Pick { volume: Volume, supplies: List<WorkId>, is_in_bag: Bool, is_chosen: Bool }
 
 // Returns the lines that the pickup screen draws.
 pub fn picks(
   catalog: Catalog,
   ticks: Ticks,
-  wanted: [WorkId],
+  sought: [WorkId],
   bag: [VolumeId],
   choices: [Choice] = [],
 ) -> List<Pick> {
-  spec listed = pickup_list(catalog, ticks, wanted, bag, choices: choices)
+  spec listed = pickup_list(catalog, ticks, sought, bag, choices: choices)
   claim result.map(pick => pick.volume) == listed
   claim every pick in result { pick.is_in_bag == bag.has(pick.volume.id) }
-  claim every work in wanted {
+  claim every work in sought {
     if is_covered(listed, work) {
       any pick in result { pick.supplies.has(work) }
     }
@@ -192,7 +193,7 @@ pub fn picks(
   // Two omnibuses may share a work, but only one of them is listed as supplying it.
   claim every i, pick in result {
     every work in pick.supplies {
-      wanted.has(work)
+      sought.has(work)
         and pick.volume.edition.works.has(work)
         and every j, other in result { i == j or not other.supplies.has(work) }
     }
@@ -212,13 +213,13 @@ pub fn picks(
 
   // Just the chosen copies are marked, and each supplies its work, unless the bag got there first.
   claim every pick in result {
-    pick.is_chosen == is_chosen(pick.volume, catalog, ticks, wanted, choices)
+    pick.is_chosen == is_chosen(pick.volume, catalog, ticks, sought, choices)
   }
 
   claim if choices.all_distinct(choice => choice.work) {
     every choice in choices {
       every pick in result {
-        if pick.volume.id == choice.volume and counts(choice, catalog, ticks, wanted) {
+        if pick.volume.id == choice.volume and counts(choice, catalog, ticks, sought) {
           pick.supplies.has(choice.work)
             == (pick.is_in_bag or not is_bagged(listed, choice.work, bag))
         }
@@ -226,13 +227,13 @@ pub fn picks(
     }
   }
 
-  volumes = pickup_list(catalog, ticks, wanted, bag, choices: choices)
-  counting = counted(catalog, ticks, wanted, choices)
+  volumes = pickup_list(catalog, ticks, sought, bag, choices: choices)
+  counting = counted(catalog, ticks, sought, choices)
   prove every volume in volumes { volume.edition.works.all_distinct(work => work) }
   lines = List.filled_by(volumes.size, i => Pick {
     volume: volumes[i],
     supplies: volumes[i].edition.works.filter(
-      work => wanted.has(work) and supplier(volumes, work, bag, counting) == i
+      work => sought.has(work) and supplier(volumes, work, bag, counting) == i
     ),
     is_in_bag: bag.has(volumes[i].id),
     is_chosen: counting.any(choice => choice.volume == volumes[i].id),
@@ -241,7 +242,7 @@ pub fn picks(
   prove every pick in lines { pick.supplies.all_distinct(work => work) }
 
   // This names the line that supplies each work, which saves the prover a long search.
-  prove every work in wanted {
+  prove every work in sought {
     if is_covered(volumes, work) {
       supplier(volumes, work, bag, counting) is some(i) and lines[i].supplies.has(work)
     }
@@ -296,12 +297,12 @@ pub fn supplier(volumes: [Volume], work: Str, bag: [VolumeId], choices: [Choice]
 pub proof fn idle_choices_change_nothing(
   catalog: Catalog,
   ticks: Ticks,
-  wanted: [WorkId],
+  sought: [WorkId],
   bag: [VolumeId],
   choices: [Choice],
   fewer: [Choice],
 ) {
-  require fewer == choices.filter(choice => counts(choice, catalog, ticks, wanted))
-  claim picks(catalog, ticks, wanted, bag, choices: choices)
-    == picks(catalog, ticks, wanted, bag, choices: fewer)
+  require fewer == choices.filter(choice => counts(choice, catalog, ticks, sought))
+  claim picks(catalog, ticks, sought, bag, choices: choices)
+    == picks(catalog, ticks, sought, bag, choices: fewer)
 }
