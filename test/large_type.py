@@ -52,7 +52,7 @@ def ticks_move_no_line(tab):
 
 def notice_is_in_sight(tab):
     box = "document.querySelector('.copies input')"
-    is_seen = f"""[...document.querySelectorAll('.set-aside')].some(it => {{
+    is_seen = f"""[...document.querySelectorAll('.left-out')].some(it => {{
       const [notice, box] = [it, {box}].map(it => it.getBoundingClientRect())
       return notice.top >= 0 && notice.bottom <= innerHeight && (notice.top >= box.bottom || notice.bottom <= box.top)
     }})"""
@@ -62,7 +62,7 @@ def notice_is_in_sight(tab):
             tab.evaluate(f"localStorage.profile = JSON.stringify({json.dumps({'wanted': ['low-water']})})")
             tab.visit("/?work=the-pilots-widow")
             tab.evaluate(f"{box}.scrollIntoView({{block: '{place}'}})")
-            tab.click(".copies input", then=".set-aside")
+            tab.click(".copies input", then=".left-out")
             expect_fit(tab, "a notice", [size])
             if not tab.evaluate(is_seen):
                 faults.append(f"a box at the window's {place}, at {size} pixels: its notice is out of sight")

@@ -32,7 +32,7 @@ live plan = borrowing.plan(library, @ticks, @wanted, @bag, @home, choices: @choi
 pub live picks = @plan.picks
 pub live loans = @plan.loans
 pub live waiting = @plan.waiting
-pub live works_set_aside = @plan.set_aside.map(choice => choice.work)
+pub live left_out = @plan.left_out
 pub live wanted_at_home = @loans.flat_map(loan => loan.supplies)
 pub live works_at_home = borrowing.works_inside(library, @home)
 pub live works_in_bag = borrowing.works_inside(library, @bag)

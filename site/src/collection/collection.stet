@@ -16,3 +16,7 @@ pub const library: Catalog = entries.build_catalog(stock) catch _ {
 pub fn works_with_ids(ids: [WorkId]) -> List<Work> {
   ids.flat_map(id => library.works.filter(work => work.id == id))
 }
+
+pub fn title_of(id: Str) -> Text {
+  library.works.first_where(work => work.id == id)?.title else panic("there's no such work")
+}

@@ -1,7 +1,7 @@
 // What the reader has at home, and the trip that's left to make.
 import text_search { fold }
 import ./catalog { Catalog, Volume, VolumeId, WorkId }
-import ./choices { Choice, can_take_copy_of }
+import ./choices { Choice, LeftOut, can_take_copy_of }
 import ./listings { can_take_now }
 import ./pickup { Pick, supplier }
 import ./ticks { Ticks }
@@ -9,16 +9,19 @@ import ./ticks { Ticks }
 // A volume at home, with the wanted works that are credited to it.
 pub data Loan { volume: Volume, supplies: List<WorkId> }
 
-// `set_aside` has the choices whose copies could be taken for a wanted work, but are left out.
 pub data Plan {
   picks: List<Pick>,
   loans: List<Loan>,
   waiting: List<WorkId>,
-  set_aside: List<Choice>,
+  left_out: List<LeftOut>,
 }
 
 spec fn is_inside(catalog: Catalog, ids: [VolumeId], work: Str) -> Bool {
   any volume in catalog.volumes { ids.has(volume.id) and volume.edition.works.has(work) }
+}
+
+spec fn is_told_of(choice: Choice, left_out: [LeftOut]) -> Bool {
+  any told in left_out { told.choice == choice }
 }
 
 // Returns all that the pickup screen draws.
@@ -81,7 +84,7 @@ pub fn plan(
   // home, or is told why not.
   claim every choice in choices {
     if wanted.has(choice.work) and can_take_copy_of(choice, catalog, ticks) {
-      result.set_aside.has(choice)
+      is_told_of(choice, result.left_out)
         or home.has(choice.volume)
         or any pick in result.picks { pick.volume.id == choice.volume }
     }
@@ -89,7 +92,7 @@ pub fn plan(
 
   // They're told of no other choice.
   claim every choice: Choice {
-    result.set_aside.has(choice)
+    is_told_of(choice, result.left_out)
       == (choices.has(choice)
         and wanted.has(choice.work)
         and can_take_copy_of(choice, catalog, ticks)
@@ -97,23 +100,30 @@ pub fn plan(
         and every pick in result.picks { pick.volume.id != choice.volume })
   }
 
-  // The reason that they're given is true: the work is at home, or else another volume supplies it.
-  claim every choice in result.set_aside {
-    is_inside(catalog, home, choice.work)
-      or any pick in result.picks { pick.supplies.has(choice.work) }
+  // The reason that they're given is true.
+  claim every told in result.left_out {
+    match told.reason {
+      :work_is_at_home => is_inside(catalog, home, told.choice.work)
+      :copy_is_spare => any pick in result.picks { pick.supplies.has(told.choice.work) }
+    }
   }
 
   sought = sought_works(catalog, wanted, home)
   picks = pickup.picks(catalog, ticks, sought, bag, choices: choices)
   waiting = sought.filter(work => not picks.any(pick => pick.volume.contains(work)))
-  set_aside = choices.filter(choice => {
+  unmet = choices.filter(choice => {
     wanted.has(choice.work)
       and choice.is_takeable(catalog, ticks)
       and not home.has(choice.volume)
       and not picks.any(pick => pick.volume.id == choice.volume)
   })
 
-  Plan { picks, loans: loans(catalog, wanted, home), waiting, set_aside }
+  left_out = unmet.map(choice => LeftOut {
+    choice,
+    reason: if sought.has(choice.work) { :copy_is_spare } else { :work_is_at_home },
+  })
+
+  Plan { picks, loans: loans(catalog, wanted, home), waiting, left_out }
 }
 
 // A work is sought if it's wanted, and isn't at home. Today's trip only knows of these.

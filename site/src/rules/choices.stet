@@ -6,6 +6,14 @@ import ./ticks { Ticks }
 // An omnibus that's chosen for one of its works isn't chosen for the others.
 pub data Choice { work: WorkId, volume: VolumeId }
 
+// A choice is left out if its work is wanted and its copy could be taken today, but that copy is
+// neither on the pickup list nor at home. The reader is told why.
+pub data LeftOut { choice: Choice, reason: Reason }
+
+// With its work at home, the choice doesn't count. Otherwise it does, but the list covers the work
+// with another volume, which would make the copy spare.
+pub type Reason = work_is_at_home | copy_is_spare
+
 pub spec fn can_take_copy_of(choice: Choice, catalog: Catalog, ticks: Ticks) -> Bool {
   any volume in catalog.volumes {
     volume.id == choice.volume

@@ -46,7 +46,7 @@ test "the trip goes round an omnibus that would make a chosen copy spare" {
   expect trip(volumes, ["a", "b"], "a1", bag: ["1"]) == "1 3"
 }
 
-test "a choice is set aside if its work is in the bag, or in an omnibus that another work needs" {
+test "a choice is left out if its work is in the bag, or in an omnibus that another work needs" {
   volumes = [volume("1", "a"), volume("2", "a b"), volume("3", "c"), volume("4", "c d")]
   expect trip(volumes, ["a"], "a1", bag: ["2"]) == "2"
   expect trip(volumes, ["a", "b", "c"], "c4 a1") == "2 4"
@@ -97,6 +97,19 @@ test "a choice doesn't count while its work is at home" {
   expect lines(volumes, ["a", "b"], "a2") == "2*ab"
   expect lines(volumes, ["a", "b"], "a2", home: ["2"]) == ""
   expect lines(volumes, ["a", "b"], "a2", home: ["1"]) == "3:b"
+}
+
+test "a choice that's left out has its reason, and one whose copy is at home isn't left out" {
+  volumes = [volume("1", "a"), volume("2", "a"), volume("3", "b"), volume("4", "b c")]
+  library = catalog_of("a b c", volumes)
+  for (chosen, reasons) in [
+    ("b3 a2", [Reason.copy_is_spare, :work_is_at_home].list()),
+    ("b4 a1", []),
+  ] {
+    planned =
+      borrowing.plan(library, Ticks {}, ["a", "b", "c"], [], ["1"], choices: choices_of(chosen))
+    expect planned.left_out.map(it => it.reason) == reasons
+  }
 }
 
 // Some of these won't count.

@@ -67,7 +67,7 @@ spec fn is_within(trip: [Volume], way: [Volume]) -> Bool {
   every volume in trip { way.has(volume) }
 }
 
-// A trip that needs the copies that are kept is still open, and needs none that was set aside.
+// A trip that needs the copies that are kept is still open, and needs none of the others.
 spec fn is_fair_to(
   trip: [Volume],
   chosen: [Volume],
@@ -87,7 +87,7 @@ spec fn is_fair_to(
 
 // A chosen copy is spare unless it's the only source of some sought work. So this returns the ways
 // to narrow what's at hand until each one is, and any trip that's planned from those needs them
-// all. If there's no way to keep a copy along with the later ones, it's set aside.
+// all. If there's no way to keep a copy along with the later ones, it isn't kept.
 pub fn ways_to_keep(
   chosen: [Volume],
   at_hand: [Volume],

@@ -2,13 +2,15 @@
 import browser
 import viewport
 import widgets/floating
+import ../collection/collection { title_of }
 import ../reader
 import ../rules/catalog { Work, WorkId }
+import ../rules/choices { LeftOut }
 import ./wording
 
-pub view ChoiceNotice(work: Work) {
-  <p class="set-aside alert warning">
-    {wording.set_aside(work, reader.works_at_home.has(work.id))}
+pub view ChoiceNotice(left_out: LeftOut) {
+  <p class="left-out alert warning">
+    {wording.left_out(title_of(left_out.choice.work), left_out.reason)}
   </p>
 }
 
@@ -20,7 +22,7 @@ pub action bring_into_sight(work: WorkId) {
   restart if running
 
   @is_by_box = false
-  if not reader.works_set_aside.has(work) { return }
+  if not reader.left_out.any(it => it.choice.work == work) { return }
 
   // A first work on the list adds a count to the navigation, which may then take another row.
   status = document.get_element_by_id("choice-status") else panic("every table has one")
@@ -36,20 +38,21 @@ pub action bring_into_sight(work: WorkId) {
 
 // The notice on a work's screen. A screen reader hears the one that stays, and not the popup.
 pub view ChoiceStatus(work: Work) {
-  live is_set_aside = reader.works_set_aside.has(work.id)
-  live chosen = reader.choices.first_where(choice => choice.work == work.id)?.volume
+  live left_out = reader.left_out.first_where(it => it.choice.work == work.id)
 
-  if @is_set_aside and @is_by_box {
+  if @left_out is some(left_out) and @is_by_box {
     <floating.Panel
       id="choice-popup"
       anchor={:element(".choice:has(:checked)")}
       stops_clicks={false}
     >
-      <div class="popup" aria-hidden="true"><ChoiceNotice work={work}/></div>
+      <div class="popup" aria-hidden="true"><ChoiceNotice left_out={left_out}/></div>
     </floating.Panel>
   }
   <div id="choice-status" role="status">
     // The key has it announced afresh when one choice that's left out replaces another.
-    if @is_set_aside { <ChoiceNotice key={@chosen} work={work}/> }
+    if @left_out is some(left_out) {
+      <ChoiceNotice key={left_out.choice.volume} left_out={left_out}/>
+    }
   </div>
 }

@@ -14,14 +14,14 @@ import ../testing/words {
 
 with test_tabs
 
-test "a choice is set aside, and says so, while another work can only come in an omnibus with it" {
+test "a choice is left out, and says so, while another work can only come in an omnibus with it" {
   tab = open_tab("/")
   want(tab, ["Low Water"])
   toggle_choice(tab, widow, widow_paperback)
-  expect tab.is_checked(widow_paperback) and tab.texts(css(".set-aside")) == [spare_notice(widow)]
+  expect tab.is_checked(widow_paperback) and tab.texts(css(".left-out")) == [spare_notice(widow)]
   expect trip(tab)
     == "2 works in 1 volume, from 1 branch. | Central | Paperback, 2008 | Low Water | {widow}"
-  expect tab.texts(css(".set-aside")) == [spare_notice(widow)]
+  expect tab.texts(css(".left-out")) == [spare_notice(widow)]
 
   tab.click("Audiobook")
   expect trip(tab)
@@ -30,7 +30,7 @@ test "a choice is set aside, and says so, while another work can only come in an
   expect not tab.is_visible(spare_notice(widow))
 }
 
-test "a choice is set aside while its work is in the bag in another volume" {
+test "a choice is left out while its work is in the bag in another volume" {
   tab = open_tab("/")
   toggle_choice(tab, widow, widow_paperback)
   show(tab, "pickup")
@@ -47,9 +47,9 @@ test "a choice is set aside while its work is in the bag in another volume" {
 // Gives the notices on the work's screen, and then those on the pickup list.
 fn notices(tab: BrowserTab, title: Str) -> List<Text> {
   open_work(tab, title)
-  on_work = tab.texts(css(".set-aside"))
+  on_work = tab.texts(css(".left-out"))
   show(tab, "pickup")
-  on_work + tab.texts(css(".set-aside"))
+  on_work + tab.texts(css(".left-out"))
 }
 
 test "a choice is left out, and says so, while another copy of its work is at home" {
@@ -102,18 +102,18 @@ test "notices are listed and printed in the order of their choices, and a work h
   take_home(tab, [ferry])
   toggle_choice(tab, ferry, ferry_hardback)
   toggle_choice(tab, widow, widow_paperback)
-  expect tab.texts(css(".set-aside:not([aria-hidden] *)")) == [spare_notice(widow)]
+  expect tab.texts(css(".left-out:not([aria-hidden] *)")) == [spare_notice(widow)]
 
   show(tab, "pickup")
   for is_printing in [true, false] {
     tab.set_printing(is_printing)
-    expect tab.texts(css(".set-aside, .pick strong"))
+    expect tab.texts(css(".left-out, .pick strong"))
       == [at_home_notice(ferry), spare_notice(widow), "The Tide Office Omnibus"]
   }
 
   for _ in 0..2 { toggle_choice(tab, ferry, ferry_hardback) }
   show(tab, "pickup")
-  expect tab.texts(css(".set-aside")) == [spare_notice(widow), at_home_notice(ferry)]
+  expect tab.texts(css(".left-out")) == [spare_notice(widow), at_home_notice(ferry)]
 }
 
 test "the later of two rival choices wins, even if its copy is in the bag" {
@@ -130,11 +130,11 @@ test "the later of two rival choices wins, even if its copy is in the bag" {
 
   toggle_choice(tab, widow, widow_paperback)
   expect trip(tab) == "{two_stops} | Audiobook, 2015 | Low Water | {bagged} | Your choice | {widow}"
-  expect tab.texts(css(".set-aside")) == [spare_notice("Low Water")]
+  expect tab.texts(css(".left-out")) == [spare_notice("Low Water")]
 
   for _ in 0..2 { toggle_choice(tab, "Low Water", omnibus) }
   expect trip(tab) == "{two_stops} | {chosen_omnibus} | {bagged} | Your choice | {widow}"
-  expect tab.count(css(".set-aside")) == 0
+  expect tab.count(css(".left-out")) == 0
 }
 
 test "a chosen copy that's credited with another work alone is still marked, and has no notice" {
@@ -150,7 +150,7 @@ test "a chosen copy that's credited with another work alone is still marked, and
   expect tab.is_visible("2 works in 2 volumes, from 2 branches.")
   expect tab.texts(css(".pick:has(.chosen) :is(strong, .chosen, .supplied)"))
     == ["The Estuary Notebooks", "Your choice", "A Year of Mud"]
-  expect tab.count(css(".set-aside")) == 0
+  expect tab.count(css(".left-out")) == 0
 }
 
 test "a notice goes when the works at home are marked as read, and comes back with Undo" {
@@ -159,18 +159,18 @@ test "a notice goes when the works at home are marked as read, and comes back wi
   take_home(tab, ["The Tide Office Omnibus"])
   toggle_choice(tab, widow, widow_paperback)
   show(tab, "pickup")
-  expect tab.texts(css(".set-aside")) == [at_home_notice(widow)]
+  expect tab.texts(css(".left-out")) == [at_home_notice(widow)]
 
   tab.click("I’ve read the 2 works at home")
-  expect tab.texts(css(".set-aside, .loan .supplies")) == ["Nothing on your list needs this."]
+  expect tab.texts(css(".left-out, .loan .supplies")) == ["Nothing on your list needs this."]
   tab.click("Undo")
-  expect tab.texts(css(".set-aside, .loan .supplied"))
+  expect tab.texts(css(".left-out, .loan .supplied"))
     == [at_home_notice(widow), "Low Water", "{widow}"]
 }
 
 // Whether some notice is wholly in a window of this size, and clear of the box.
 fn is_in_sight(tab: BrowserTab, box: Str, width: Int, height: Int) -> Bool {
-  tab.bounding_boxes(css(".set-aside")).any(notice => {
+  tab.bounding_boxes(css(".left-out")).any(notice => {
     notice.x >= 0.0
       and notice.x + notice.width <= F64(width)
       and notice.y >= 0.0
@@ -193,7 +193,7 @@ test "on a phone, the notice is in the window when its box is ticked, and the bo
   expect before.y + before.height < 800.0
   tab.click(widow_paperback)
   expect tab.bounding_box(widow_paperback) == before and is_in_sight(tab, widow_paperback, 390, 800)
-  expect tab.texts(css(".set-aside")).all(words => words == spare_notice(widow))
+  expect tab.texts(css(".left-out")).all(words => words == spare_notice(widow))
 
   show(tab, "pickup")
   expect tab.texts(css(".pick strong, .supplied"))
@@ -241,7 +241,7 @@ test "wherever a box is in the window, it stays there, and its notice is seen, a
       expect after.x == before.x and (after.y - before.y).abs() < 1.0
       expect is_in_sight(tab, box, width, height)
 
-      heard = tab.texts(css(".set-aside:not([aria-hidden] *)"))
+      heard = tab.texts(css(".left-out:not([aria-hidden] *)"))
       expect heard.size == 1
         and heard[0].starts_with(if is_at_home { "You have" } else { "Another volume" })
       expect tab.count(css("[role=status], [role=alert], [aria-live]", showing: heard[0])) == 1
@@ -253,7 +253,7 @@ test "the notice by a box goes at the next press, key or scroll, and the one und
   set_time_limit(2m)
   tab = open_widow_on_phone()
   tab.click(widow_paperback)
-  expect tab.count(css(".set-aside")) == 2 and tab.is_focused(widow_paperback)
+  expect tab.count(css(".left-out")) == 2 and tab.is_focused(widow_paperback)
   match each("press", "press on it", "key", "scroll") {
     "press" => tab.click(css("h1"))
     "press on it" => tab.tap(css(".popup"))
@@ -261,7 +261,7 @@ test "the notice by a box goes at the next press, key or scroll, and the one und
     else => tab.scroll_by(css("h1"), 0.0, 100.0)
   }
 
-  expect tab.texts(css(".set-aside")) == [spare_notice(widow)]
+  expect tab.texts(css(".left-out")) == [spare_notice(widow)]
   tab.click(widow_paperback)
-  expect tab.count(css(".set-aside")) == 0
+  expect tab.count(css(".left-out")) == 0
 }

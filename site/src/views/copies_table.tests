@@ -76,7 +76,7 @@ test "a choice doesn't count while its copy isn't acceptable, but keeps its box"
   tab.click("Saltgate")
   expect tab.is_checked(ferry_hardback)
   expect trip(tab) == "{one_volume} | Central | Paperback, 2017 | {ferry}"
-  expect tab.count(css(".set-aside")) == 0
+  expect tab.count(css(".left-out")) == 0
   tab.click("Saltgate")
   expect trip(tab) == "{one_volume} | Saltgate | Hardback, 2016 | Your choice | {ferry}"
 }

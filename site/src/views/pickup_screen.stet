@@ -27,7 +27,7 @@ pub view PickupScreen() {
     if not reader.picks.is_empty() or not reader.wanted_at_home.is_empty() { <Toolbar/> }
   </header>
   if reader.wanted_listings.is_empty() { <NothingWanted/> }
-  for work in works_with_ids(reader.works_set_aside) { <ChoiceNotice work={work}/> }
+  for left_out in reader.left_out key left_out.choice.work { <ChoiceNotice left_out={left_out}/> }
   for index, branch in @stops key branch {
     <Stop
       number={index + 1}

@@ -1,5 +1,6 @@
 // The sentences in which the page explains a wait or a trip.
 import ../rules/catalog { Edition, Volume, Work }
+import ../rules/choices { Reason }
 
 pub fn wait(days: Int) -> Text {
   match days {
@@ -34,14 +35,13 @@ pub fn other_title(edition: Edition, work: Work) -> Text? {
   none
 }
 
-pub fn set_aside(work: Work, is_at_home: Bool) -> Text {
-  reason = if is_at_home {
-    "You have {work.title} at home"
-  } else {
-    "Another volume on your pickup list covers {work.title}"
+pub fn left_out(title: Str, reason: Reason) -> Text {
+  because = match reason {
+    :work_is_at_home => "You have {title} at home"
+    :copy_is_spare => "Another volume on your pickup list covers {title}"
   }
 
-  "{reason}, so the copy that you chose is left out."
+  "{because}, so the copy that you chose is left out."
 }
 
 pub fn trip(works: Int, volumes: Int, stops: Int) -> Text {
