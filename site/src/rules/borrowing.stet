@@ -1,23 +1,15 @@
 // What the reader has at home, and the trip that's left to make.
-import text_search { fold }
-import ./catalog { Catalog, Volume, VolumeId, WorkId }
+import ./catalog { Catalog, VolumeId, WorkId, is_inside }
 import ./choices { Choice, LeftOut, can_take_copy_of }
+import ./credits { Loan, Pick, loans }
 import ./listings { can_take_now }
-import ./pickup { Pick, supplier }
 import ./ticks { Ticks }
-
-// A volume at home, with the wanted works that are credited to it.
-pub data Loan { volume: Volume, supplies: List<WorkId> }
 
 pub data Plan {
   picks: List<Pick>,
   loans: List<Loan>,
   waiting: List<WorkId>,
   left_out: List<LeftOut>,
-}
-
-spec fn is_inside(catalog: Catalog, ids: [VolumeId], work: Str) -> Bool {
-  any volume in catalog.volumes { ids.has(volume.id) and volume.edition.works.has(work) }
 }
 
 spec fn is_told_of(choice: Choice, left_out: [LeftOut]) -> Bool {
@@ -35,7 +27,7 @@ pub fn plan(
 ) -> Plan {
   // The trip is planned as if the works at home weren't wanted, so their branches are no stops.
   claim result.picks
-    == pickup.picks(catalog, ticks, sought_works(catalog, wanted, home), bag, choices: choices)
+    == credits.picks(catalog, ticks, sought_works(catalog, wanted, home), bag, choices: choices)
   claim result.loans == loans(catalog, wanted, home)
 
   // Nobody is sent for a volume that they hold.
@@ -109,7 +101,7 @@ pub fn plan(
   }
 
   sought = sought_works(catalog, wanted, home)
-  picks = pickup.picks(catalog, ticks, sought, bag, choices: choices)
+  picks = credits.picks(catalog, ticks, sought, bag, choices: choices)
   waiting = sought.filter(work => not picks.any(pick => pick.volume.contains(work)))
   unmet = choices.filter(choice => {
     wanted.has(choice.work)
@@ -140,50 +132,4 @@ pub fn works_inside(catalog: Catalog, ids: [VolumeId]) -> List<WorkId> {
   claim every work: WorkId { result.has(work) == is_inside(catalog, ids, work) }
 
   catalog.volumes.filter(volume => ids.has(volume.id)).flat_map(volume => volume.edition.works)
-}
-
-fn loans(catalog: Catalog, wanted: [WorkId], home: [VolumeId]) -> List<Loan> {
-  // It has just the volumes at home, once each and in order of title, without case or accents.
-  claim is_permutation(
-    result.map(loan => loan.volume),
-    catalog.volumes.filter(volume => home.has(volume.id)),
-  )
-  claim every i in 1..result.size {
-    fold(result[i - 1].volume.edition.title) <= fold(result[i].volume.edition.title)
-  }
-
-  // Each wanted work at home is credited just once, to a volume that contains it.
-  claim every work in wanted {
-    if is_inside(catalog, home, work) {
-      any loan in result { loan.supplies.has(work) }
-    }
-  }
-
-  claim every i, loan in result {
-    every work in loan.supplies {
-      wanted.has(work)
-        and loan.volume.edition.works.has(work)
-        and every j, other in result { i == j or not other.supplies.has(work) }
-    }
-  }
-
-  claim every loan in result { loan.supplies.all_distinct(work => work) }
-
-  at_home = catalog.volumes.filter(volume => home.has(volume.id))
-  volumes = at_home.sorted_by(volume => fold(volume.edition.title))
-  lines = List.filled_by(volumes.size, i => Loan {
-    volume: volumes[i],
-    supplies: volumes[i].edition.works.filter(
-      work => wanted.has(work) and supplier(volumes, work, [], []) == i
-    ),
-  })
-
-  // This names the line that supplies each work, which the prover doesn't find by itself.
-  prove every work in wanted {
-    if is_inside(catalog, home, work) {
-      supplier(volumes, work, [], []) is some(i) and lines[i].supplies.has(work)
-    }
-  }
-
-  lines
 }

@@ -1,4 +1,5 @@
 import sim
+import ./catalog { Volume }
 import ./samples {
   Letter, catalog_of, draw_shelves, effort, every_subset, ids_of, is_in_any, volume,
 }

@@ -131,3 +131,8 @@ pub fn Catalog.add_volume(edit self, take volume: Volume) {
 pub fn count_editions(volumes: [Volume]) -> Int {
   Set.of(volumes.map(volume => volume.edition)).size
 }
+
+// Whether the work is in one of the volumes with these ids.
+pub spec fn is_inside(catalog: Catalog, ids: [VolumeId], work: Str) -> Bool {
+  any volume in catalog.volumes { ids.has(volume.id) and volume.edition.works.has(work) }
+}

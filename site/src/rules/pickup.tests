@@ -1,4 +1,5 @@
 import sim
+import ./credits { picks }
 import ./samples {
   Letter, Sketch, catalog_of, draw_shelves, effort, every_subset, ids_of, is_in_any, volume,
   volumes_from,

@@ -1,6 +1,6 @@
 // The volumes from finished trips, until they're returned.
 import ../reader
-import ../rules/borrowing { Loan }
+import ../rules/credits { Loan }
 import ./supplies { Supplies }
 import ./wording
 

@@ -1,6 +1,6 @@
 // A branch from above. The walk goes up the left side and comes back down the right.
 import ../rules/catalog { Shelf }
-import ../rules/pickup { Pick }
+import ../rules/credits { Pick }
 
 const row_count = 4
 const row_height = 42

@@ -1,8 +1,7 @@
 import icons { Icon }
-import ../collection/collection { works_with_ids }
 import ../reader
 import ../rules/catalog { Branch, WorkId }
-import ../rules/pickup { Pick }
+import ../rules/credits { Pick }
 import ../undo
 import ./at_home { AtHome }
 import ./choice_notice { ChoiceNotice }

@@ -1,7 +1,7 @@
 // What to collect at one branch, shelf by shelf.
 import ../reader
 import ../rules/catalog { Branch }
-import ../rules/pickup { Pick }
+import ../rules/credits { Pick }
 import ./floor_plan { FloorPlan }
 import ./supplies { Supplies }
 import ./wording
