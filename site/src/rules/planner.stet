@@ -14,22 +14,22 @@ pub fn Need.is_met_by(self, volume: Volume) -> Bool {
 type Solved = Map<List<Need>, List<Volume>>
 
 // Returns volumes that meet all the needs between them, from as few branches as possible beyond
-// those `visited`, and then in as few volumes. It's empty if the shelves can't supply them.
+// those `visited`, and then in as few volumes. It's empty if those offered can't.
 pub fn propose(
-  shelved: [Volume],
+  offered: [Volume],
   needed: [Need],
   visited: [Branch],
   days_to_trip: Int = 0,
 ) -> List<Volume> {
   trips = branch_sets().filter(branches => {
     visited.all(branch => branches.has(branch))
-      and covers(within_reach(shelved, branches, days_to_trip), needed)
+      and covers(within_reach(offered, branches, days_to_trip), needed)
   })
 
   fewest_stops = trips.map(branches => branches.size).min() else return []
   plans = trips.filter(branches => branches.size == fewest_stops).map(branches => {
     var solved: Solved = Map()
-    lightest_cover(within_reach(shelved, branches, days_to_trip), needed, edit solved)
+    lightest_cover(within_reach(offered, branches, days_to_trip), needed, edit solved)
   })
 
   plans.min_by(plan => burden(plan)) else panic("some trip has the fewest stops")
@@ -52,35 +52,41 @@ fn branch_sets() -> List<List<Branch>> {
 
 // Some volume has to supply the first work, so this tries each one that could. It's quick when the
 // works that are bound together are near each other in `needed`, since few remainders then differ.
-fn lightest_cover(shelved: [Volume], needed: [Need], edit solved: Solved) -> List<Volume> {
+fn lightest_cover(offered: [Volume], needed: [Need], edit solved: Solved) -> List<Volume> {
   first = needed.first() else return []
   if solved.get(needed) is some(known) { return known }
 
   var plans = List<List<Volume>>()
-  for volume in shelved {
+  for volume in offered {
     if not first.is_met_by(volume) { continue }
     rest = needed.filter(need => not need.is_met_by(volume))
-    plans.push(lightest_cover(shelved, rest, edit solved) + [volume])
+    plans.push(lightest_cover(offered, rest, edit solved) + [volume])
   }
 
-  lightest =
-    plans.min_by(plan => burden(plan)) else panic("the shelves were checked for every work")
+  lightest = plans.min_by(plan => burden(plan)) else panic("each need was checked to have a volume")
   solved[needed.list()] = lightest
   lightest
 }
 
-// Orders whole trips as `propose` does.
-pub fn cost(trip: [Volume]) -> (Int, (Int, Int, Int, List<VolumeId>)) {
-  (Branch.all.count(branch => trip.any(volume => volume.branch == branch)), burden(trip))
-}
-
 // Fewer volumes are better, then sooner ones, and then thinner ones. The ids settle every tie in
 // the same way, which keeps the rest of a plan still when one of its volumes is bagged or reserved.
-fn burden(plan: [Volume]) -> (Int, Int, Int, List<VolumeId>) {
-  (
-    plan.size,
-    plan.sum(wait_days),
-    plan.sum(volume => Int(volume.edition.works.size)),
-    plan.map(volume => volume.id).sorted(),
-  )
+data Burden { volumes: Int, days_of_waiting: Int, works_bound: Int, ids: List<VolumeId> }
+Burden is Ordered
+
+fn burden(plan: [Volume]) -> Burden {
+  Burden {
+    volumes: plan.size,
+    days_of_waiting: plan.sum(wait_days),
+    works_bound: plan.sum(volume => Int(volume.edition.works.size)),
+    ids: plan.map(volume => volume.id).sorted(),
+  }
+}
+
+// This orders whole trips as `propose` does, by their stops first.
+pub type Cost { stops: Int, burden: Burden }
+pub Cost is Ordered
+
+pub fn cost(trip: [Volume]) -> Cost {
+  stops = Branch.all.count(branch => trip.any(volume => volume.branch == branch))
+  Cost { stops, burden: burden(trip) }
 }
