@@ -5,8 +5,8 @@ pub spec fn is_covered(volumes: [Volume], work: WorkId) -> Bool {
   any volume in volumes { volume.edition.works.has(work) }
 }
 
-// Whether this volume is among them, and is the only one with some sought work.
-spec fn needs(volumes: [Volume], volume: Volume, sought: [WorkId]) -> Bool {
+// Whether this volume is among them, and is the only one with some sought work. If not, it's spare.
+pub spec fn is_essential(volume: Volume, volumes: [Volume], sought: [WorkId]) -> Bool {
   volumes.has(volume) and any work in sought {
     every other in volumes { other.edition.works.has(work) == (other == volume) }
   }
@@ -36,10 +36,10 @@ pub spec fn is_allowed(
   bag: [VolumeId],
 ) -> Bool {
   is_complete(trip, at_hand, sought, bag)
-    and every volume in trip { bag.has(volume.id) or needs(trip, volume, sought) }
+    and every volume in trip { bag.has(volume.id) or is_essential(volume, trip, sought) }
 }
 
-// Whether the other trip needs each chosen copy that this one does, and another too.
+// Whether each chosen copy that's essential to this trip is to the other too, and so is one more.
 pub spec fn keeps_more(
   other: [Volume],
   trip: [Volume],
@@ -47,15 +47,15 @@ pub spec fn keeps_more(
   sought: [WorkId],
 ) -> Bool {
   (every volume in chosen {
-    if needs(trip, volume, sought) { needs(other, volume, sought) }
+    if is_essential(volume, trip, sought) { is_essential(volume, other, sought) }
   })
     and any volume in chosen {
-      needs(other, volume, sought) and not needs(trip, volume, sought)
+      is_essential(volume, other, sought) and not is_essential(volume, trip, sought)
     }
 }
 
 spec fn is_kept(volume: Volume, ways: [List<Volume>], sought: [WorkId]) -> Bool {
-  every way in ways { needs(way, volume, sought) }
+  every way in ways { is_essential(volume, way, sought) }
 }
 
 spec fn is_only_copy(chosen: Volume, work: Str, volumes: [Volume]) -> Bool {
@@ -67,7 +67,8 @@ spec fn is_within(trip: [Volume], way: [Volume]) -> Bool {
   every volume in trip { way.has(volume) }
 }
 
-// A trip that needs the copies that are kept is still open, and needs none of the others.
+// If the copies that are kept are essential to a trip, it's still open, and no other chosen copy
+// is.
 spec fn is_fair_to(
   trip: [Volume],
   chosen: [Volume],
@@ -75,19 +76,19 @@ spec fn is_fair_to(
   sought: [WorkId],
 ) -> Bool {
   if every volume in chosen {
-    if is_kept(volume, ways, sought) { needs(trip, volume, sought) }
+    if is_kept(volume, ways, sought) { is_essential(volume, trip, sought) }
   } {
     (any way in ways { is_within(trip, way) }) and every volume in chosen {
-      if needs(trip, volume, sought) { is_kept(volume, ways, sought) }
+      if is_essential(volume, trip, sought) { is_kept(volume, ways, sought) }
     }
   } else {
     true
   }
 }
 
-// A chosen copy is spare unless it's the only source of some sought work. So this returns the ways
-// to narrow what's at hand until each one is, and any trip that's planned from those needs them
-// all. If there's no way to keep a copy along with the later ones, it isn't kept.
+// Returns the ways to narrow what's at hand until each chosen copy is essential, so that any trip
+// which is planned from one of them keeps them all. A copy is left out if there's no way to keep it
+// along with the later ones.
 pub fn ways_to_keep(
   chosen: [Volume],
   at_hand: [Volume],
@@ -112,7 +113,7 @@ pub fn ways_to_keep(
       if is_allowed(trip, at_hand, sought, bag) { is_fair_to(trip, chosen[at..], ways, sought) }
     }
 
-    narrowed = ways_to_need(volume, ways, sought, bag)
+    narrowed = ways_to_keep_one(volume, ways, sought, bag)
     spec before = ways
     if not narrowed.is_empty() { ways = narrowed }
     prove every earlier in chosen {
@@ -123,8 +124,8 @@ pub fn ways_to_keep(
   ways
 }
 
-// Narrows the ways until they all need the chosen copy. It's empty if none of them can.
-fn ways_to_need(
+// Narrows the ways until the chosen copy is essential to each. It's empty if that can't be done.
+fn ways_to_keep_one(
   chosen: Volume,
   ways: [List<Volume>],
   sought: [WorkId],
@@ -140,7 +141,7 @@ fn ways_to_need(
 
   claim every trip: List<Volume> {
     every way in ways {
-      if is_allowed(trip, way, sought, bag) and needs(trip, chosen, sought) {
+      if is_allowed(trip, way, sought, bag) and is_essential(chosen, trip, sought) {
         any kept in result { is_within(trip, kept) }
       }
     }
@@ -161,13 +162,13 @@ fn ways_within(
   bag: [VolumeId],
 ) -> List<List<Volume>> {
   claim every kept in result {
-    needs(kept, chosen, sought)
+    is_essential(chosen, kept, sought)
       and is_complete(kept, way, sought, bag)
       and if way.all_distinct(it => it.id) { kept.all_distinct(it => it.id) }
   }
 
   claim every trip: List<Volume> {
-    if is_allowed(trip, way, sought, bag) and needs(trip, chosen, sought) {
+    if is_allowed(trip, way, sought, bag) and is_essential(chosen, trip, sought) {
       any kept in result { is_within(trip, kept) }
     }
   }
@@ -226,7 +227,7 @@ fn adds_to(volume: Volume, chosen: Volume, sought: [WorkId]) -> Bool {
   volume.edition.works.any(work => sought.has(work) and not chosen.contains(work))
 }
 
-pub fn loses_no_work(kept: [Volume], at_hand: [Volume], sought: [WorkId]) -> Bool {
+fn loses_no_work(kept: [Volume], at_hand: [Volume], sought: [WorkId]) -> Bool {
   claim result == every work in sought {
     if is_covered(at_hand, work) { is_covered(kept, work) }
   }

@@ -2,19 +2,13 @@
 // which are the wanted ones that aren't at home.
 import ./catalog { Catalog, Volume, VolumeId, WorkId }
 import ./choices { Choice, chosen_copies }
+import ./covering { cover, works_on_offer }
 import ./listings { can_take_now, is_takeable }
 import ./narrowing {
-  is_allowed, is_complete, is_covered, keeps_more, keeps_the_most, loses_no_work, ways_to_keep,
+  is_allowed, is_complete, is_covered, is_essential, keeps_more, keeps_the_most, ways_to_keep,
 }
 import ./planner { Need }
 import ./ticks { Ticks }
-
-// Whether the volume at this position has a sought work that none of the others has.
-spec fn is_essential(volumes: [Volume], position: Int, sought: [WorkId]) -> Bool {
-  any work in sought {
-    every i, volume in volumes { volume.edition.works.has(work) == (i == position) }
-  }
-}
 
 spec fn never_doubles_back(volumes: [Volume]) -> Bool {
   every later in 0..volumes.size {
@@ -34,7 +28,7 @@ pub fn pickup_list(
   choices: [Choice] = [],
 ) -> List<Volume> {
   // It never asks for a second volume to supply a work that's already covered.
-  claim every i, volume in result { bag.has(volume.id) or is_essential(result, i, sought) }
+  claim every volume in result { bag.has(volume.id) or is_essential(volume, result, sought) }
 
   // No volume is listed twice, even if it's in the bag.
   claim result.all_distinct(volume => volume.id)
@@ -80,7 +74,7 @@ fn best_trip(
   sought: [WorkId],
   bag: [VolumeId],
 ) -> List<Volume> {
-  claim every i, volume in result { bag.has(volume.id) or is_essential(result, i, sought) }
+  claim every volume in result { bag.has(volume.id) or is_essential(volume, result, sought) }
   claim if at_hand.all_distinct(volume => volume.id) { result.all_distinct(volume => volume.id) }
   claim never_doubles_back(result) and is_complete(result, at_hand, sought, bag)
   claim every other: List<Volume> {
@@ -95,77 +89,16 @@ fn best_trip(
 }
 
 fn trip_from(way: [Volume], sought: [WorkId], bag: [VolumeId]) -> List<Volume> {
-  claim every i, volume in result { bag.has(volume.id) or is_essential(result, i, sought) }
+  claim every volume in result { bag.has(volume.id) or is_essential(volume, result, sought) }
   claim if way.all_distinct(volume => volume.id) { result.all_distinct(volume => volume.id) }
   claim never_doubles_back(result) and is_complete(result, way, sought, bag)
 
-  without_spares(shortlist(way, sought, bag).sorted_by(walking_order), sought, bag)
+  // A volume in the bag covers its works whatever the library says of its wait.
+  needs = works_on_offer(way, sought).map(work => Need { work, days: none })
+  visited = way.filter(volume => bag.has(volume.id)).map(volume => volume.branch)
+  cover(way, needs, bag, visited).sorted_by(walking_order)
 }
 
 fn walking_order(volume: Volume) -> (Int, Int, Text, Text) {
   (Int(volume.branch), Int(volume.edition.shelf), volume.edition.shelf_mark, volume.edition.title)
-}
-
-// Keeps what's in the bag and what the planner proposes, as long as no sought work is lost by that.
-fn shortlist(at_hand: [Volume], sought: [WorkId], bag: [VolumeId]) -> List<Volume> {
-  claim every work in sought {
-    if is_covered(at_hand, work) { is_covered(result, work) }
-  }
-
-  claim if at_hand.all_distinct(volume => volume.id) { result.all_distinct(volume => volume.id) }
-  claim every volume in result { at_hand.has(volume) }
-  claim every volume in at_hand {
-    if bag.has(volume.id) { result.has(volume) }
-  }
-
-  proposal = plan_around_bag(at_hand, sought, bag)
-  kept = at_hand.filter(volume => bag.has(volume.id) or proposal.has(volume))
-  if loses_no_work(kept, at_hand, sought) { kept } else { at_hand.list() }
-}
-
-fn plan_around_bag(at_hand: [Volume], sought: [WorkId], bag: [VolumeId]) -> List<Volume> {
-  taken = at_hand.filter(volume => bag.has(volume.id))
-
-  // The catalog's order keeps the books of a series together, which the planner needs to be quick.
-  works = Set.of(at_hand.flat_map(volume => volume.edition.works)).keys()
-  needed = works.filter(work => sought.has(work) and not taken.any(volume => volume.contains(work)))
-  planner.propose(at_hand, needed.map(work => Need { work }), taken.map(volume => volume.branch))
-}
-
-fn without_spares(volumes: [Volume], sought: [WorkId], bag: [VolumeId]) -> List<Volume> {
-  claim every i, volume in result { bag.has(volume.id) or is_essential(result, i, sought) }
-  claim every work in sought {
-    if is_covered(volumes, work) { is_covered(result, work) }
-  }
-
-  claim if volumes.all_distinct(volume => volume.id) { result.all_distinct(volume => volume.id) }
-  claim if never_doubles_back(volumes) { never_doubles_back(result) }
-  claim every volume in result { volumes.has(volume) }
-  claim every volume in volumes {
-    if bag.has(volume.id) { result.has(volume) }
-  }
-
-  var kept = volumes.list(), position = 0
-  while position < kept.size {
-    // One pass is enough, since dropping a volume can't make an essential one spare.
-    invariant every i in 0..position { bag.has(kept[i].id) or is_essential(kept, i, sought) }
-
-    if bag.has(kept[position].id) or is_only_source(kept, position, sought) {
-      position += 1
-    } else {
-      kept.remove(position)
-    }
-  }
-
-  kept
-}
-
-fn is_only_source(volumes: [Volume], position: Int, sought: [WorkId]) -> Bool {
-  require 0 <= position < volumes.size
-  claim result == is_essential(volumes, position, sought)
-
-  sought.any(work => {
-    volumes.find_where(volume => volume.contains(work)) == position
-      and volumes.find_last_where(volume => volume.contains(work)) == position
-  })
 }

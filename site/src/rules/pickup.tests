@@ -61,11 +61,6 @@ test "a trip stays at the branch where the bag was filled, and takes the thinnes
   expect lines(volumes, ["a", "b"], bag: ["4"]) == ["4:a", "3:b"]
 }
 
-test "spare volumes are dropped from a poor proposal" {
-  poor = [volume("1", "a"), volume("2", "a b"), volume("3", "a b"), volume("4", "e")]
-  expect without_spares(poor, ["a", "b"], []).map(it => it.id) == ["3"]
-}
-
 test "the list stays still while its volumes go into the bag" (
   sketches: List<Sketch>,
   letters: List<Letter>,

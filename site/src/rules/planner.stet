@@ -1,13 +1,15 @@
-// Finds the least tiring way to collect some works. This is only a proposal, and its callers keep
-// their rules whatever is proposed.
+// Finds the least tiring way to collect some works. This is only a proposal, and covering.stet
+// keeps the rules whatever is proposed.
 import ./catalog { Branch, Volume, VolumeId, WorkId }
 import ./waits { wait_days }
 
-// A work, and how many days the reader can wait for it.
-pub data Need { work: WorkId, days: Int = 0 }
+// A work, and how many days the reader can wait for it. That's none if any wait will do.
+pub data Need { work: WorkId, days: Int? }
 
 pub fn Need.is_met_by(self, volume: Volume) -> Bool {
-  volume.contains(@work) and wait_days(volume) <= @days
+  if not volume.contains(@work) { return false }
+  days = @days else return true
+  wait_days(volume) <= days
 }
 
 // These are the answers so far, by the works that were still needed.

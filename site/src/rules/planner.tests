@@ -1,7 +1,10 @@
 import ./samples { Letter, Sketch, effort, every_subset, ids_of, is_in_any, volume, volumes_from }
 
 fn proposed(offered: [Volume], needed: [WorkId], visited: [Branch] = []) -> Text {
-  propose(offered, needed.map(work => Need { work }), visited).map(it => it.id).sorted().join(" ")
+  propose(offered, needed.map(work => Need { work, days: 0 }), visited)
+    .map(it => it.id)
+    .sorted()
+    .join(" ")
 }
 
 test "an omnibus is better than two volumes, but worse than one thin one" {
@@ -60,7 +63,7 @@ test "no set of volumes beats the proposal" (
   needed = ids_of(letters).filter(work => is_in_any(offered, work))
   subsets = every_subset(offered).filter(subset => needed.all(work => is_in_any(subset, work)))
   for visited in [branches.first_items(0), branches.first_items(1), branches[..]] {
-    plan = propose(offered, needed.map(work => Need { work }), visited)
+    plan = propose(offered, needed.map(work => Need { work, days: 0 }), visited)
     expect needed.all(work => is_in_any(plan, work)) and plan.all(it => offered.has(it))
     expect effort(plan, visited: visited)
       == subsets.map(subset => effort(subset, visited: visited)).min()

@@ -3,6 +3,7 @@ import text_search { fold }
 import ./borrowing
 import ./catalog { Branch, Catalog, Volume, VolumeId, WorkId }
 import ./choices { Choice }
+import ./covering { cover, meets_a_need_alone, works_on_offer }
 import ./listings { can_take_now, is_acceptable, is_acceptable_copy, soonest_copy }
 import ./planner { Need }
 import ./ticks { Ticks }
@@ -98,7 +99,7 @@ pub fn outlook(catalog: Catalog, wishes: Wishes) -> Outlook {
   requests = List.filled_by(volumes.size, i => Request {
     volume: volumes[i],
     supplies: volumes[i].edition.works.filter(
-      work => wishes.waiting.has(work) and supplier(volumes, work, catalog, wishes) == i
+      work => wishes.waiting.has(work) and supplier_in_time(volumes, work, catalog, wishes) == i
     ),
     is_reserved: wishes.reserved.has(volumes[i].id),
     is_on_trip: wait_days(volumes[i]) <= wishes.days_to_trip,
@@ -108,7 +109,8 @@ pub fn outlook(catalog: Catalog, wishes: Wishes) -> Outlook {
   prove every work in wishes.waiting {
     every volume in volumes {
       if is_in_time(volume, work, catalog, wishes) {
-        supplier(volumes, work, catalog, wishes) is some(i) and requests[i].supplies.has(work)
+        supplier_in_time(volumes, work, catalog, wishes) is some(i)
+          and requests[i].supplies.has(work)
       }
     }
   }
@@ -118,7 +120,8 @@ pub fn outlook(catalog: Catalog, wishes: Wishes) -> Outlook {
   Outlook { requests, unsuitable }
 }
 
-fn supplier(volumes: [Volume], work: Str, catalog: Catalog, wishes: Wishes) -> Int? {
+// Unlike credits.stet, this goes by waits, so a copy that contains the work may not supply it.
+fn supplier_in_time(volumes: [Volume], work: Str, catalog: Catalog, wishes: Wishes) -> Int? {
   claim if result is some(i) {
     0 <= i < volumes.size and is_in_time(volumes[i], work, catalog, wishes)
   }
@@ -192,7 +195,10 @@ fn copies(catalog: Catalog, wishes: Wishes) -> List<Volume> {
   offered =
     catalog.volumes.filter(volume => wishes.reserved.has(volume.id) or wishes.ticks.accepts(volume))
   needs = needs_met_by(offered, catalog, wishes)
-  kept = without_spares(shortlist(offered, needs, wishes), needs, wishes.reserved)
+  visited = offered
+    .filter(volume => wishes.reserved.has(volume.id) and wait_days(volume) <= wishes.days_to_trip)
+    .map(volume => volume.branch)
+  kept = cover(offered, needs, wishes.reserved, visited, days_to_trip: wishes.days_to_trip)
 
   // The soonest acceptable copy of a work is always in time for it.
   prove every work in wishes.waiting {
@@ -208,7 +214,7 @@ fn copies(catalog: Catalog, wishes: Wishes) -> List<Volume> {
   ordered = in_listing_order(kept, wishes.days_to_trip)
   prove every volume in ordered { kept.has(volume) }
   prove every volume in ordered {
-    wishes.reserved.has(volume.id) or is_essential(volume, ordered, needs)
+    wishes.reserved.has(volume.id) or meets_a_need_alone(volume, ordered, needs)
   }
 
   ordered
@@ -249,8 +255,8 @@ fn need_for(work: Str, catalog: Catalog, wishes: Wishes) -> Need {
   }
 
   // With no acceptable copy to beat it, a reservation is in time however long it takes.
-  shortest = soonest_copy(work, catalog.volumes, wishes.ticks).map(wait_days) else Int.max_value()
-  Need { work, days: max(wishes.days_to_trip, shortest) }
+  shortest = soonest_copy(work, catalog.volumes, wishes.ticks).map(wait_days)
+  Need { work, days: shortest.map(days => max(wishes.days_to_trip, days)) }
 }
 
 // Returns a need for each waiting work that one of these volumes is in time for.
@@ -268,70 +274,6 @@ fn needs_met_by(offered: [Volume], catalog: Catalog, wishes: Wishes) -> List<Nee
     }
   }
 
-  // The catalog's order keeps the books of a series together, which the planner needs to be quick.
-  works = Set.of(offered.flat_map(volume => volume.edition.works)).keys()
-  waiting = works.filter(work => wishes.waiting.has(work))
-  needs = waiting.map(work => need_for(work, catalog, wishes))
-  prove every volume in offered {
-    every work in volume.edition.works { works.has(work) }
-  }
-
+  needs = works_on_offer(offered, wishes.waiting).map(work => need_for(work, catalog, wishes))
   needs.filter(need => offered.any(volume => need.is_met_by(volume)))
-}
-
-// Keeps the reservations and what the planner proposes, as long as that meets every need.
-fn shortlist(offered: [Volume], needs: [Need], wishes: Wishes) -> List<Volume> {
-  claim if planner.covers(offered, needs) { planner.covers(result, needs) }
-  claim if offered.all_distinct(volume => volume.id) { result.all_distinct(volume => volume.id) }
-  claim every volume in result { offered.has(volume) }
-  claim every volume in offered {
-    if wishes.reserved.has(volume.id) { result.has(volume) }
-  }
-
-  proposal = plan_around_reservations(offered, needs, wishes)
-  kept = offered.filter(volume => wishes.reserved.has(volume.id) or proposal.has(volume))
-  if planner.covers(kept, needs) { kept } else { offered.list() }
-}
-
-fn plan_around_reservations(offered: [Volume], needs: [Need], wishes: Wishes) -> List<Volume> {
-  reserved = offered.filter(volume => wishes.reserved.has(volume.id))
-  unmet = needs.filter(need => not reserved.any(volume => need.is_met_by(volume)))
-  ready = reserved.filter(volume => wait_days(volume) <= wishes.days_to_trip)
-  visited = ready.map(volume => volume.branch)
-  planner.propose(offered, unmet, visited, days_to_trip: wishes.days_to_trip)
-}
-
-spec fn is_essential(volume: Volume, volumes: [Volume], needs: [Need]) -> Bool {
-  any need in needs {
-    every other in volumes { need.is_met_by(other) == (other == volume) }
-  }
-}
-
-fn without_spares(volumes: [Volume], needs: [Need], reserved: [VolumeId]) -> List<Volume> {
-  proved require planner.covers(volumes, needs)
-  claim planner.covers(result, needs)
-  claim every volume in result {
-    reserved.has(volume.id) or is_essential(volume, result, needs)
-  }
-
-  claim if volumes.all_distinct(volume => volume.id) { result.all_distinct(volume => volume.id) }
-  claim every volume in result { volumes.has(volume) }
-  claim every volume in volumes {
-    if reserved.has(volume.id) { result.has(volume) }
-  }
-
-  var kept = volumes.list()
-  for at, volume in volumes {
-    // One pass is enough, since dropping a copy can't make an essential one spare.
-    invariant every seen in volumes[..at] {
-      if kept.has(seen) { reserved.has(seen.id) or is_essential(seen, kept, needs) }
-    }
-
-    if reserved.has(volume.id) { continue }
-    others = kept.filter(other => other != volume)
-    prove planner.covers(others, needs) or is_essential(volume, kept, needs)
-    if planner.covers(others, needs) { kept = others }
-  }
-
-  kept
 }

@@ -53,12 +53,6 @@ test "a work is late only if an acceptable copy would come sooner" {
     == [3, none, none]
 }
 
-test "spare suggestions are dropped from a poor proposal, but no reservation is" {
-  poor = [volume("1", "a"), volume("2", "a b"), volume("3", "a b", due_in: 9), volume("4", "e")]
-  needs = [Need { work: "a" }, Need { work: "b", days: 9 }]
-  expect without_spares(poor, needs, ["4"]).map(it => it.id) == ["2", "4"]
-}
-
 // The waits are few and on both sides of each trip's day, so that they often tie or just miss it.
 fn draw_library() -> Catalog {
   dues: List<i16> = [-2, 3, 7, 8, 14, 15, 21, 22]
