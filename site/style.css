@@ -40,6 +40,8 @@ hgroup p { margin-top: 0.4rem; font-size: 1rem }
   color: var(--muted-foreground);
 }
 
+.volume-title { display: block; font: 700 1.15rem/1.2 var(--font-heading) }
+
 button:not(.primary, .link, .plain, th *) { box-shadow: inset 0 0 0 1px var(--rule) }
 
 a.quiet { color: inherit; text-decoration: none }

@@ -1,7 +1,6 @@
 .at-home { padding: 1.25rem 1.25rem 0.5rem }
 h2 { font-size: 1.6rem }
 ul { margin: 0.6rem 0 0; padding: 0; list-style: none }
-strong { display: block; font: 700 1.15rem/1.2 var(--font-heading) }
 button { flex: none }
 .edition { font-size: 0.85rem }
 

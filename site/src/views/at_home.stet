@@ -20,9 +20,9 @@ view Line(loan: Loan) {
 
   <li class="loan">
     <div>
-      <strong>{edition.title}</strong>
+      <strong class="volume-title">{edition.title}</strong>
       <span class="edition muted">
-        "{wording.format(edition)}, {edition.year}, from {loan.volume.branch.label}"
+        "{wording.format_and_year(edition)}, from {loan.volume.branch.label}"
       </span>
       <Supplies
         edition={edition}

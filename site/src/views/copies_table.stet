@@ -8,7 +8,7 @@ import ../rules/listings { Listing, is_takeable }
 import ../rules/ticks { Ticks }
 import ../rules/waits { days_until_back, loan_days, overdue_days, wait_days }
 import ./choice_notice { ChoiceStatus }
-import ./wording
+import ./wording { Held }
 
 data CopyRow {
   id: Text,
@@ -32,13 +32,13 @@ fn row_for(volume: Volume, work: Work, ticks: Ticks, bag: [VolumeId], home: [Vol
   (is_in_bag, is_at_home) = (bag.has(volume.id), home.has(volume.id))
   CopyRow {
     id: volume.id,
-    edition: "{wording.format(volume.edition)}, {volume.edition.year}",
+    edition: wording.format_and_year(volume.edition),
     other_title: wording.other_title(volume.edition, work),
     branch: volume.branch.label,
     whereabouts: if is_at_home {
-      "At home"
+      Held.at_home.label
     } else if is_in_bag {
-      "In your bag"
+      Held.in_bag.label
     } else {
       wording.whereabouts(volume)
     },

@@ -7,7 +7,6 @@ ul { margin: 0; padding: 0; list-style: none }
 .pick { padding-top: 0.6rem }
 label { display: flex; align-items: center; gap: 0.7rem; font-weight: 400 }
 input { flex: none; width: 1.3rem; height: 1.3rem; margin: 0 }
-strong { display: block; font: 700 1.15rem/1.2 var(--font-heading) }
 .edition { font-size: 0.85rem }
 .pick :global(.supplies) { margin-left: 2rem }
 .taken strong { text-decoration: line-through; color: var(--muted-foreground) }

@@ -45,8 +45,8 @@ view Line(pick: Pick) {
       />
       <span class="mark">{edition.shelf_mark}</span>
       <span>
-        <strong>{edition.title}</strong>
-        <span class="edition muted">"{wording.format(edition)}, {edition.year}"</span>
+        <strong class="volume-title">{edition.title}</strong>
+        <span class="edition muted">{wording.format_and_year(edition)}</span>
         if pick.is_chosen { " "<span class="chosen badge primary">"Your choice"</span> }
       </span>
     </label>

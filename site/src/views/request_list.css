@@ -1,5 +1,4 @@
 ul { margin: 0.4rem 0 0; padding: 0; list-style: none }
-strong { display: block; font: 700 1.15rem/1.2 var(--font-heading) }
 p { font-size: 0.85rem }
 .days { font-weight: 700; color: var(--waiting) }
 label { font-weight: 400; white-space: nowrap }

@@ -16,12 +16,12 @@ pub view RequestList(requests: [Request], today: time.Date?) {
 
 view Line(request: Request, today: time.Date?) {
   edition = request.volume.edition
-  source = "{wording.format(edition)}, {edition.year}, at {request.volume.branch.label}"
+  source = "{wording.format_and_year(edition)}, at {request.volume.branch.label}"
   days = wait_days(request.volume)
 
   <li class="request">
     <div>
-      <strong>{edition.title}</strong>
+      <strong class="volume-title">{edition.title}</strong>
       <p class="edition muted">{source}</p>
       <p>
         <span class="days">{days.with_noun("day", "days")}</span>

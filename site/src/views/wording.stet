@@ -1,6 +1,12 @@
-// The sentences in which the page explains a wait or a trip.
+// The words in which the page describes a volume, a wait or a trip.
 import ../rules/catalog { Edition, Volume, Work }
 import ../rules/choices { Reason }
+
+// Where a reader has a volume, and so each work inside it.
+pub table Held | label: Str {
+  at_home      | "At home"
+  in_bag       | "In your bag"
+}
 
 pub fn wait(days: Int) -> Text {
   match days {
@@ -27,6 +33,8 @@ pub fn format(edition: Edition) -> Text {
   if edition.language == :english { return edition.format.label }
   "{edition.language.label} {edition.format.label.lower_ascii()}"
 }
+
+pub fn format_and_year(edition: Edition) -> Text { "{format(edition)}, {edition.year}" }
 
 // A reader has to be told when the title on the spine isn't the one that they looked up.
 pub fn other_title(edition: Edition, work: Work) -> Text? {

@@ -2,6 +2,7 @@ import ../rules/samples { volume }
 
 expect [0, 1, 2].map(wait) == ["Available now", "Likely tomorrow", "About 2 days"]
 expect format(volume("1", "a", language: :polish).edition) == "Polish paperback"
+expect format_and_year(volume("1", "a").edition) == "Paperback, 2000"
 
 test "a volume's whereabouts give its due date and its queue" {
   expect whereabouts(volume("1", "a")) == "On the shelf"
