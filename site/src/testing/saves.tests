@@ -1,6 +1,8 @@
 // Reads and writes what the page saves. No other test needs to know where that's kept.
 import json
+import random
 import test_tabs { BrowserTab, open_blank_tab }
+import ../collection/collection { library }
 import ../profile { Profile }
 import ../rules/catalog { WorkId }
 import ../rules/ticks { Ticks }
@@ -58,3 +60,13 @@ pub const save_before_choices =
     + `"branches":["central","saltgate","millbrook"]},`
     + `"wanted":["the-last-ferry-is-at-four","a-bonded-death"],"finished":[],"bag":[],"home":[],`
     + `"reserved":["a-bonded-death/hardback/2009/1"],"weeks_to_trip":1}`
+
+pub fn replace_list(tab: BrowserTab, works: [WorkId]) {
+  var saved = saved_in(tab)
+  saved.wanted = works.list()
+  save(tab, saved)
+}
+
+pub fn draw_list(edit rng: random.Rng) -> List<WorkId> {
+  library.works.filter(_ => rng.below(5) == 0).map(work => work.id)
+}

@@ -2,17 +2,6 @@ header { display: flex; flex-wrap: wrap; align-items: end; justify-content: spac
 h2 { font-size: 1.35rem }
 ul { display: grid; gap: 0.6rem; margin: 0.6rem 0 0; padding: 0; list-style: none }
 
-.toolbar { display: grid; flex: 1 }
-.toolbar .row { grid-area: 1 / 1; place-content: end }
-.toolbar :is(button, .button) { flex-shrink: 1; white-space: normal; font-variant-numeric: tabular-nums }
-.room { visibility: hidden }
-.room .button::after { content: attr(data-words) }
-
-@media (max-width: 44rem) {
-  .toolbar { flex-basis: 100% }
-  .toolbar .row { place-content: start }
-}
-
 @media print {
-  .toolbar, .not-today { display: none }
+  .not-today { display: none }
 }

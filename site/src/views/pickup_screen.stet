@@ -1,11 +1,10 @@
-import icons { Icon }
 import ../reader
 import ../rules/catalog { Branch, WorkId }
 import ../rules/credits { Pick }
-import ../undo
 import ./at_home { AtHome }
 import ./choice_notice { ChoiceNotice }
 import ./pickup_stop { Stop }
+import ./pickup_toolbar { Toolbar }
 import ./wording
 import ./work_card { WorkCard }
 
@@ -23,7 +22,7 @@ pub view PickupScreen() {
       <h1>"Your pickup list"</h1>
       <p role="status">{summary(reader.picks, @stops.size)}</p>
     </hgroup>
-    if not reader.picks.is_empty() or not reader.wanted_at_home.is_empty() { <Toolbar/> }
+    <Toolbar/>
   </header>
   if reader.wanted_listings.is_empty() { <NothingWanted/> }
   for left_out in reader.left_out key left_out.choice.work { <ChoiceNotice left_out={left_out}/> }
@@ -51,42 +50,6 @@ pub view PickupScreen() {
 fn summary(picks: [Pick], stops: Int) -> Text {
   if picks.is_empty() { return "There’s nothing to collect today." }
   wording.trip(picks.sum(pick => Int(pick.supplies.size)), picks.size, stops)
-}
-
-view Toolbar() {
-  live in_bag = reader.picks.filter(pick => pick.is_in_bag).flat_map(pick => pick.supplies)
-  live held = @in_bag + reader.wanted_at_home
-
-  <div class="toolbar">
-    <div class="row">
-      if not @held.is_empty() {
-        <button on.click={undo.set_finished(@held, true)}>
-          {wording.have_read(@in_bag.size, reader.wanted_at_home.size)}
-        </button>
-      }
-      if not reader.picks.is_empty() {
-        <button on.click={Window.print()}><Icon name={icons.printer}/>"Print"</button>
-      }
-      if reader.picks.any(pick => pick.is_in_bag) {
-        <button class="primary" on.click={reader.finish_trip()}>"Finish this trip"</button>
-      }
-    </div>
-    if not reader.picks.is_empty() { <RoomForButtons/> }
-  </div>
-}
-
-// An unseen copy of the toolbar as it is with every line ticked, so that no tick makes it grow.
-view RoomForButtons() {
-  live on_trip = reader.picks.sum(pick => Int(pick.supplies.size))
-
-  <div class="row room">
-    <span
-      class="button"
-      data-words={wording.have_read(@on_trip, reader.wanted_at_home.size)}
-    ></span>
-    <span class="button" data-words="Print"><Icon name={icons.printer}/></span>
-    <span class="button primary" data-words="Finish this trip"></span>
-  </div>
 }
 
 view NothingWanted() {
