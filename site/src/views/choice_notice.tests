@@ -137,22 +137,6 @@ test "the later of two rival choices wins, even if its copy is in the bag" {
   expect tab.count(css(".left-out")) == 0
 }
 
-test "a chosen copy that's credited with another work alone is still marked, and has no notice" {
-  (tab, heron) = (open_tab("/"), "The Heron’s Hours")
-  for box in ["Audiobook", "Orchard Hill"] { tab.click(box) }
-  want(tab, [heron])
-  expect tab.texts(css(".pick .edition"))[0].starts_with("Audiobook")
-  tab.click("In my bag: {heron}")
-  want(tab, ["A Year of Mud"])
-  toggle_choice(tab, heron, css("input[aria-label$='Inside The Estuary Notebooks']"))
-
-  show(tab, "pickup")
-  expect tab.is_visible("2 works in 2 volumes, from 2 branches.")
-  expect tab.texts(css(".pick:has(.chosen) :is(strong, .chosen, .supplied)"))
-    == ["The Estuary Notebooks", "Your choice", "A Year of Mud"]
-  expect tab.count(css(".left-out")) == 0
-}
-
 test "a notice goes when the works at home are marked as read, and comes back with Undo" {
   tab = open_tab("/")
   want(tab, ["Low Water"])

@@ -3,8 +3,6 @@
 .unticked { color: var(--muted-foreground); --waiting-fill: var(--unsuitable) }
 .unticked .days { font-weight: 400 }
 .ready { color: var(--ready) }
-.choice, .room { justify-self: start; padding-block: 0.2rem; font-weight: 400; white-space: nowrap }
-.room { box-sizing: content-box; height: 1lh }
 .method { font-size: 0.85rem }
 
 .timeline { display: flex; width: min(18rem, 45vw); height: 0.6rem }

@@ -7,6 +7,7 @@ import ../rules/choices { Choice }
 import ../rules/listings { Listing, is_takeable }
 import ../rules/ticks { Ticks }
 import ../rules/waits { days_until_back, loan_days, overdue_days, wait_days }
+import ./choice_box { ChoiceBox }
 import ./choice_notice { ChoiceStatus }
 import ./wording { Held }
 
@@ -26,6 +27,12 @@ data CopyRow {
 }
 
 CopyRow is fields.Fields
+
+// This tells the copy from the others in its table.
+fn CopyRow.name(self) -> Text {
+  title = @other_title.map(other => ", {other}") else ""
+  "{@edition}, at {@branch}{title}"
+}
 
 // A copy that the reader holds keeps the library's wait, unshown, and so its place in the table.
 fn row_for(volume: Volume, work: Work, ticks: Ticks, bag: [VolumeId], home: [VolumeId]) -> CopyRow {
@@ -91,7 +98,11 @@ view Cell(row: CopyRow, work: Work, field: Str, longest: Int) {
       "edition" => {
         <span class="edition">{row.edition}</span>
         if row.other_title is some(title) { <em>{title}</em> }
-        <ChoiceBox row={row} choice={Choice { work: work.id, volume: row.id }}/>
+        <ChoiceBox
+          choice={Choice { work: work.id, volume: row.id }}
+          name={row.name()}
+          can_choose={row.can_choose}
+        />
       }
       "branch" => <span class="branch">{row.branch}</span>
       "whereabouts" => {
@@ -108,39 +119,6 @@ view Cell(row: CopyRow, work: Work, field: Str, longest: Int) {
       }
     }
   </div>
-}
-
-// A choice that has stopped counting keeps its box, so that it can be cleared.
-view ChoiceBox(row: CopyRow, choice: Choice) {
-  var was_chosen = false
-  live is_chosen = reader.choices.has(choice)
-
-  task remember {
-    run while @is_chosen
-
-    @was_chosen = true
-  }
-
-  if not row.can_choose and not @is_chosen {
-    // Choosing another copy takes this box away, and that mustn't move the one that was ticked.
-    if @was_chosen { <label class="room"></label> }
-    return
-  }
-
-  title = row.other_title.map(other => ", {other}") else ""
-
-  <label class="choice">
-    <input
-      type="checkbox"
-      aria-label="Take this copy: {row.edition}, at {row.branch}{title}"
-      checked={@is_chosen}
-      on.change={
-        reader.set_chosen(choice, checked)
-        choice_notice.bring_into_sight(choice.work)
-      }
-    />
-    "Take this copy"
-  </label>
 }
 
 view Timeline(row: CopyRow, longest: Int) {
