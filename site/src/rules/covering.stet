@@ -81,13 +81,20 @@ fn without_spares(volumes: [Volume], needs: [Need], fixed: [VolumeId]) -> List<V
       if kept.has(seen) { fixed.has(seen.id) or meets_a_need_alone(seen, kept, needs) }
     }
 
-    if fixed.has(volume.id) { continue }
-    others = kept.filter(other => other != volume)
-    prove planner.covers(others, needs) or meets_a_need_alone(volume, kept, needs)
-    if planner.covers(others, needs) { kept = others }
+    if not fixed.has(volume.id) and is_spare(volume, kept, needs) {
+      kept.retain(other => other != volume)
+    }
   }
 
   kept
+}
+
+fn is_spare(volume: Volume, volumes: [Volume], needs: [Need]) -> Bool {
+  claim if volumes.has(volume) { result != meets_a_need_alone(volume, volumes, needs) }
+
+  needs.all(need => {
+    not need.is_met_by(volume) or volumes.any(other => need.is_met_by(other) and other != volume)
+  })
 }
 
 // Returns those of the works that are in some volume. The catalog's order keeps the books of a
