@@ -6,8 +6,23 @@ import ./rules/choices { Choice }
 import ./rules/ticks { Ticks }
 import ./testing/raw_collection { free_copies, shortest_raw_wait, titles_on_shelves }
 import ./testing/saves { open_with, profile_of, save }
+import ./testing/steps { show, take_home }
 
 with test_tabs
+
+test "README.md's example goes as it's shown" {
+  tab = open_tab("/")
+  tab.type("Search", "tide office")
+  for title in ["Low Water", "The Pilot’s Widow"] { tab.click("Add to list: {title}") }
+  show(tab, "pickup")
+  expect tab.texts(css("hgroup p, .stop h2, .stop h3, .pick strong"))
+    == ["2 works in 1 volume, from 1 branch.", "Central", "Crime", "The Tide Office Omnibus"]
+
+  take_home(tab, ["The Tide Office Omnibus"])
+  expect tab.texts(css("main h2, .loan strong")) == ["At home", "The Tide Office Omnibus"]
+  tab.click("Returned: The Tide Office Omnibus")
+  expect not tab.is_visible("At home")
+}
 
 test "the screens keep the brief's rules for a reader who wants every work" {
   ticks = each(
