@@ -6,7 +6,6 @@ import ./profile { Profile }
 import ./rules/ticks { Ticks }
 import ./testing/raw_collection { free_copies }
 import ./testing/saves { open_with, profile_of, save }
-import ./testing/steps
 
 with test_tabs
 
